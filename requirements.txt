@@ -1,0 +1,1 @@
+# files: legacy/quarry_grades.py

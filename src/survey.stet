@@ -1,0 +1,27 @@
+// What's known of the quarry: its benches, its drill holes and their samples.
+
+// Lengths are whole millimetres, so they add up exactly.
+pub type Metres = Decimal(3)
+pub type Percent = Decimal(2)
+pub type Degrees = Decimal(2)
+
+// These ranges are far beyond any quarry's, and keep the arithmetic from overflowing.
+pub type Elevation = Metres where -100_000 <= it <= 100_000, "must be from -100000 to 100000"
+
+// A distance along a hole from its collar, which is where it enters the ground.
+pub type Depth = Metres where 0 <= it <= 100_000, "must be from 0 to 100000"
+
+pub type Dip = Degrees
+  where 0 < it <= 90, "must be the degrees below horizontal, above 0 and at most 90"
+
+pub type Content = Percent where 0 <= it <= 100, "must be from 0 to 100"
+
+// A chemical analysis of the stone.
+pub data Assay { cao: Content, mgo: Content, sio2: Content }
+
+// A length of a hole. It has no assay if its core was lost.
+pub data Sample { from: Depth, to: Depth, assay: Assay? } where from < to
+
+pub data Bench { name: Text, crest: Elevation, floor: Elevation } where floor < crest
+
+pub data Hole { name: Text, collar: Elevation, dip: Dip, depth: Depth, samples: List<Sample> }
