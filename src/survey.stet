@@ -24,4 +24,8 @@ pub data Sample { from: Depth, to: Depth, assay: Assay? } where from < to
 
 pub data Bench { name: Text, crest: Elevation, floor: Elevation } where floor < crest
 
+// The benches from the top down, with each one starting where the one above it ends.
+pub type Benches = List<Bench>
+  where it.size > 0 and every i in 1..it.size { it[i].crest == it[i - 1].floor }
+
 pub data Hole { name: Text, collar: Elevation, dip: Dip, depth: Depth, samples: List<Sample> }

@@ -1,0 +1,40 @@
+import ./fixtures { two_benches }
+
+test "a vertical hole crosses a bench in the bench's height" {
+  expect boundaries(100, 90, two_benches) == [0, 10, 20]
+  expect boundaries(103.217, 90, two_benches) == [3.217, 13.217, 23.217]
+}
+
+test "a slanted hole takes longer" {
+  expect boundaries(100, 30, two_benches) == [0, 20, 40]
+  expect boundaries(100, 45, two_benches) == [0, 14.142, 28.284]
+  expect boundaries(100, 60, two_benches) == [0, 11.547, 23.094]
+}
+
+test "boundaries above the collar are negative" {
+  expect boundaries(85, 60, two_benches) == [-17.321, -5.774, 5.774]
+}
+
+test "the flattest hole and the greatest drop don't overflow" {
+  everything: Benches = [survey.Bench { name: "all", crest: 100_000, floor: -100_000 }]
+  expect boundaries(100_000, 0.01, everything)[1] > 1_000_000_000
+  expect boundaries(-100_000, 0.01, everything)[0] < -1_000_000_000
+}
+
+test "every dip has a sine, and a steeper one's is no less" {
+  for hundredths in 1..9000 {
+    expect sine_of(survey.Degrees.units(hundredths))
+      <= sine_of(survey.Degrees.units(hundredths + 1))
+  }
+}
+
+test "walking to a boundary reaches its level" (collar: Elevation, dip: Dip) {
+  distances = boundaries(collar, dip, two_benches)
+  for i, level in [100.0, 90.0, 80.0] {
+    along = F64(distances[i])
+    reached = F64(collar) - along * (90.0 - F64(dip)).to_radians().cos()
+
+    // The distance is rounded to a millimetre, and the sine to a billionth.
+    expect (reached - level).abs() <= 0.0005 + along.abs() * 1e-9
+  }
+}
