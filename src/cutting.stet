@@ -7,6 +7,11 @@ pub data Piece { zone: Size, from: Depth, to: Depth } where from < to
 
 pub fn Piece.length(self) -> Metres { @to - @from }
 
+// Returns the position of the piece's bench, or none if it's above or below them all.
+pub fn Piece.bench(self, bench_count: Size) -> Size? {
+  if 1 <= @zone <= bench_count { @zone - 1 } else { none }
+}
+
 // How many millimetres of a sample lie between two distances along its hole.
 pub spec fn overlap(sample: Sample, start: Metres, end: Metres) -> Int {
   max(min(sample.to.units, end.units) - max(sample.from.units, start.units), 0)

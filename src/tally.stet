@@ -1,0 +1,105 @@
+// Adds up the pieces of a hole's samples within each bench.
+import ./cutting { length_in_zone, overlap }
+import ./survey { Assay, Metres, Sample }
+
+pub data Tally {
+  sampled: Metres = 0,
+  lost: Metres = 0,
+
+  // Each piece's millimetres times its hundredths of a percent, added up.
+  cao: Int = 0,
+  mgo: Int = 0,
+  sio2: Int = 0,
+}
+
+fn Tally.add(edit self, length: Metres, assay: Assay?) {
+  if assay is some(measured) {
+    @sampled += length
+    @cao += length.units * measured.cao.units
+    @mgo += length.units * measured.mgo.units
+    @sio2 += length.units * measured.sio2.units
+  } else {
+    @lost += length
+  }
+}
+
+// The claims name a tally's totals by these, so that they can speak of all five at once.
+pub type Total = sampled | lost | cao | mgo | sio2
+
+pub spec fn Tally.total(self, total: Total) -> Int {
+  match total {
+    :sampled => @sampled.units
+    :lost => @lost.units
+    :cao => @cao
+    :mgo => @mgo
+    :sio2 => @sio2
+  }
+}
+
+// What one millimetre of a sample should add to a total. Lost core adds only to the lost length.
+pub spec fn per_millimetre(sample: Sample, total: Total) -> Int {
+  assay = sample.assay else return if total == :lost { 1 } else { 0 }
+  match total {
+    :sampled => 1
+    :lost => 0
+    :cao => assay.cao.units
+    :mgo => assay.mgo.units
+    :sio2 => assay.sio2.units
+  }
+}
+
+// What a total should be for the part of a hole from `start` to `end`.
+pub spec fn true_total(samples: [Sample], start: Metres, end: Metres, total: Total) -> Int {
+  samples.sum(sample => overlap(sample, start, end) * per_millimetre(sample, total))
+}
+
+// Returns a tally for each bench. Bench i lies between boundaries i and i + 1.
+pub fn by_bench(samples: [Sample], boundaries: [Metres]) -> List<Tally> {
+  require boundaries.size > 0 and boundaries.is_sorted()
+
+  claim result.size == boundaries.size - 1
+  claim every i, tally in result {
+    every total: Total {
+      tally.total(total) == true_total(samples, boundaries[i], boundaries[i + 1], total)
+    }
+  }
+
+  var tallies = List.filled(boundaries.size - 1, Tally {})
+  for at, sample in samples {
+    invariant tallies.size == boundaries.size - 1
+    invariant every i, tally in tallies {
+      every total: Total {
+        tally.total(total) == true_total(samples[..at], boundaries[i], boundaries[i + 1], total)
+      }
+    }
+
+    add_sample(edit tallies, sample, boundaries)
+  }
+
+  tallies
+}
+
+fn add_sample(edit tallies: [Tally], sample: Sample, boundaries: [Metres]) {
+  require boundaries.size == tallies.size + 1 and boundaries.is_sorted()
+
+  claim every i, tally in tallies {
+    every total: Total {
+      tally.total(total)
+        == (old tallies)[i].total(total)
+          + overlap(sample, boundaries[i], boundaries[i + 1]) * per_millimetre(sample, total)
+    }
+  }
+
+  pieces = cutting.cut(sample, boundaries)
+  for at, piece in pieces {
+    invariant every i, tally in tallies {
+      every total: Total {
+        tally.total(total)
+          == (old tallies)[i].total(total)
+            + length_in_zone(pieces[..at], i + 1) * per_millimetre(sample, total)
+      }
+    }
+
+    if piece.bench(tallies.size) is some(bench) { tallies[bench].add(piece.length(), sample.assay) }
+  }
+}
