@@ -28,4 +28,8 @@ pub data Bench { name: Text, crest: Elevation, floor: Elevation } where floor < 
 pub type Benches = List<Bench>
   where it.size > 0 and every i in 1..it.size { it[i].crest == it[i - 1].floor }
 
-pub data Hole { name: Text, collar: Elevation, dip: Dip, depth: Depth, samples: List<Sample> }
+// A hole's samples from the top down. They may leave gaps, but don't overlap.
+pub type Samples = List<Sample> where every i in 1..it.size { it[i - 1].to <= it[i].from }
+
+pub data Hole { name: Text, collar: Elevation, dip: Dip, depth: Depth, samples: Samples }
+  where every sample in samples { sample.to <= depth }

@@ -1,0 +1,109 @@
+// Averages a hole's samples within each bench, which geologists call a composite.
+import ./slant
+import ./survey { Assay, Benches, Content, Hole, Metres, Percent }
+import ./tally { Tally, Total, true_total }
+
+// The share of a bench that has to be sampled for it to be graded, in percent.
+pub type MinSampled = Int where 1 <= it <= 100, "must be from 1 to 100"
+
+// One bench at one hole. Every length is measured along the hole.
+pub data Composite {
+  crossing: Metres,  // From the bench's crest to its floor, whether or not the hole goes that far.
+  drilled: Metres,   // The part of that between the collar and the end of the hole.
+  sampled: Metres,
+  lost: Metres,
+  average: Assay?,  // This is none if too little was sampled.
+}
+
+// The length that was drilled, but has no row among the samples.
+pub fn Composite.unlogged(self) -> Metres { @drilled - @sampled - @lost }
+
+pub fn Composite.undrilled(self) -> Metres { @crossing - @drilled }
+
+fn is_enough(sampled: Metres, crossing: Metres, min_sampled: MinSampled) -> Bool {
+  sampled > 0 and sampled * 100 >= crossing * min_sampled
+}
+
+// Rounds to the nearest hundredth of a percent, so that what's graded is what's shown.
+fn mean(amount: Int, length: Metres) -> Content {
+  Percent.units((2 * amount + length.units) / (2 * length.units))
+}
+
+fn average_of(totals: Tally) -> Assay {
+  Assay {
+    cao: mean(totals.cao, totals.sampled),
+    mgo: mean(totals.mgo, totals.sampled),
+    sio2: mean(totals.sio2, totals.sampled),
+  }
+}
+
+spec fn is_nearest(content: Content, amount: Int, length: Int) -> Bool {
+  -length < 2 * (content.units * length - amount) <= length
+}
+
+// Whether this is the right composite for the part of a hole from `start` to `end`.
+pub spec fn Composite.is_right(
+  self,
+  hole: Hole,
+  start: Metres,
+  end: Metres,
+  min_sampled: Int,
+) -> Bool {
+  sampled = true_total(hole.samples, start, end, :sampled)
+  crossing = end.units - start.units
+
+  @crossing.units == crossing
+    and @drilled.units == max(min(end.units, hole.depth.units) - max(start.units, 0), 0)
+    and @sampled.units == sampled
+    and @lost.units == true_total(hole.samples, start, end, :lost)
+    and (@average is not none) == (sampled > 0 and 100 * sampled >= min_sampled * crossing)
+    and if @average is some(average) {
+      is_nearest(average.cao, true_total(hole.samples, start, end, :cao), sampled)
+        and is_nearest(average.mgo, true_total(hole.samples, start, end, :mgo), sampled)
+        and is_nearest(average.sio2, true_total(hole.samples, start, end, :sio2), sampled)
+    }
+}
+
+fn from_tally(
+  totals: Tally,
+  hole: Hole,
+  start: Metres,
+  end: Metres,
+  min_sampled: MinSampled,
+) -> Composite {
+  proved require every total: Total {
+    totals.total(total) == true_total(hole.samples, start, end, total)
+  }
+
+  claim result.is_right(hole, start, end, min_sampled)
+
+  crossing = end - start
+  Composite {
+    crossing,
+    drilled: max(min(end, hole.depth) - max(start, 0), 0),
+    sampled: totals.sampled,
+    lost: totals.lost,
+    average: if is_enough(totals.sampled, crossing, min_sampled) {
+      average_of(totals)
+    } else {
+      none
+    },
+  }
+}
+
+// Returns the hole's composite for each bench.
+pub fn by_bench(hole: Hole, benches: Benches, min_sampled: MinSampled) -> List<Composite> {
+  spec levels = slant.boundaries(hole.collar, hole.dip, benches)
+  claim result.size == benches.size
+  claim every i, composite in result {
+    composite.is_right(hole, levels[i], levels[i + 1], min_sampled)
+  }
+
+  boundaries = slant.boundaries(hole.collar, hole.dip, benches)
+  var composites = List<Composite>()
+  for i, totals in tally.by_bench(hole.samples, boundaries) {
+    composites.push(from_tally(totals, hole, boundaries[i], boundaries[i + 1], min_sampled))
+  }
+
+  composites
+}

@@ -1,0 +1,60 @@
+import ./fixtures { hole_of, limestone, sample, shale, two_benches }
+
+fn upper(hole: Hole, min_sampled: MinSampled = 75) -> Composite {
+  by_bench(hole, two_benches, min_sampled)[0]
+}
+
+test "a sample weighs as much as its length within the bench" {
+  hole = hole_of([sample(0, 1, shale), sample(1, 15, limestone)])
+  expect upper(hole).average == Assay { cao: 50.6, mgo: 1.2, sio2: 5.4 }
+}
+
+test "a slanted hole has more of its length in each bench" {
+  hole = hole_of([sample(0, 15, limestone), sample(15, 40, shale)], dip: 30, depth: 40)
+  expect by_bench(hole, two_benches, 75).map(composite => composite.average)
+    == [Assay { cao: 45.5, mgo: 1.5, sio2: 12 }, shale]
+}
+
+test "lost core and gaps don't dilute the average" {
+  composite =
+    upper(hole_of([sample(0, 4, limestone), sample(4, 5.5, none), sample(6, 10, limestone)]))
+  expect composite
+    == Composite { crossing: 10, drilled: 10, sampled: 8, lost: 1.5, average: limestone }
+  expect composite.unlogged() == 0.5
+}
+
+test "a zero that was measured does count" {
+  hole = hole_of([sample(0, 5, limestone), sample(5, 10, Assay { ..limestone, mgo: 0 })])
+  expect upper(hole).average == Assay { ..limestone, mgo: 0.5 }
+}
+
+test "a millimetre too little leaves a bench ungraded" {
+  expect upper(hole_of([sample(0, 7.5, limestone)])).average == limestone
+  expect upper(hole_of([sample(0, 7.499, limestone)])).average is none
+}
+
+test "a hole that stops or starts partway is judged against the whole bench" {
+  short = upper(hole_of([sample(0, 2, limestone)], depth: 2))
+  expect short.average is none and short.undrilled() == 8
+
+  low = upper(Hole { ..hole_of([sample(0, 20, limestone)]), collar: 91 })
+  expect low.average is none and low.undrilled() == 9
+}
+
+test "a bench with no samples has no average, however little is asked" {
+  expect upper(hole_of([]), min_sampled: 1).average is none
+  expect upper(hole_of([sample(0, 20, none)]), min_sampled: 1).average is none
+}
+
+test "half of a hundredth rounds up" {
+  hole = hole_of([sample(0, 5, limestone), sample(5, 10, Assay { cao: 54.01, mgo: 1.01, sio2: 1 })])
+  expect upper(hole).average == Assay { cao: 54.01, mgo: 1.01, sio2: 1 }
+}
+
+test "the longest sample of the purest stone doesn't overflow" {
+  pure = Assay { cao: 100, mgo: 100, sio2: 100 }
+  deep: Benches = [survey.Bench { name: "deep", crest: 100, floor: -99_900 }]
+  hole = hole_of([sample(0, 100_000, pure)], depth: 100_000)
+  expect by_bench(hole, deep, 100)[0].average == pure
+  expect by_bench(Hole { ..hole, dip: 0.01 }, deep, 100)[0].average is none
+}
