@@ -1,6 +1,7 @@
 // Averages a hole's samples within each bench, which geologists call a composite.
+import ./cutting { overlap }
 import ./slant
-import ./survey { Assay, Benches, Content, Hole, Metres, Percent }
+import ./survey { Assay, Benches, Content, Hole, Metres, Percent, Sample }
 import ./tally { Tally, Total, true_total }
 
 // The share of a bench that has to be sampled for it to be graded, in percent.
@@ -106,4 +107,91 @@ pub fn by_bench(hole: Hole, benches: Benches, min_sampled: MinSampled) -> List<C
   }
 
   composites
+}
+
+// A bench never shows more core than was drilled in it, nor more drilling than it has room for.
+pub proof fn no_length_counts_twice(
+  composite: Composite,
+  hole: Hole,
+  start: Metres,
+  end: Metres,
+  min_sampled: MinSampled,
+) {
+  require start <= end and composite.is_right(hole, start, end, min_sampled)
+
+  claim composite.sampled.units + composite.lost.units <= composite.drilled.units
+  claim composite.drilled <= composite.crossing
+
+  samples_fit(hole.samples, hole.depth, start, end)
+}
+
+proof fn samples_fit(samples: [Sample], depth: Metres, start: Metres, end: Metres) {
+  require every i in 1..samples.size { samples[i - 1].to <= samples[i].from }
+  require if samples.last() is some(last) { last.to <= depth }
+
+  claim true_total(samples, start, end, :sampled) + true_total(samples, start, end, :lost)
+    <= max(min(end.units, depth.units) - max(start.units, 0), 0)
+
+  if samples.last() is some(last) {
+    samples_fit(samples[..samples.size - 1], last.from, start, end)
+  }
+}
+
+spec fn is_between(assay: Assay, low: Assay, high: Assay) -> Bool {
+  low.cao <= assay.cao <= high.cao
+    and low.mgo <= assay.mgo <= high.mgo
+    and low.sio2 <= assay.sio2 <= high.sio2
+}
+
+// However much core is missing, no oxide averages less or more than was measured in that bench.
+pub proof fn average_is_within_what_was_measured(
+  composite: Composite,
+  hole: Hole,
+  start: Metres,
+  end: Metres,
+  min_sampled: MinSampled,
+  low: Assay,
+  high: Assay,
+) {
+  require composite.is_right(hole, start, end, min_sampled)
+  require is_measured_between(hole.samples, start, end, low, high)
+
+  claim if composite.average is some(average) { is_between(average, low, high) }
+
+  totals_are_between(hole.samples, start, end, low, high)
+}
+
+spec fn is_measured_between(
+  samples: [Sample],
+  start: Metres,
+  end: Metres,
+  low: Assay,
+  high: Assay,
+) -> Bool {
+  every sample in samples {
+    if overlap(sample, start, end) > 0 and sample.assay is some(assay) {
+      is_between(assay, low, high)
+    }
+  }
+}
+
+proof fn totals_are_between(
+  samples: [Sample],
+  start: Metres,
+  end: Metres,
+  low: Assay,
+  high: Assay,
+) {
+  require is_measured_between(samples, start, end, low, high)
+
+  spec length = true_total(samples, start, end, :sampled)
+  claim low.cao.units * length <= true_total(samples, start, end, :cao) <= high.cao.units * length
+  claim low.mgo.units * length <= true_total(samples, start, end, :mgo) <= high.mgo.units * length
+  claim low.sio2.units * length
+    <= true_total(samples, start, end, :sio2)
+    <= high.sio2.units * length
+
+  if samples.size > 0 {
+    totals_are_between(samples[..samples.size - 1], start, end, low, high)
+  }
 }
