@@ -1,0 +1,139 @@
+// Reads the benches, holes and samples from CSV. A mistake refuses the whole file, since a row that
+// was skipped could change a grade.
+import csv
+import ./survey { Assay, Bench, Benches, Content, Depth, Dip, Elevation, Hole, Sample }
+
+pub data Invalid { message: Text }
+
+type Name = Text where not it.is_empty(), "can't be empty"
+
+data BenchRow { bench: Name, crest: Elevation, floor: Elevation }
+data HoleRow { hole: Name, collar: Elevation, dip: Dip, depth: Depth }
+data SampleRow { hole: Name, from: Depth, to: Depth, cao: Content?, mgo: Content?, sio2: Content? }
+
+BenchRow is csv.Csv
+HoleRow is csv.Csv
+SampleRow is csv.Csv
+
+data Numbered<T> { line: Int, value: T }
+
+fn invalid(line: Int, problem: Str) -> Invalid { Invalid { message: "line {line}: {problem}" } }
+
+// Headings may be in any case and order, and other columns and blank rows are ignored.
+fn rows_of<T: csv.Csv + Owned>(text: Str) -> List<Numbered<T>> {
+  var rows = List<Numbered<T>>()
+  {
+    var reader = csv.named_reader(text, ',')
+    reader.rename_columns(name => name.trim().lower_ascii())
+    for column in csv.column_names<T>() {
+      if not reader.names.has(column) {
+        fail Invalid { message: "there's no column named {column}" }
+      }
+    }
+
+    while reader.next() {
+      if reader.row.all(cell => cell.is_blank()) { continue }
+      value = reader.decode<T>(csv.RecordOptions { trim_cells: true })
+      rows.push(Numbered { line: reader.line, value })
+    }
+  } catch e {
+    fail match e {
+      Invalid(problem) => problem
+      csv.ParseError(problem) => invalid(problem.line, "{problem.kind.message()}")
+      csv.RecordError(problem) => invalid(problem.line, "{problem.column}: {problem.message}")
+    }
+  }
+
+  rows
+}
+
+// The rows may come in any order.
+pub fn read_benches(text: Str) -> Benches {
+  var benches = List<Bench>(), names = Set<Text>()
+  for Numbered { line, value: row } in rows_of<BenchRow>(text).sorted_by(row => -row.value.crest) {
+    if row.floor >= row.crest { fail invalid(line, "the floor must be below the crest") }
+    if names.has(row.bench) { fail invalid(line, "bench {row.bench} is listed twice") }
+    if benches.last() is some(above) and above.floor != row.crest {
+      fail invalid(
+        line,
+        "the crest must be {above.floor}, which is the floor of bench {above.name}",
+      )
+    }
+
+    names.add(row.bench)
+    benches.push(Bench { name: row.bench, crest: row.crest, floor: row.floor })
+  }
+
+  if benches.is_empty() { fail Invalid { message: "there are no benches" } }
+  benches
+}
+
+// Returns the holes in the file's order, with no samples yet.
+pub fn read_holes(text: Str) -> List<Hole> {
+  var holes = List<Hole>(), names = Set<Text>()
+  for Numbered { line, value: row } in rows_of<HoleRow>(text) {
+    if names.has(row.hole) { fail invalid(line, "hole {row.hole} is listed twice") }
+    names.add(row.hole)
+    holes.push(Hole {
+      name: row.hole,
+      collar: row.collar,
+      dip: row.dip,
+      depth: row.depth,
+      samples: [],
+    })
+  }
+
+  holes
+}
+
+// Returns the holes with their samples. The rows may come in any order.
+pub fn read_samples(text: Str, holes: [Hole]) -> List<Hole> {
+  positions = Map.of_pairs(List.filled_by(holes.size, i => (holes[i].name, i)))
+  var by_hole = List.filled(holes.size, List<Numbered<Sample>>())
+  for Numbered { line, value: row } in rows_of<SampleRow>(text) {
+    at = positions.get(row.hole) else fail invalid(line, "hole {row.hole} isn't among the holes")
+    if row.to <= row.from { fail invalid(line, "to must be greater than from") }
+    if row.to > holes[at].depth {
+      fail invalid(line, "the sample goes past the end of hole {row.hole}, at {holes[at].depth}")
+    }
+
+    sample = Sample { from: row.from, to: row.to, assay: assay_of(row, line) }
+    by_hole[at].push(Numbered { line, value: sample })
+  }
+
+  List.filled_by(holes.size, i => Hole { ..holes[i], samples: in_order(by_hole[i]) })
+}
+
+fn assay_of(row: SampleRow, line: Int) -> Assay? {
+  // An empty cell is never read as a number, and no analysis is all zeros.
+  claim if succeeds and result is some(assay) {
+    row.cao == assay.cao
+      and row.mgo == assay.mgo
+      and row.sio2 == assay.sio2
+      and (assay.cao > 0 or assay.mgo > 0 or assay.sio2 > 0)
+  }
+
+  match (row.cao, row.mgo, row.sio2) {
+    (none, none, none) => none
+    (some(cao), some(mgo), some(sio2)) => {
+      // No stone analyses as nothing at all, so this is lost core that someone typed as zeros.
+      if cao == 0 and mgo == 0 and sio2 == 0 {
+        fail invalid(line, "every oxide is 0; if the core was lost, leave them empty")
+      }
+
+      Assay { cao, mgo, sio2 }
+    }
+    else => fail invalid(line, "give all three oxides, or none if the core was lost")
+  }
+}
+
+fn in_order(samples: [Numbered<Sample>]) -> survey.Samples {
+  sorted = samples.sorted_by(sample => sample.value.from)
+  for i in 1..sorted.size {
+    if sorted[i].value.from < sorted[i - 1].value.to {
+      fail invalid(sorted[i].line, "the sample overlaps the one on line {sorted[i - 1].line}")
+    }
+  }
+
+  sorted.map(sample => sample.value)
+}

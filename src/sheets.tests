@@ -1,0 +1,71 @@
+import ./fixtures { hole_of, limestone, sample, two_benches }
+
+fn benches_from(rows: Str) -> Benches { read_benches("bench,crest,floor\n{rows}") }
+fn holes_from(rows: Str) -> List<Hole> { read_holes("hole,collar,dip,depth\n{rows}") }
+
+fn samples_from(rows: Str) -> List<Sample> {
+  read_samples("hole,from,to,cao,mgo,sio2\n{rows}", [hole_of([])])[0].samples
+}
+
+fn refusal<T>(read: fn() -> T fails Invalid) -> Text {
+  _ = read() catch e { return e.message }
+  "accepted"
+}
+
+test "benches are put in order from the top" {
+  expect benches_from("lower,90,80\nupper,100,90") == two_benches
+}
+
+test "a spreadsheet's headings, spaces, extra columns and blank rows are accepted" {
+  text = "\u{feff}Dip, Hole ,Azimuth,COLLAR,Depth\r\n90, H1 ,270, 100.0,20\r\n,,,,\r\n"
+  expect read_holes(text) == [hole_of([])]
+}
+
+test "samples are put in order, and empty cells are lost core" {
+  expect samples_from("H1,5,20,54,1,1\nH1,0,5,, ,")
+    == [sample(0, 5, none), sample(5, 20, limestone)]
+}
+
+test "each sample goes to its own hole" {
+  holes = holes_from("A,100,90,9\nB,100,90,9\nC,100,90,9")
+  filled = read_samples("hole,from,to,cao,mgo,sio2\nC,0,2,,,\nA,0,1,,,\nC,2,3,,,", holes)
+  expect filled.map(hole => hole.samples.size) == [1, 0, 2]
+}
+
+test "mistakes in the benches are refused" {
+  (rows, message) = each(
+    ("", "there are no benches"),
+    ("a,90,90", "line 2: the floor must be below the crest"),
+    ("a,100,90\na,90,80", "line 3: bench a is listed twice"),
+    ("a,100,90\nb,89,80", "line 3: the crest must be 90.000, which is the floor of bench a"),
+    ("a,100,90\nb,91,80", "line 3: the crest must be 90.000, which is the floor of bench a"),
+    (",100,90", "line 2: bench: can't be empty"),
+    ("a,100001,90", "line 2: crest: must be from -100000 to 100000"),
+  )
+  expect refusal(() => benches_from(rows)) == message
+}
+
+test "mistakes in the holes are refused" {
+  bad_dip = "line 2: dip: must be the degrees below horizontal, above 0 and at most 90"
+  expect refusal(() => holes_from("H1,100,{each(-60, 0, 91)},20")) == bad_dip
+  expect refusal(() => holes_from("H1,100,90,20\nH1,99,90,20")) == "line 3: hole H1 is listed twice"
+  expect refusal(() => read_holes("hole,collar,depth")) == "there's no column named dip"
+  expect refusal(() => read_holes("")) == "there's no column named hole"
+}
+
+test "mistakes in the samples are refused" {
+  (rows, message) = each(
+    ("H2,0,1,,,", "line 2: hole H2 isn't among the holes"),
+    ("H1,1,1,,,", "line 2: to must be greater than from"),
+    ("H1,-1,1,,,", "line 2: from: must be from 0 to 100000"),
+    ("H1,0,20.001,,,", "line 2: the sample goes past the end of hole H1, at 20.000"),
+    ("H1,1.999,3,,,\nH1,0,2,54,1,1", "line 2: the sample overlaps the one on line 3"),
+    ("H1,0,1,54,,1", "line 2: give all three oxides, or none if the core was lost"),
+    ("H1,0,1,0,0,0", "line 2: every oxide is 0; if the core was lost, leave them empty"),
+    ("H1,0,1,-99,-99,-99", "line 2: cao: must be from 0 to 100"),
+    ("H1,0,1,n/a,1,1", "line 2: cao: must be a number with at most 2 decimal places"),
+    ("H1,0,1.0005,54,1,1", "line 2: to: must be a number with at most 3 decimal places"),
+    ("H1,0,1,54,1", "line 2: a row has a different number of cells than the header"),
+  )
+  expect refusal(() => samples_from(rows)) == message
+}
