@@ -21,6 +21,9 @@ pub fn Composite.unlogged(self) -> Metres { @drilled - @sampled - @lost }
 
 pub fn Composite.undrilled(self) -> Metres { @crossing - @drilled }
 
+// This rounds down, so that a bench that falls just short never seems to have enough.
+pub fn Composite.percent_sampled(self) -> Int { @sampled.units * 100 / @crossing.units }
+
 fn is_enough(sampled: Metres, crossing: Metres, min_sampled: MinSampled) -> Bool {
   sampled > 0 and sampled * 100 >= crossing * min_sampled
 }

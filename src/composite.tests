@@ -30,7 +30,9 @@ test "a zero that was measured does count" {
 
 test "a millimetre too little leaves a bench ungraded" {
   expect upper(hole_of([sample(0, 7.5, limestone)])).average == limestone
-  expect upper(hole_of([sample(0, 7.499, limestone)])).average is none
+
+  short = upper(hole_of([sample(0, 7.499, limestone)]))
+  expect short.average is none and short.percent_sampled() == 74
 }
 
 test "a hole that stops or starts partway is judged against the whole bench" {

@@ -1,0 +1,113 @@
+// These run the real main, and the real Python module, on a simulated machine.
+import server/scenarios { CommandResult, run_command, write_file }
+import ./legacy { Grade, Legacy }
+import ./survey { Assay, Bench, Elevation, Sample }
+
+const benches_csv: Str = embed "../example/benches.csv"
+const holes_csv: Str = embed "../example/holes.csv"
+const samples_csv: Str = embed "../example/samples.csv"
+
+fn with_example(scene: fn()) {
+  files = [("benches", benches_csv), ("holes", holes_csv), ("samples", samples_csv)]
+  scenarios.run(main, autostart: false, files: files.map(x => (x.0, x.1.bytes)), scene)
+}
+
+fn refused(message: Str) -> CommandResult {
+  CommandResult { exit_code: 1, stderr: "benches: {message}\n" }
+}
+
+test "the example's report" with scenarios {
+  expected = """
+    Compared 6 blocks. A block needs 75% of its length sampled to be graded.
+
+    Saleable to waste: 1
+    Hole  Bench   Old grade    CaO   MgO  SiO2  New grade    CaO   MgO   SiO2  Sampled
+    DH1   Middle  aggregate  48.23  1.20  9.55  waste      37.89  2.22  24.52     100%
+
+    Waste to saleable: 1
+    Hole  Bench  Old grade    CaO   MgO  SiO2  New grade    CaO   MgO  SiO2  Sampled
+    DH1   Top    waste      36.00  0.43  0.83  lime       53.98  0.66  1.27      90%
+
+    Moved to another grade: 2
+    Hole  Bench   Old grade    CaO   MgO  SiO2  New grade    CaO   MgO  SiO2  Sampled
+    DH1   Bottom  cement     50.10  1.90  5.20  aggregate  48.19  2.00  8.13     100%
+    DH2   Middle  cement     50.65  1.55  6.00  lime       53.89  0.78  1.60     100%
+
+    Now ungraded: 1
+    Hole  Bench   Old grade    CaO   MgO  SiO2  New grade  CaO  MgO  SiO2  Sampled
+    DH2   Bottom  lime       54.90  0.40  0.60  ungraded                       27%
+
+    Newly graded: 0
+
+    Ungraded both ways: 0
+
+    Unchanged: 1
+
+    """
+  with_example(() => {
+    expect run_command("benches holes samples") == CommandResult { stdout: expected }
+  })
+}
+
+test "--min-sampled decides which blocks are graded" with scenarios {
+  with_example(() => {
+    expect run_command("benches holes samples --min-sampled 27").stdout.contains("Now ungraded: 0")
+    expect run_command("benches holes samples --min-sampled 28").stdout.contains("Now ungraded: 1")
+    expect run_command("benches holes samples --min-sampled 91").stdout.contains("Now ungraded: 2")
+    expect run_command("benches holes samples --min-sampled {each(0, 101)}").exit_code == 2
+  })
+}
+
+test "holes with no samples are listed as ungraded" with scenarios {
+  with_example(() => {
+    write_file("samples", "hole,from,to,cao,mgo,sio2\n")
+    expect run_command("benches holes samples").stdout.contains("Ungraded both ways: 6")
+  })
+}
+
+test "a mistake names its file, and nothing is reported" with scenarios {
+  with_example(() => {
+    expect run_command("benches holes nothing") == refused("nothing: no such file or folder")
+    expect run_command("holes benches samples") == refused("holes: there's no column named bench")
+
+    write_file("samples", samples_csv + "DH1,3,5,50,1,1\n")
+    expect run_command("benches holes samples")
+      == refused("samples: line 15: the sample overlaps the one on line 2")
+  })
+}
+
+shared type BrokenLegacy {}
+
+BrokenLegacy is Legacy {
+  fn grade(self, _assay: Assay) -> Grade fails glue.LibraryError {
+    fail glue.LibraryError { message: "KeyError: 'cao'" }
+  }
+
+  fn averages(self, _collar: Elevation, _samples: [Sample], benches: [Bench]) -> List<Assay?> {
+    List.filled(benches.size, none)
+  }
+}
+
+test "an error in the Python module is reported, and gives no grades"
+    with scenarios, Legacy = BrokenLegacy {} {
+  with_example(() => {
+    expect run_command("benches holes samples")
+      == refused("the Python module failed: KeyError: 'cao'")
+  })
+}
+
+test "damaged samples are reported on or refused, and never panic" (position: u16, new_byte: u8?)
+    with scenarios {
+  var damaged = copy samples_csv.bytes
+  at = Int(position) % damaged.size
+  if new_byte is some(byte) { damaged[at] = byte } else { damaged.truncate(at) }
+  with_example(() => {
+    write_file("samples", damaged)
+    ran = run_command("benches holes samples")
+    expect if ran.exit_code == 0 {
+      ran.stdout.starts_with("Compared")
+    } else {
+      ran.exit_code == 1 and ran.stdout == "" and ran.stderr.starts_with("benches: samples: ")
+    }
+  })
+}
