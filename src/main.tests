@@ -1,4 +1,5 @@
 // These run the real main, and the real Python module, on a simulated machine.
+import glue
 import server/scenarios { CommandResult, run_command, write_file }
 import ./legacy { Grade, Legacy }
 import ./survey { Assay, Bench, Elevation, Sample }
@@ -109,5 +110,46 @@ test "damaged samples are reported on or refused, and never panic" (position: u1
     } else {
       ran.exit_code == 1 and ran.stdout == "" and ran.stderr.starts_with("benches: samples: ")
     }
+  })
+}
+
+test "--list blocks accounts for every block's whole length" with scenarios {
+  expected = """
+    hole,bench,change,old_grade,old_cao,old_mgo,old_sio2,new_grade,new_cao,new_mgo,new_sio2,length,sampled,lost,unlogged,undrilled
+    A,Top,waste_to_saleable,waste,27.00,0.50,0.50,lime,54.00,1.00,1.00,10.000,8.000,1.500,0.500,0.000
+    A,Middle,never_graded,ungraded,,,,ungraded,,,,10.000,0.000,0.000,2.000,8.000
+
+    """
+  with_example(() => {
+    write_file("holes", "hole,collar,dip,depth\nA,120,90,12\n")
+    write_file("samples", "hole,from,to,cao,mgo,sio2\nA,0,8,54,1,1\nA,8,9.5,,,\n")
+    expect run_command("benches holes samples --list blocks") == CommandResult { stdout: expected }
+  })
+}
+
+test "--list pieces shows every piece, even lost core and stone outside the benches"
+    with scenarios {
+  expected = """
+    hole,bench,sample_from,sample_to,from,to,length,cao,mgo,sio2
+    A,,0.000,25.000,0.000,2.000,2.000,54.00,0.00,1.00
+    A,Top,0.000,25.000,2.000,22.000,20.000,54.00,0.00,1.00
+    A,Middle,0.000,25.000,22.000,25.000,3.000,54.00,0.00,1.00
+    A,Bottom,60.000,63.000,60.000,62.000,2.000,,,
+    A,,60.000,63.000,62.000,63.000,1.000,,,
+
+    """
+  with_example(() => {
+    write_file("holes", "hole,collar,dip,depth\nA,121,30,63\n")
+    write_file("samples", "hole,from,to,cao,mgo,sio2\nA,0,25,54,0,1\nA,60,63,,,\n")
+    expect run_command("benches holes samples --list pieces") == CommandResult { stdout: expected }
+  })
+}
+
+test "a listed name can't run as a formula in a spreadsheet" with scenarios {
+  with_example(() => {
+    write_file("holes", "hole,collar,dip,depth\n=A,120,90,1\n")
+    write_file("samples", "hole,from,to,cao,mgo,sio2\n=A,0,1,54,1,1\n")
+    listing = run_command("benches holes samples --list {each("blocks", "pieces")}").stdout
+    expect listing.lines()[1].starts_with(`"'=A","Top",`)
   })
 }

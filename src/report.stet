@@ -2,6 +2,7 @@
 import unicode { Align }
 import ./blocks { Block, Change, Graded }
 import ./composite { MinSampled }
+import ./survey { Assay }
 
 table heading(change: Change) -> Str {
   :saleable_to_waste => "Saleable to waste"
@@ -13,10 +14,15 @@ table heading(change: Change) -> Str {
   :unchanged         => "Unchanged"
 }
 
-// Returns the grade and the three oxides. An ungraded block shows no numbers.
+// What wasn't measured is left empty, and never shown as 0.
+pub fn oxide_cells(assay: Assay?) -> List<Text> {
+  Assay { cao, mgo, sio2 } = assay else return ["", "", ""]
+  [cao.text(), mgo.text(), sio2.text()]
+}
+
 pub fn grade_cells(graded: Graded?) -> List<Text> {
-  Graded { average, grade } = graded else return ["ungraded", "", "", ""]
-  [grade.name, "{average.cao}", "{average.mgo}", "{average.sio2}"]
+  name: Text = graded?.grade.name else "ungraded"
+  [name] + oxide_cells(graded?.average)
 }
 
 fn row(block: Block) -> List<Text> {

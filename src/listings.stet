@@ -1,0 +1,54 @@
+// Writes every block, or every piece of every sample, as CSV for a spreadsheet.
+import csv
+import ./blocks { Block }
+import ./cutting
+import ./report
+import ./slant
+import ./survey { Assay, Benches, Hole }
+
+// Both listings begin with a hole and a bench, whose names a spreadsheet mustn't take for numbers.
+fn sheet_with(headings: Str) -> csv.Writer {
+  var sheet = csv.Writer.for_people(',', [:words, :words], line_ending: :lf)
+  sheet.write_row(headings.split(',').map(heading => Text(heading)))
+  sheet
+}
+
+pub fn of_blocks(all: [Block]) -> Text {
+  var sheet = sheet_with(
+    "hole,bench,change,old_grade,old_cao,old_mgo,old_sio2,new_grade,new_cao,new_mgo,new_sio2,"
+      + "length,sampled,lost,unlogged,undrilled"
+  )
+  for block in all {
+    core = block.composite
+    lengths = [core.crossing, core.sampled, core.lost, core.unlogged(), core.undrilled()]
+    sheet.write_row(
+      [block.hole, block.bench, block.change().name]
+        + report.grade_cells(block.by_midpoint)
+        + report.grade_cells(block.by_length)
+        + lengths.map(length => length.text())
+    )
+  }
+
+  sheet.take_text()
+}
+
+// A piece that's above or below all the benches is listed too, with no bench.
+pub fn of_pieces(holes: [Hole], benches: Benches) -> Text {
+  var sheet = sheet_with("hole,bench,sample_from,sample_to,from,to,length,cao,mgo,sio2")
+  for hole in holes {
+    boundaries = slant.boundaries(hole.collar, hole.dip, benches)
+    for sample in hole.samples {
+      for piece in cutting.cut(sample, boundaries) {
+        bench: Text = if piece.bench(benches.size) is some(at) { benches[at].name } else { "" }
+        lengths = [sample.from, sample.to, piece.from, piece.to, piece.length()]
+        sheet.write_row(
+          [hole.name, bench]
+            + lengths.map(length => length.text())
+            + report.oxide_cells(sample.assay)
+        )
+      }
+    }
+  }
+
+  sheet.take_text()
+}
