@@ -21,3 +21,22 @@
 5. A bench with too little sampled length is left ungraded, however good its few samples look.
 6. Both averages are graded by the old grading function, and every block that moves between
    saleable and waste is listed.
+
+## Other rules
+- A hole is straight. A dip of 0 or less is refused, even where a survey means -60 as downward.
+- Benches must meet, with no gap or overlap. Samples above or below them all count in no block.
+- A block is shown if its hole enters the bench, or if the old average put a midpoint there. The old
+  average takes every hole as vertical, so a slanted one may lose a grade for a bench it never reached.
+- A block that's ungraded either way isn't counted as moving between saleable and waste. It's listed
+  under its own heading.
+- The new average is rounded to 0.01%, halves up, before it's graded, so what's shown is what's
+  graded. The sampled percentage is shown rounded down.
+- A sample has all three oxides or none. One whose oxides are all 0 is refused, as it's likely to be
+  lost core. A 0 in just one or two is a measurement.
+- Core that was partly recovered needs two rows, one for the part that was lost.
+- Overlapping samples, a sample past the end of its hole, an unknown hole, a repeated name and a
+  number with too many decimal places are refused. One mistake refuses the whole run.
+- Depths and elevations must be within 100 km.
+- Rows may come in any order, and headings in any order and case. Other columns and blank rows are
+  ignored. The names of holes are matched exactly, apart from spaces around them.
+- In a listing, a name that a spreadsheet would run or take for a number gets a ' before it.
