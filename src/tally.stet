@@ -66,7 +66,6 @@ pub fn by_bench(samples: [Sample], boundaries: [Metres]) -> List<Tally> {
 
   var tallies = List.filled(boundaries.size - 1, Tally {})
   for at, sample in samples {
-    invariant tallies.size == boundaries.size - 1
     invariant every i, tally in tallies {
       every total: Total {
         tally.total(total) == true_total(samples[..at], boundaries[i], boundaries[i + 1], total)
