@@ -60,11 +60,12 @@ fn graded(average: Assay?) -> Graded? {
 
 // Returns a block for each bench that the hole enters, or that the old average thought it did.
 pub fn of_hole(hole: Hole, benches: Benches, min_sampled: MinSampled) -> List<Block> {
-  // What's graded by length is a composite's average, so one that has none gets no grade.
+  // What's graded by length is that bench's own average, so a bench that has none gets no grade.
   spec all = composite.by_bench(hole, benches, min_sampled)
   claim if succeeds {
     every block in result {
-      all.has(block.composite) and block.by_length?.average == block.composite.average
+      block.by_length?.average == block.composite.average
+        and any i, bench in benches { block.bench == bench.name and block.composite == all[i] }
     }
   }
 
