@@ -104,7 +104,21 @@ pub fn read_samples(text: Str, holes: [Hole]) -> List<Hole> {
   List.filled_by(holes.size, i => Hole { ..holes[i], samples: in_order(by_hole[i]) })
 }
 
+spec fn SampleRow.is_lost(self) -> Bool { @cao is none and @mgo is none and @sio2 is none }
+
+// A 0 in just one or two of the oxides is a measurement.
+spec fn SampleRow.is_measured(self) -> Bool {
+  @cao is some(cao)
+    and @mgo is some(mgo)
+    and @sio2 is some(sio2)
+    and cao.units + mgo.units + sio2.units > 0
+}
+
 fn assay_of(row: SampleRow, line: Int) -> Assay? {
+  // Lost core and measurements are always accepted, and neither is taken for the other.
+  claim succeeds == (row.is_lost() or row.is_measured())
+  claim if succeeds { (result is none) == row.is_lost() }
+
   // An empty cell is never read as a number, and no analysis is all zeros.
   claim if succeeds and result is some(assay) {
     row.cao == assay.cao

@@ -26,6 +26,22 @@ test "samples are put in order, and empty cells are lost core" {
     == [sample(0, 5, none), sample(5, 20, limestone)]
 }
 
+test "a 0 in one or two oxides is a measurement" {
+  assay = Assay { cao: each(0, 0.01), mgo: each(0, 0.01), sio2: each(0, 0.01) }
+  row = "H1,0,1,{assay.cao},{assay.mgo},{assay.sio2}"
+  if assay == (Assay { cao: 0, mgo: 0, sio2: 0 }) {
+    expect refusal(() => samples_from(row)).starts_with("line 2: every oxide is 0")
+  } else {
+    expect samples_from(row) == [sample(0, 1, assay)]
+  }
+}
+
+test "an empty oxide beside a measured one is neither 0 nor lost core" {
+  oxides = each("54,,", ",1,", ",,1", "54,1,", "54,,1", ",1,1", "0,,")
+  expect refusal(() => samples_from("H1,0,1,{oxides}"))
+    == "line 2: give all three oxides, or none if the core was lost"
+}
+
 test "each sample goes to its own hole" {
   holes = holes_from("A,100,90,9\nB,100,90,9\nC,100,90,9")
   filled = read_samples("hole,from,to,cao,mgo,sio2\nC,0,2,,,\nA,0,1,,,\nC,2,3,,,", holes)
