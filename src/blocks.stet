@@ -58,6 +58,18 @@ fn graded(average: Assay?) -> Graded? {
   Graded { average: assay, grade: Legacy.grade(assay) }
 }
 
+// Whether the old grading function gave this grade to this average.
+pub spec fn is_graded_by_legacy(stone: Graded?) -> Bool {
+  if stone is some(found) { Legacy.grade(found.average) returned found.grade }
+}
+
+// The positions of the benches that should have a block, among the first `count`.
+spec fn shown(composites: [Composite], old_averages: [Assay?], count: Int) -> [Int] {
+  require count <= composites.size and count <= old_averages.size
+
+  range_list(0, count).filter(i => composites[i].drilled > 0 or old_averages[i] is not none)
+}
+
 // Returns a block for each bench that the hole enters, or that the old average thought it did.
 pub fn of_hole(hole: Hole, benches: Benches, min_sampled: MinSampled) -> List<Block> {
   // What's graded by length is that bench's own average, so a bench that has none gets no grade.
@@ -69,9 +81,45 @@ pub fn of_hole(hole: Hole, benches: Benches, min_sampled: MinSampled) -> List<Bl
     }
   }
 
+  // No block is left out or given twice, and each has its own bench's old and new averages.
+  claim if succeeds {
+    any Legacy.averages(collar, samples, levels) returned by_midpoint {
+      positions = shown(all, by_midpoint, benches.size)
+      collar == hole.collar
+        and samples == hole.samples
+        and levels == benches
+        and result.size == positions.size
+        and every at, i in positions {
+          result[at].hole == hole.name
+            and result[at].bench == benches[i].name
+            and result[at].composite == all[i]
+            and result[at].by_midpoint?.average == by_midpoint[i]
+        }
+    }
+  }
+
+  claim if succeeds {
+    every block in result {
+      is_graded_by_legacy(block.by_midpoint) and is_graded_by_legacy(block.by_length)
+    }
+  }
+
+  // An error in the older module is never passed over, and nothing else makes this fail.
+  claim fails == (Legacy.averages failed _ or Legacy.grade failed _)
+
   old_averages = Legacy.averages(hole.collar, hole.samples, benches)
   var blocks = List<Block>()
   for i, weighted in composite.by_bench(hole, benches, min_sampled) {
+    spec positions = shown(all, old_averages, i)
+
+    invariant blocks.size == positions.size
+    invariant every at, bench in positions {
+      blocks[at].hole == hole.name
+        and blocks[at].bench == benches[bench].name
+        and blocks[at].composite == all[bench]
+        and blocks[at].by_midpoint?.average == old_averages[bench]
+    }
+
     if weighted.drilled == 0 and old_averages[i] is none { continue }
     blocks.push(Block {
       hole: hole.name,

@@ -38,6 +38,18 @@ test "a bench that a slanted hole never reached loses its grade" {
   expect changes(hole) == [:unchanged, :now_ungraded]
 }
 
+fn benches_shown(hole: Hole) -> List<Text> {
+  of_hole(hole, two_benches, 75).map(block => block.bench)
+}
+
+test "a millimetre of hole makes a block, and touching a bench doesn't" {
+  expect benches_shown(hole_of([], depth: 0)).is_empty()
+  expect benches_shown(hole_of([], depth: 10)) == ["upper"]
+  expect benches_shown(hole_of([], depth: 10.001)) == ["upper", "lower"]
+  expect benches_shown(Hole { ..hole_of([]), collar: 90 }) == ["lower"]
+  expect benches_shown(Hole { ..hole_of([]), collar: 90.001 }) == ["upper", "lower"]
+}
+
 type Centimetres = Int where 1 <= it <= 600
 type CollarCentimetres = Int where 8500 <= it <= 10_500
 type SteepDip = Int where 20 <= it <= 90
@@ -87,12 +99,15 @@ test "the blocks match a walk down the hole, a millimetre at a time" (
   collar = Metres.units(collar_cm * 10)
   hole = Hole { name: "H1", collar, dip: survey.Degrees(dip), depth, samples }
   blocks = of_hole(hole, two_benches, min_sampled)
-  for bench in two_benches {
+  old_averages = Legacy.averages(collar, samples, two_benches)
+  for i, bench in two_benches {
     cores = millimetres_in(bench, F64(collar), F64(dip), runs)
-    block = blocks.first_where(found => found.bench == bench.name) else {
-      expect cores.is_empty()
-      continue
-    }
+    is_shown = not cores.is_empty() or old_averages[i] is not none
+    expect blocks.count(found => found.bench == bench.name) == if is_shown { 1 } else { 0 }
+
+    block = blocks.first_where(found => found.bench == bench.name) else continue
+    expect block.by_midpoint
+      == old_averages[i].map(average => Graded { average, grade: Legacy.grade(average) })
 
     assays = cores.filter_map(core => if core is :measured(assay) { assay } else { none })
     expect block.composite.sampled.units == assays.size
