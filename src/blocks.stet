@@ -28,9 +28,13 @@ pub fn Block.change(self) -> Change {
     == (@by_midpoint?.grade.is_saleable == true and @by_length?.grade.is_saleable == false)
   claim (result == :waste_to_saleable)
     == (@by_midpoint?.grade.is_saleable == false and @by_length?.grade.is_saleable == true)
-  claim if result == :unchanged {
-    @by_length is not none and @by_length?.grade == @by_midpoint?.grade
-  }
+  claim (result == :unchanged)
+    == (@by_length is not none and @by_length?.grade == @by_midpoint?.grade)
+
+  // Every other block with two grades is regraded.
+  claim (result == :now_ungraded) == (@by_midpoint is not none and @by_length is none)
+  claim (result == :newly_graded) == (@by_midpoint is none and @by_length is not none)
+  claim (result == :never_graded) == (@by_midpoint is none and @by_length is none)
 
   match (@by_midpoint, @by_length) {
     (some(was), some(now)) => regrading(was.grade, now.grade)

@@ -128,6 +128,19 @@ pub proof fn no_length_counts_twice(
   samples_fit(hole.samples, hole.depth, start, end)
 }
 
+// The percentage that's shown beside a bench never contradicts whether it was graded.
+pub proof fn shown_share_agrees_with_grading(
+  composite: Composite,
+  hole: Hole,
+  start: Metres,
+  end: Metres,
+  min_sampled: MinSampled,
+) {
+  require start < end and composite.is_right(hole, start, end, min_sampled)
+
+  claim (composite.average is not none) == (composite.percent_sampled() >= min_sampled)
+}
+
 proof fn samples_fit(samples: [Sample], depth: Metres, start: Metres, end: Metres) {
   require every i in 1..samples.size { samples[i - 1].to <= samples[i].from }
   require if samples.last() is some(last) { last.to <= depth }

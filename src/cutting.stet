@@ -9,6 +9,9 @@ pub fn Piece.length(self) -> Metres { @to - @from }
 
 // Returns the position of the piece's bench, or none if it's above or below them all.
 pub fn Piece.bench(self, bench_count: Size) -> Size? {
+  claim every i in 0..bench_count { (result == i) == (@zone == i + 1) }
+  claim if result is some(i) { i < bench_count }
+
   if 1 <= @zone <= bench_count { @zone - 1 } else { none }
 }
 
@@ -42,6 +45,12 @@ pub fn cut(sample: Sample, boundaries: [Metres]) -> List<Piece> {
   claim every piece in result { piece.zone <= boundaries.size }
   claim every zone in 1..boundaries.size {
     length_in_zone(result, zone) == overlap(sample, boundaries[zone - 1], boundaries[zone])
+  }
+
+  // Every piece lies within the zone that it names, even above or below all the benches.
+  claim every piece in result {
+    (piece.zone == 0 or boundaries[piece.zone - 1] <= piece.from)
+      and (piece.zone == boundaries.size or piece.to <= boundaries[piece.zone])
   }
 
   var pieces = List<Piece>(), from = sample.from

@@ -25,6 +25,10 @@ fn distance_to(level: Elevation, collar: Elevation, sine: Sine) -> Metres {
 // Neighbouring benches share one rounded boundary, so rounding can't lose or repeat any length.
 pub fn boundaries(collar: Elevation, dip: Dip, benches: Benches) -> List<Metres> {
   claim result.size == benches.size + 1 and result.is_sorted()
+
+  // However thin a bench is, rounding leaves it some length.
+  claim every i in 0..benches.size { result[i] < result[i + 1] }
+
   claim every i, bench in benches {
     result[i] == distance_to(bench.crest, collar, sine_of(dip))
       and result[i + 1] == distance_to(bench.floor, collar, sine_of(dip))
