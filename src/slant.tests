@@ -28,6 +28,28 @@ test "every dip has a sine, and a steeper one's is no less" {
   }
 }
 
+// Adds up the sine's power series in whole numbers, to 18 decimal places, with no floats.
+fn exact_sine(dip: Dip) -> i128 {
+  one: i128 = 1_000_000_000_000_000_000
+  pi: i128 = 3_141_592_653_589_793_238
+  angle = pi * dip.units / 18_000
+  var sum: i128 = 0, term = angle
+  for n in 1..=15 {
+    sum += term
+    term = -term * angle / one * angle / one / (2 * n * (2 * n + 1))
+  }
+
+  sum
+}
+
+// The proofs take the sine as given, so this tries all 9,000 dips that a file can have.
+test "every dip's sine is right to the nearest billionth" {
+  for hundredths in 1..=9000 {
+    dip = survey.Degrees.units(hundredths)
+    expect i128(sine_of(dip)) == (exact_sine(dip) + 500_000_000) / 1_000_000_000
+  }
+}
+
 test "walking to a boundary reaches its level" (collar: Elevation, dip: Dip) {
   distances = boundaries(collar, dip, two_benches)
   for i, level in [100.0, 90.0, 80.0] {
