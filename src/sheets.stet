@@ -48,9 +48,45 @@ fn rows_of<T: csv.Csv + Owned>(text: Str) -> List<Numbered<T>> {
 }
 
 // The rows may come in any order.
-pub fn read_benches(text: Str) -> Benches {
+pub fn read_benches(text: Str) -> Benches { benches_of(rows_of<BenchRow>(text)) }
+
+spec fn BenchRow.describes(self, bench: Bench) -> Bool {
+  bench.name == @bench and bench.crest == @crest and bench.floor == @floor
+}
+
+fn from_the_top(rows: [Numbered<BenchRow>]) -> List<Numbered<BenchRow>> {
+  claim is_permutation(result, rows)
+  claim every i in 1..result.size { result[i].value.crest <= result[i - 1].value.crest }
+
+  rows.sorted_by(row => -row.value.crest)
+}
+
+fn benches_of(rows: [Numbered<BenchRow>]) -> Benches {
+  // Benches that have their own names and meet are always accepted.
+  spec top_down = from_the_top(rows)
+  claim succeeds
+    == (rows.size > 0
+      and top_down.all_distinct(row => row.value.bench)
+      and (every row in top_down { row.value.floor < row.value.crest })
+      and every i in 1..top_down.size { top_down[i].value.crest == top_down[i - 1].value.floor })
+
+  // Each row is one bench. No two share a name, which the older module would pool.
+  claim if succeeds {
+    result.size == rows.size and result.all_distinct(bench => bench.name) and every row in rows {
+      any bench in result { row.value.describes(bench) }
+    }
+  }
+
   var benches = List<Bench>(), names = Set<Text>()
-  for Numbered { line, value: row } in rows_of<BenchRow>(text).sorted_by(row => -row.value.crest) {
+  sorted = from_the_top(rows)
+  for at, Numbered { line, value: row } in sorted {
+    invariant benches.size == at and every i, bench in benches { sorted[i].value.describes(bench) }
+    invariant every name: Text {
+      names.has(name) == any bench in benches { bench.name == name }
+    }
+
+    invariant benches.all_distinct(bench => bench.name)
+
     if row.floor >= row.crest { fail invalid(line, "the floor must be below the crest") }
     if names.has(row.bench) { fail invalid(line, "bench {row.bench} is listed twice") }
     if benches.last() is some(above) and above.floor != row.crest {
@@ -69,9 +105,27 @@ pub fn read_benches(text: Str) -> Benches {
 }
 
 // Returns the holes in the file's order, with no samples yet.
-pub fn read_holes(text: Str) -> List<Hole> {
+pub fn read_holes(text: Str) -> List<Hole> { holes_of(rows_of<HoleRow>(text)) }
+
+spec fn HoleRow.describes(self, hole: Hole) -> Bool {
+  hole.name == @hole and hole.collar == @collar and hole.dip == @dip and hole.depth == @depth
+}
+
+fn holes_of(rows: [Numbered<HoleRow>]) -> List<Hole> {
+  claim succeeds == rows.all_distinct(row => row.value.hole)
+  claim if succeeds {
+    result.size == rows.size and every i, hole in result { rows[i].value.describes(hole) }
+  }
+
   var holes = List<Hole>(), names = Set<Text>()
-  for Numbered { line, value: row } in rows_of<HoleRow>(text) {
+  for at, Numbered { line, value: row } in rows {
+    invariant holes.size == at and every i, hole in holes { rows[i].value.describes(hole) }
+    invariant every name: Text {
+      names.has(name) == any i in 0..at { rows[i].value.hole == name }
+    }
+
+    invariant rows[..at].all_distinct(done => done.value.hole)
+
     if names.has(row.hole) { fail invalid(line, "hole {row.hole} is listed twice") }
     names.add(row.hole)
     holes.push(Hole {
