@@ -142,20 +142,117 @@ fn holes_of(rows: [Numbered<HoleRow>]) -> List<Hole> {
 
 // Returns the holes with their samples. The rows may come in any order.
 pub fn read_samples(text: Str, holes: [Hole]) -> List<Hole> {
-  positions = Map.of_pairs(List.filled_by(holes.size, i => (holes[i].name, i)))
-  var by_hole = List.filled(holes.size, List<Numbered<Sample>>())
-  for Numbered { line, value: row } in rows_of<SampleRow>(text) {
-    at = positions.get(row.hole) else fail invalid(line, "hole {row.hole} isn't among the holes")
-    if row.to <= row.from { fail invalid(line, "to must be greater than from") }
-    if row.to > holes[at].depth {
-      fail invalid(line, "the sample goes past the end of hole {row.hole}, at {holes[at].depth}")
-    }
+  with_samples(holes, rows_of<SampleRow>(text))
+}
 
-    sample = Sample { from: row.from, to: row.to, assay: assay_of(row, line) }
-    by_hole[at].push(Numbered { line, value: sample })
+// An empty cell matches only lost core, and never a 0.
+spec fn SampleRow.describes(self, sample: Sample) -> Bool {
+  sample.from == @from
+    and sample.to == @to
+    and sample.assay?.cao == @cao
+    and sample.assay?.mgo == @mgo
+    and sample.assay?.sio2 == @sio2
+}
+
+spec fn SampleRow.fits(self, hole_depth: Depth) -> Bool {
+  @from < @to <= hole_depth and (@is_lost() or @is_measured())
+}
+
+spec fn SampleRow.is_apart_from(self, other: SampleRow) -> Bool {
+  @hole != other.hole or @to <= other.from or other.to <= @from
+}
+
+spec fn has_no_mistake(rows: [Numbered<SampleRow>], holes: [Hole]) -> Bool {
+  every i, row in rows {
+    holes.any(hole => hole.name == row.value.hole)
+      and (every hole in holes {
+        if hole.name == row.value.hole { row.value.fits(hole.depth) }
+      })
+      and every j in 0..i { row.value.is_apart_from(rows[j].value) }
+  }
+}
+
+spec fn is_same_drilling(a: Hole, b: Hole) -> Bool {
+  a.name == b.name and a.collar == b.collar and a.dip == b.dip and a.depth == b.depth
+}
+
+fn with_samples(holes: [Hole], rows: [Numbered<SampleRow>]) -> List<Hole> {
+  claim if has_no_mistake(rows, holes) { succeeds }
+  claim if succeeds {
+    result.size == holes.size and every i, hole in result { is_same_drilling(hole, holes[i]) }
   }
 
-  List.filled_by(holes.size, i => Hole { ..holes[i], samples: in_order(by_hole[i]) })
+  // Every row is a sample of the hole that it names, and there are no other samples.
+  claim if succeeds {
+    every row in rows {
+      any hole in result {
+        hole.name == row.value.hole and any sample in hole.samples { row.value.describes(sample) }
+      }
+    }
+  }
+
+  claim if succeeds {
+    every hole in result {
+      every sample in hole.samples {
+        any row in rows { hole.name == row.value.hole and row.value.describes(sample) }
+      }
+    }
+  }
+
+  positions = positions_of(holes)
+  var by_hole = List.filled(holes.size, List<Numbered<Sample>>())
+  for done, Numbered { line, value: row } in rows {
+    invariant every k in 0..done {
+      positions.get(rows[k].value.hole) is some(i)
+        and any sample in by_hole[i] { rows[k].value.describes(sample.value) }
+    }
+
+    invariant every i, samples in by_hole {
+      every sample in samples {
+        any earlier in rows[..done] {
+          holes[i].name == earlier.value.hole and earlier.value.describes(sample.value)
+        }
+      }
+    }
+
+    invariant if has_no_mistake(rows, holes) {
+      every samples in by_hole { are_all_apart(samples) }
+    }
+
+    at = positions.get(row.hole) else fail invalid(line, "hole {row.hole} isn't among the holes")
+    by_hole[at].push(Numbered { line, value: sample_of(row, line, holes[at].depth) })
+  }
+
+  var filled = List<Hole>()
+  for i, hole in holes {
+    invariant filled.size == i and every k, done in filled { is_same_drilling(done, holes[k]) }
+    invariant every k, done in filled {
+      is_permutation(done.samples, by_hole[k].map(sample => sample.value))
+    }
+
+    filled.push(Hole { ..hole, samples: in_order(by_hole[i]) })
+  }
+
+  filled
+}
+
+fn positions_of(holes: [Hole]) -> Map<Text, Int> {
+  claim every hole in holes { result.has(hole.name) }
+  claim every name, at in result { 0 <= at < holes.size and holes[at].name == name }
+
+  Map.of_pairs(List.filled_by(holes.size, i => (holes[i].name, i)))
+}
+
+fn sample_of(row: SampleRow, line: Int, hole_depth: Depth) -> Sample {
+  claim succeeds == row.fits(hole_depth)
+  claim if succeeds { row.describes(result) }
+
+  if row.to <= row.from { fail invalid(line, "to must be greater than from") }
+  if row.to > hole_depth {
+    fail invalid(line, "the sample goes past the end of hole {row.hole}, at {hole_depth}")
+  }
+
+  Sample { from: row.from, to: row.to, assay: assay_of(row, line) }
 }
 
 spec fn SampleRow.is_lost(self) -> Bool { @cao is none and @mgo is none and @sio2 is none }
@@ -195,7 +292,19 @@ fn assay_of(row: SampleRow, line: Int) -> Assay? {
   }
 }
 
+spec fn are_all_apart(samples: [Numbered<Sample>]) -> Bool {
+  every i, a in samples {
+    every j in 0..i {
+      a.value.to <= samples[j].value.from or samples[j].value.to <= a.value.from
+    }
+  }
+}
+
 fn in_order(samples: [Numbered<Sample>]) -> survey.Samples {
+  claim if succeeds { is_permutation(result, samples.map(sample => sample.value)) }
+
+  claim if are_all_apart(samples) { succeeds }
+
   sorted = samples.sorted_by(sample => sample.value.from)
   for i in 1..sorted.size {
     if sorted[i].value.from < sorted[i - 1].value.to {
