@@ -22,29 +22,59 @@ fn invalid(line: Int, problem: Str) -> Invalid { Invalid { message: "line {line}
 // Headings may be in any case and order, and other columns and blank rows are ignored.
 fn rows_of<T: csv.Csv + Owned>(text: Str) -> List<Numbered<T>> {
   var rows = List<Numbered<T>>()
-  {
-    var reader = csv.named_reader(text, ',')
-    reader.rename_columns(name => name.trim().lower_ascii())
-    for column in csv.column_names<T>() {
-      if not reader.names.has(column) {
-        fail Invalid { message: "there's no column named {column}" }
-      }
+  var reader = csv.named_line_reader_with(csv.Options {
+    header_rules: csv.HeaderRules { duplicate_names: :first },
+    max_row_bytes: text.size + 1,
+  })
+
+  for line in text.trim_prefix("\u{feff}").lines() {
+    is_header = reader.names.is_empty()
+    outcome = if not reader.is_mid_row() and is_blank_row(line) {
+      reader.add_line("")  // The reader skips an empty line, but still counts it.
+    } else if is_header {
+      reader.add_line(line.lower_ascii())
+    } else {
+      reader.add_line(line)
     }
 
-    while reader.next() {
-      if reader.row.all(cell => cell.is_blank()) { continue }
-      value = reader.decode<T>(csv.RecordOptions { trim_cells: true })
-      rows.push(Numbered { line: reader.line, value })
-    }
-  } catch e {
-    fail match e {
-      Invalid(problem) => problem
-      csv.ParseError(problem) => invalid(problem.line, "{problem.kind.message()}")
-      csv.RecordError(problem) => invalid(problem.line, "{problem.column}: {problem.message}")
+    match outcome {
+      :row => rows.push(decoded<T>(reader))
+      :invalid(problem) => fail invalid(reader.error_line(), "{problem.message()}")
+      :need_input => if is_header and not reader.names.is_empty() {
+        check_headings<T>(reader.names)
+      }
     }
   }
 
+  if reader.end() is :invalid(problem) { fail invalid(reader.error_line(), "{problem.message()}") }
+  if reader.names.is_empty() { check_headings<T>([]) }
   rows
+}
+
+fn is_blank_row(line: Str) -> Bool {
+  line.split(',').all(cell => cell.is_blank() or is_quoted_blank(cell))
+}
+
+fn is_quoted_blank(cell: Str) -> Bool {
+  cell.strip_prefix(`"`)?.strip_suffix(`"`)?.is_blank() else false
+}
+
+fn check_headings<T: csv.Csv>(headings: [Text]) {
+  for column in csv.column_names<T>() {
+    count = headings.count(heading => heading.trim() == column)
+    if count == 0 { fail Invalid { message: "there's no column named {column}" } }
+    if count > 1 {
+      fail Invalid { message: "there's more than one column named {column}" }
+    }
+  }
+}
+
+fn decoded<T: csv.Csv + Owned>(reader: csv.LineReader) -> Numbered<T> {
+  value = reader.decode<T>(csv.RecordOptions { trim_cells: true }) catch e {
+    fail invalid(e.line, "{e.column}: {e.message}")
+  }
+
+  Numbered { line: reader.line, value }
 }
 
 // The rows may come in any order.

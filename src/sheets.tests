@@ -21,6 +21,39 @@ test "a spreadsheet's headings, spaces, extra columns and blank rows are accepte
   expect read_holes(text) == [hole_of([])]
 }
 
+test "a blank row is ignored wherever it is, however many cells it has" {
+  blank = each("", "  ", "\t", ",", ", ,,", ",,,,,,", `"","","",""`) + each("\n", "\r\n")
+  start = each("", "\u{feff}")
+  expect read_holes("{start}{blank}hole,collar,dip,depth\n{blank}H1,100,90,20\n{blank}")
+    == [hole_of([])]
+  expect refusal(() => holes_from("{blank}H1,100,90,20\n{blank}H1,100,90,20"))
+    == "line 5: hole H1 is listed twice"
+}
+
+test "other columns may share a heading, but one that's read may not" {
+  expect read_holes("note,hole,collar,note,dip,depth,Note\na,H1,100,b,90,20,c") == [hole_of([])]
+  expect refusal(() => read_holes("hole,collar,dip,depth,{each("dip", " Dip")}\nH1,100,90,20,60"))
+    == "there's more than one column named dip"
+}
+
+test "a quoted cell may span lines, even ones that look blank" {
+  rows = "\"Lab\nnote\",Hole,collar,dip,depth\n\"a\n,,\nb\",\"H\n, \n1\",100,90,20\n"
+  expect read_holes(rows).map(hole => hole.name) == ["H\n, \n1"]
+  expect refusal(() => read_holes(rows + ",H2,100,90,x")).starts_with("line 8: depth: ")
+}
+
+test "a row that isn't CSV is refused, and never skipped" {
+  (rows, problem) = each(
+    ("\"H2,100,90,20\nH3,100,90,20", csv.ErrorKind.unclosed_quote),
+    ("H\"2,100,90,20", :bare_quote),
+    ("\"H\"2,100,90,20", :text_after_quote),
+    ("H2,100,90,20\rH3,100,90,20", :bare_cr),
+    ("H2,100,90,20,5", :wrong_cell_count),
+    ("H2", :wrong_cell_count),
+  )
+  expect refusal(() => holes_from("H1,100,90,20\n{rows}")) == "line 3: {problem.message()}"
+}
+
 test "samples are put in order, and empty cells are lost core" {
   expect samples_from("H1,5,20,54,1,1\nH1,0,5,, ,")
     == [sample(0, 5, none), sample(5, 20, limestone)]
