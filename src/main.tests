@@ -59,6 +59,14 @@ test "--min-sampled decides which blocks are graded" with scenarios {
   })
 }
 
+test "the report names the share that it used" with scenarios {
+  share = each(1, 74, 76, 100)
+  with_example(() => {
+    expect run_command("benches holes samples --min-sampled {share}").stdout.lines()[0]
+      == "Compared 6 blocks. A block needs {share}% of its length sampled to be graded."
+  })
+}
+
 test "holes with no samples are listed as ungraded" with scenarios {
   with_example(() => {
     write_file("samples", "hole,from,to,cao,mgo,sio2\n")

@@ -15,17 +15,49 @@ table heading(change: Change) -> Str {
 }
 
 // What wasn't measured is left empty, and never shown as 0.
+pub spec fn shows_oxides(cells: [Text], assay: Assay?) -> Bool {
+  cells.size == 3
+    and if assay is some(known) {
+      cells[0] == known.cao.text()
+        and cells[1] == known.mgo.text()
+        and cells[2] == known.sio2.text()
+    } else {
+      every cell in cells { cell.is_empty() }
+    }
+}
+
+pub spec fn shows_grade(cells: [Text], graded: Graded?) -> Bool {
+  cells.size == 4
+    and shows_oxides(cells[1..], graded?.average)
+    and if graded is some(stone) { cells[0] == stone.grade.name } else { cells[0] == "ungraded" }
+}
+
+spec fn shows_block(cells: [Text], block: Block) -> Bool {
+  cells.size == 11
+    and cells[0] == block.hole
+    and cells[1] == block.bench
+    and shows_grade(cells[2..6], block.by_midpoint)
+    and shows_grade(cells[6..10], block.by_length)
+    and cells[10] == "{block.composite.percent_sampled()}%"
+}
+
 pub fn oxide_cells(assay: Assay?) -> List<Text> {
+  claim shows_oxides(result, assay)
+
   Assay { cao, mgo, sio2 } = assay else return ["", "", ""]
   [cao.text(), mgo.text(), sio2.text()]
 }
 
 pub fn grade_cells(graded: Graded?) -> List<Text> {
+  claim shows_grade(result, graded)
+
   name: Text = graded?.grade.name else "ungraded"
   [name] + oxide_cells(graded?.average)
 }
 
 fn row(block: Block) -> List<Text> {
+  claim shows_block(result, block)
+
   [block.hole, block.bench]
     + grade_cells(block.by_midpoint)
     + grade_cells(block.by_length)
@@ -33,6 +65,13 @@ fn row(block: Block) -> List<Text> {
 }
 
 fn table_of(listed: [Block]) -> Text {
+  // Below the headings, there's one row for each block.
+  claim any unicode.format_table(rows, _) returned text {
+    result == text
+      and rows.size == listed.size + 1
+      and every i, block in listed { shows_block(rows[i + 1], block) }
+  }
+
   headings: List<Text> = [
     "Hole", "Bench", "Old grade", "CaO", "MgO", "SiO2", "New grade", "CaO", "MgO", "SiO2",
     "Sampled",
@@ -44,14 +83,37 @@ fn table_of(listed: [Block]) -> Text {
   )
 }
 
-pub fn changes(all: [Block], min_sampled: MinSampled) -> Text {
-  var text = "Compared {all.size.with_noun("block", "blocks")}. "
-  text += "A block needs {min_sampled}% of its length sampled to be graded.\n"
-  for change in Change.all {
-    listed = all.filter(block => block.change() == change)
-    text += "\n{heading(change)}: {listed.size.with_commas()}\n"
-    if change != :unchanged and not listed.is_empty() { text += table_of(listed) }
+fn section(all: [Block], change: Change) -> Text {
+  // It counts just the blocks with this change, and lists them all unless they're unchanged.
+  spec found = all.filter(block => block.change() == change)
+  spec title = "\n{heading(change)}: {found.size.with_commas()}\n"
+  claim if change == :unchanged or found.is_empty() {
+    result == title
+  } else {
+    result == title + table_of(found)
   }
 
+  listed = all.filter(block => block.change() == change)
+  var text = "\n{heading(change)}: {listed.size.with_commas()}\n"
+  if change != :unchanged and not listed.is_empty() { text += table_of(listed) }
+  text
+}
+
+pub fn changes(all: [Block], min_sampled: MinSampled) -> Text {
+  // It names the share that it was given, and has every section once, with the moves first.
+  claim result
+    == "Compared {all.size.with_noun("block", "blocks")}. "
+      + "A block needs {min_sampled}% of its length sampled to be graded.\n"
+      + section(all, :saleable_to_waste)
+      + section(all, :waste_to_saleable)
+      + section(all, :regraded)
+      + section(all, :now_ungraded)
+      + section(all, :newly_graded)
+      + section(all, :never_graded)
+      + section(all, :unchanged)
+
+  var text = "Compared {all.size.with_noun("block", "blocks")}. "
+  text += "A block needs {min_sampled}% of its length sampled to be graded.\n"
+  for change in Change.all { text += section(all, change) }
   text
 }
