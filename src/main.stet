@@ -32,18 +32,65 @@ Options is cli.Cli {
 
 type Failure { message: Text }
 
+// Whatever is printed, every block is judged by the share on the command line, and the report
+// names that share.
+spec fn was_asked_for(share: MinSampled) -> Bool {
+  any cli.read<Options>(_, _, _, _, _) returned options { share == options.min_sampled }
+}
+
+claim before composite.by_bench(_, _, share) { was_asked_for(share) }
+claim before report.changes(_, share) { was_asked_for(share) }
+
 fn read_sheet<T: Owned>(file: cli.File, parse: fn(Str) -> T fails sheets.Invalid) -> T {
   text = io.read_text(file.path()) catch e { fail Failure { message: "{e.unquoted()}" } }
   parse(text) catch e { fail Failure { message: "{file}: {e.message}" } }
 }
 
 fn blocks_of(holes: [Hole], benches: Benches, min_sampled: MinSampled) -> List<Block> {
+  // Each hole is graded once, in order, and all of its blocks are kept.
+  claim before blocks.of_hole(hole, levels, share) {
+    holes.get(blocks.of_hole.calls.size) == hole and levels == benches and share == min_sampled
+  }
+
+  claim if succeeds {
+    found = blocks.of_hole.calls.map(call => call.result else [])
+    found.size == holes.size and result == found.flat_map(part => part)
+  }
+
   holes.flat_map(hole => blocks.of_hole(hole, benches, min_sampled)) catch e {
     fail Failure { message: "the Python module failed: {e}" }
   }
 }
 
+// Whether these are the benches, and the holes with their samples, that were read.
+spec fn were_read(holes: [Hole], benches: Benches) -> Bool {
+  (any sheets.read_benches(_) returned found { found == benches })
+    and any sheets.read_samples(_, empty) returned found {
+      found == holes and sheets.read_holes returned empty
+    }
+}
+
+spec fn are_all_blocks(all: [Block]) -> Bool {
+  any blocks_of(holes, benches, _) returned found { found == all and were_read(holes, benches) }
+}
+
 fn run(options: Options) {
+  // What's printed is the whole report or listing that was asked for, of all that was read.
+  claim before io.write_stdout(output) {
+    match options.list {
+      none => any report.changes(all, _) returned text { output == text and are_all_blocks(all) }
+      some(:blocks) => any listings.of_blocks(all) returned text {
+        output == text and are_all_blocks(all)
+      }
+      some(:pieces) => any listings.of_pieces(holes, benches) returned text {
+        output == text and were_read(holes, benches)
+      }
+    }
+  }
+
+  claim io.write_stdout.calls.size <= 1
+  claim if succeeds { io.write_stdout returned _ }
+
   benches = read_sheet(options.benches, sheets.read_benches)
   empty_holes = read_sheet(options.holes, sheets.read_holes)
   holes = read_sheet(options.samples, text => sheets.read_samples(text, empty_holes))

@@ -59,6 +59,24 @@ test "--min-sampled decides which blocks are graded" with scenarios {
   })
 }
 
+test "--min-sampled decides which blocks are graded in the listing too" with scenarios {
+  (share, ungraded) = each((27, 0), (28, 1), (90, 1), (91, 2))
+  with_example(() => {
+    listing = run_command("benches holes samples --list blocks --min-sampled {share}").stdout
+    expect listing.lines().size == 7 and listing.count(",now_ungraded,") == ungraded
+  })
+}
+
+test "75% is enough unless another share is given, and a millimetre less isn't" with scenarios {
+  (to, change) = each(("7.5", "unchanged"), ("7.499", "now_ungraded"))
+  with_example(() => {
+    write_file("holes", "hole,collar,dip,depth\nA,120,90,10\n")
+    write_file("samples", "hole,from,to,cao,mgo,sio2\nA,0,{to},54,1,1\n")
+    listing = run_command("benches holes samples --list blocks").stdout
+    expect listing.lines()[1].starts_with("A,Top,{change},")
+  })
+}
+
 test "the report names the share that it used" with scenarios {
   share = each(1, 74, 76, 100)
   with_example(() => {
