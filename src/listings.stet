@@ -2,7 +2,7 @@
 import csv
 import ./blocks { Block }
 import ./cutting
-import ./report
+import ./report { shows_grade }
 import ./slant
 import ./survey { Assay, Benches, Hole }
 
@@ -13,22 +13,35 @@ fn sheet_with(headings: Str) -> csv.Writer {
   sheet
 }
 
+fn block_row(block: Block) -> List<Text> {
+  claim result.size == 16
+    and result[0] == block.hole
+    and result[1] == block.bench
+    and result[2] == block.change().name
+    and shows_grade(result[3..7], block.by_midpoint)
+    and shows_grade(result[7..11], block.by_length)
+
+  core = block.composite
+  lengths = [core.crossing, core.sampled, core.lost, core.unlogged(), core.undrilled()]
+  [block.hole, block.bench, block.change().name]
+    + report.grade_cells(block.by_midpoint)
+    + report.grade_cells(block.by_length)
+    + lengths.map(length => length.text())
+}
+
 pub fn of_blocks(all: [Block]) -> Text {
+  // After the headings, there's one row for each block, in order.
+  claim csv.Writer.write_row.calls.size == 1 + all.size
+  claim before csv.Writer.write_row(_, cells) {
+    written = csv.Writer.write_row.calls.size
+    written == 0 or (written <= all.size and cells == block_row(all[written - 1]))
+  }
+
   var sheet = sheet_with(
     "hole,bench,change,old_grade,old_cao,old_mgo,old_sio2,new_grade,new_cao,new_mgo,new_sio2,"
       + "length,sampled,lost,unlogged,undrilled"
   )
-  for block in all {
-    core = block.composite
-    lengths = [core.crossing, core.sampled, core.lost, core.unlogged(), core.undrilled()]
-    sheet.write_row(
-      [block.hole, block.bench, block.change().name]
-        + report.grade_cells(block.by_midpoint)
-        + report.grade_cells(block.by_length)
-        + lengths.map(length => length.text())
-    )
-  }
-
+  for block in all { sheet.write_row(block_row(block)) }
   sheet.take_text()
 }
 
