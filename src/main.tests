@@ -1,4 +1,5 @@
 // These run the real main, and the real Python module, on a simulated machine.
+import csv
 import glue
 import server/scenarios { CommandResult, run_command, write_file }
 import ./legacy { Grade, Legacy }
@@ -123,6 +124,27 @@ test "an error in the Python module is reported, and gives no grades"
   })
 }
 
+shared type FailsOnSecondHole {}
+
+FailsOnSecondHole is Legacy {
+  fn grade(self, _assay: Assay) -> Grade { Grade { name: "lime", is_saleable: true } }
+
+  fn averages(self, collar: Elevation, _samples: [Sample], benches: [Bench]) -> List<Assay?>
+      fails glue.LibraryError {
+    if collar == 121.5 { fail glue.LibraryError { message: "ZeroDivisionError" } }
+    List.filled(benches.size, none)
+  }
+}
+
+test "an error in one hole's old average refuses the run, and doesn't skip that hole"
+    with scenarios, Legacy = FailsOnSecondHole {} {
+  options = each("", " --list blocks")
+  with_example(() => {
+    expect run_command("benches holes samples{options}")
+      == refused("the Python module failed: ZeroDivisionError")
+  })
+}
+
 test "damaged samples are reported on or refused, and never panic" (position: u16, new_byte: u8?)
     with scenarios {
   var damaged = copy samples_csv.bytes
@@ -177,5 +199,15 @@ test "a listed name can't run as a formula in a spreadsheet" with scenarios {
     write_file("samples", "hole,from,to,cao,mgo,sio2\n=A,0,1,54,1,1\n")
     listing = run_command("benches holes samples --list {each("blocks", "pieces")}").stdout
     expect listing.lines()[1].starts_with(`"'=A","Top",`)
+  })
+}
+
+test "a listed name isn't changed into a number by a spreadsheet" with scenarios {
+  with_example(() => {
+    write_file("benches", "bench,crest,floor\n1E5,120,110\n110,110,100\n")
+    write_file("holes", "hole,collar,dip,depth\n007,120,90,11\n")
+    write_file("samples", "hole,from,to,cao,mgo,sio2\n007,0,11,54,1,1\n")
+    listing = run_command("benches holes samples --list {each("blocks", "pieces")}").stdout
+    expect csv.rows(listing, ',')[1..].map(row => "{row[0]} {row[1]}") == ["'007 '1E5", "'007 110"]
   })
 }

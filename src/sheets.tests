@@ -81,6 +81,24 @@ test "each sample goes to its own hole" {
   expect filled.map(hole => hole.samples.size) == [1, 0, 2]
 }
 
+test "the names of holes are matched exactly, apart from spaces around them" {
+  holes = holes_from("A1,100,90,9\na1,100,90,9\nA 1,100,90,9")
+  filled = read_samples("hole,from,to,cao,mgo,sio2\n a1 ,0,2,,,", holes)
+  expect filled.map(hole => hole.samples.size) == [0, 1, 0]
+  expect refusal(() => samples_from("h1,0,1,,,")) == "line 2: hole h1 isn't among the holes"
+}
+
+test "any sample that's written as a row reads back the same" (written: Sample) {
+  oxides: Text = if written.assay is some(a) { "{a.sio2},{a.mgo},{a.cao}" } else { ",," }
+  text = "SiO2,MgO,CaO,To,From,Hole\n{oxides},{written.to},{written.from},H1"
+  holes = [hole_of([], depth: 100_000)]
+  if oxides == "0.00,0.00,0.00" {
+    expect refusal(() => read_samples(text, holes)).starts_with("line 2: every oxide is 0")
+  } else {
+    expect read_samples(text, holes)[0].samples == [written]
+  }
+}
+
 test "mistakes in the benches are refused" {
   (rows, message) = each(
     ("", "there are no benches"),
@@ -97,6 +115,10 @@ test "mistakes in the benches are refused" {
 test "mistakes in the holes are refused" {
   bad_dip = "line 2: dip: must be the degrees below horizontal, above 0 and at most 90"
   expect refusal(() => holes_from("H1,100,{each(-60, 0, 91)},20")) == bad_dip
+  expect refusal(() => holes_from("H1,-100000.001,90,20"))
+    == "line 2: collar: must be from -100000 to 100000"
+  expect refusal(() => holes_from("H1,100,90,100000.001"))
+    == "line 2: depth: must be from 0 to 100000"
   expect refusal(() => holes_from("H1,100,90,20\nH1,99,90,20")) == "line 3: hole H1 is listed twice"
   expect refusal(() => read_holes("hole,collar,depth")) == "there's no column named dip"
   expect refusal(() => read_holes("")) == "there's no column named hole"
@@ -112,6 +134,9 @@ test "mistakes in the samples are refused" {
     ("H1,0,1,54,,1", "line 2: give all three oxides, or none if the core was lost"),
     ("H1,0,1,0,0,0", "line 2: every oxide is 0; if the core was lost, leave them empty"),
     ("H1,0,1,-99,-99,-99", "line 2: cao: must be from 0 to 100"),
+    ("H1,0,1,1,100.01,1", "line 2: mgo: must be from 0 to 100"),
+    ("H1,0,1,1,1,-0.01", "line 2: sio2: must be from 0 to 100"),
+    ("H1,0,1,54,1,1\nH1,0,1,54,1,1", "line 3: the sample overlaps the one on line 2"),
     ("H1,0,1,n/a,1,1", "line 2: cao: must be a number with at most 2 decimal places"),
     ("H1,0,1.0005,54,1,1", "line 2: to: must be a number with at most 3 decimal places"),
     ("H1,0,1,54,1", "line 2: a row has a different number of cells than the header"),

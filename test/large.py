@@ -1,8 +1,11 @@
 #!/usr/bin/env python3
-"""Runs the built program on a large random quarry, and checks all three of its outputs.
+"""Runs the built program on two random quarries, and checks every cell of all three of its outputs.
+
+One quarry is large. The other is a few centimetres deep, so that its samples and holes keep ending
+on a boundary or a millimetre from one, and it's graded with several values of --min-sampled.
 
 The expected blocks are worked out here in another way, without cutting any sample, and are graded by
-calling the older module directly. The number of holes may be given as an argument.
+calling the older module directly. The large one's number of holes may be given as an argument.
 """
 import collections
 import csv
@@ -21,20 +24,46 @@ from quarry_grades import OXIDES, SALEABLE
 # Lengths are in millimetres, and oxides in hundredths of a percent.
 Hole = collections.namedtuple("Hole", "name collar dip depth samples")
 Sample = collections.namedtuple("Sample", "start end assay")
-BENCHES = [{"name": f"B{i}", "crest": 300 - 12 * i, "floor": 288 - 12 * i} for i in range(10)]
-MIN_SAMPLED = 75
+Bench = collections.namedtuple("Bench", "name crest floor")
+Block = collections.namedtuple("Block", "names change grades lengths")
+
+DEFAULT_SHARE = 75
+HEADINGS = {
+    "saleable_to_waste": "Saleable to waste",
+    "waste_to_saleable": "Waste to saleable",
+    "regraded": "Moved to another grade",
+    "now_ungraded": "Now ungraded",
+    "newly_graded": "Newly graded",
+    "never_graded": "Ungraded both ways",
+    "unchanged": "Unchanged",
+}
+
+
+def benches_between(levels):
+    return [Bench(f"B{i}", crest, floor) for i, (crest, floor) in enumerate(zip(levels, levels[1:]))]
 
 
 def random_hole(rng, name):
     samples, depth = [], 0
     for _ in range(50):
         start = depth + (rng.randint(1, 4000) if rng.random() < 0.05 else 0)
-        depth = start + rng.randint(1, 5000)
+        depth = start + rng.randint(1, 30_000 if rng.random() < 0.01 else 5000)
         dirt = int(rng.random() ** 4 * 4000)
         assay = (5500 - dirt, rng.randint(0, 250), dirt + rng.randint(0, 100))
         samples.append(Sample(start, depth, assay if rng.random() > 0.1 else None))
     dip = rng.choice([90, 30, rng.randint(2000, 9000) / 100])
     return Hole(name, rng.randint(270_000, 310_000), dip, depth, samples)
+
+
+def tiny_hole(rng, name):
+    assays = [(5400, 100, 100), (5000, 0, 500), (4500, 500, 0), (0, 100, 9000), (1, 0, 0), (0, 0, 1), None]
+    samples, depth = [], 0
+    for _ in range(rng.randint(0, 10)):
+        start = depth + (rng.random() < 0.1)
+        depth = start + rng.randint(1, 6)
+        samples.append(Sample(start, depth, rng.choices(assays, [9, 4, 2, 1, 1, 1, 2])[0]))
+    dip = rng.choice([90, 90, 30, rng.randint(1, 9000) / 100])
+    return Hole(name, rng.randint(-5, 15), dip, depth + rng.randint(0, 2), samples)
 
 
 def oxides(assay):
@@ -46,14 +75,16 @@ def write(path, headings, rows):
         csv.writer(file).writerows([headings.split(","), *rows])
 
 
-def write_inputs(rng, holes):
+def write_inputs(rng, holes, benches):
     samples = [
         [hole.name, s.start / 1000, s.end / 1000, *oxides(s.assay).values()]
         for hole in holes
         for s in hole.samples
     ]
     rng.shuffle(samples)
-    write("benches.csv", "bench,crest,floor", [bench.values() for bench in BENCHES])
+    levels = [[b.name, b.crest / 1000, b.floor / 1000] for b in benches]
+    rng.shuffle(levels)
+    write("benches.csv", "bench,crest,floor", levels)
     write("holes.csv", "hole,collar,dip,depth", [[h.name, h.collar / 1000, h.dip, h.depth / 1000] for h in holes])
     write("samples.csv", "hole,from,to,cao,mgo,sio2", samples)
 
@@ -63,65 +94,113 @@ def run(*options):
     return subprocess.run(command, check=True, stdout=subprocess.PIPE, text=True).stdout.splitlines()
 
 
-def weighted_average(hole, bench):
-    """Returns the average, or None, and whether the hole enters the bench."""
+def span(hole, bench):
+    """Returns the distances along the hole to the bench's crest and floor."""
     sine = round(math.sin(math.radians(hole.dip)), 9)
-    top, floor = (math.floor((hole.collar - bench[end] * 1000) / sine + 0.5) for end in ("crest", "floor"))
-    parts = [(max(min(s.end, floor) - max(s.start, top), 0), s.assay) for s in hole.samples if s.assay]
-    sampled = sum(length for length, _ in parts)
-    enters = top < hole.depth and floor > 0
-    if sampled * 100 < MIN_SAMPLED * (floor - top):
-        return None, enters
-    amounts = [sum(length * assay[i] for length, assay in parts) for i in range(3)]
-    return oxides([math.floor(amount / sampled + 0.5) for amount in amounts]), enters
+    return [math.floor((hole.collar - level) / sine + 0.5) for level in (bench.crest, bench.floor)]
+
+
+def composite(hole, bench, share):
+    """Returns the average, or None, and the whole, sampled, lost, unlogged and undrilled lengths."""
+    top, floor = span(hole, bench)
+    parts = [(max(min(s.end, floor) - max(s.start, top), 0), s.assay) for s in hole.samples]
+    sampled = sum(length for length, assay in parts if assay)
+    lost = sum(length for length, assay in parts if not assay)
+    drilled = len(range(max(top, 0), min(floor, hole.depth)))
+    lengths = [floor - top, sampled, lost, drilled - sampled - lost, floor - top - drilled]
+    if sampled * 100 < share * (floor - top):
+        return None, lengths
+    amounts = [sum(length * assay[i] for length, assay in parts if assay) for i in range(3)]
+    return oxides([math.floor(amount / sampled + 0.5) for amount in amounts]), lengths
+
+
+def oxide_cells(contents):
+    return ["" if contents[oxide] is None else f"{contents[oxide]:.2f}" for oxide in OXIDES]
 
 
 def grade_cells(average):
     if average is None:
         return ["ungraded", "", "", ""]
-    return [quarry_grades.grade(**average), *(f"{average[oxide]:.2f}" for oxide in OXIDES)]
+    return [quarry_grades.grade(**average), *oxide_cells(average)]
 
 
-def expected_blocks(holes):
+def length_cells(lengths):
+    return [f"{length / 1000:.3f}" for length in lengths]
+
+
+def change_between(was, now):
+    if was == "ungraded":
+        return "never_graded" if now == "ungraded" else "newly_graded"
+    if now == "ungraded":
+        return "now_ungraded"
+    if (was in SALEABLE) != (now in SALEABLE):
+        return "saleable_to_waste" if was in SALEABLE else "waste_to_saleable"
+    return "unchanged" if was == now else "regraded"
+
+
+def expected_blocks(holes, benches, share):
+    levels = [{"name": b.name, "crest": b.crest / 1000, "floor": b.floor / 1000} for b in benches]
     for hole in holes:
         samples = [{"from": s.start / 1000, "to": s.end / 1000, **oxides(s.assay)} for s in hole.samples]
-        old = quarry_grades.bench_averages(hole.collar / 1000, samples, BENCHES)
-        for bench in BENCHES:
-            new, enters = weighted_average(hole, bench)
-            if enters or bench["name"] in old:
-                yield [hole.name, bench["name"], *grade_cells(old.get(bench["name"])), *grade_cells(new)]
+        old = quarry_grades.bench_averages(hole.collar / 1000, samples, levels)
+        for bench in benches:
+            new, lengths = composite(hole, bench, share)
+            whole, *_, undrilled = lengths
+            if undrilled < whole or bench.name in old:
+                was, now = grade_cells(old.get(bench.name)), grade_cells(new)
+                yield Block([hole.name, bench.name], change_between(was[0], now[0]), was + now, lengths)
 
 
-def check_blocks(expected):
-    rows = list(csv.reader(run("--list", "blocks")))[1:]
-    for row, block in zip(rows, expected, strict=True):
-        assert row[:2] + row[3:11] == block, (row, block)
+def expected_report(blocks, share):
+    yield f"Compared {len(blocks):,} blocks. A block needs {share}% of its length sampled to be graded."
+    for change, heading in HEADINGS.items():
+        listed = [block for block in blocks if block.change == change]
+        assert listed, f"no block is {change}, so that isn't checked"
+        yield from ["", f"{heading}: {len(listed):,}"]
+        if change != "unchanged":
+            yield "Hole Bench Old grade CaO MgO SiO2 New grade CaO MgO SiO2 Sampled"
+            for block in listed:
+                whole, sampled, *_ = block.lengths
+                yield " ".join([*block.names, *block.grades, f"{sampled * 100 // whole}%"])
 
 
-def check_report(expected):
-    report = run()
-    for heading, was, now in [("Saleable to waste", SALEABLE, {"waste"}), ("Waste to saleable", {"waste"}, SALEABLE)]:
-        moved = [block for block in expected if block[2] in was and block[6] in now]
-        assert moved, f"no block goes from {heading}, so this checks nothing"
-        first = report.index(f"{heading}: {len(moved):,}") + 2
-        assert [line.split()[:-1] for line in report[first : report.index("", first)]] == moved
+def expected_pieces(holes, benches):
+    for hole in holes:
+        spans = [(bench.name, *span(hole, bench)) for bench in benches]
+        zones = [("", -math.inf, spans[0][1]), *spans, ("", spans[-1][2], math.inf)]
+        for s in hole.samples:
+            for name, top, floor in zones:
+                start, end = max(s.start, top), min(s.end, floor)
+                if start < end:
+                    lengths = length_cells([s.start, s.end, start, end, end - start])
+                    yield [hole.name, name, *lengths, *oxide_cells(oxides(s.assay))]
 
 
-def check_pieces(holes):
-    lengths = collections.Counter()
-    for piece in csv.DictReader(run("--list", "pieces")):
-        lengths[piece["hole"], round(float(piece["sample_from"]) * 1000)] += round(float(piece["length"]) * 1000)
-    assert lengths == {(hole.name, s.start): s.end - s.start for hole in holes for s in hole.samples}
+def check_rows(found, expected):
+    for row, wanted in zip(found, expected, strict=True):
+        assert row == wanted, (row, wanted)
+
+
+def check_quarry(rng, holes, benches, shares):
+    write_inputs(rng, holes, benches)
+    check_rows(csv.reader(run("--list", "pieces")[1:]), expected_pieces(holes, benches))
+    for share in shares:
+        options = [] if share == DEFAULT_SHARE else ["--min-sampled", str(share)]
+        blocks = list(expected_blocks(holes, benches, share))
+        check_rows(
+            csv.reader(run("--list", "blocks", *options)[1:]),
+            ([*b.names, b.change, *b.grades, *length_cells(b.lengths)] for b in blocks),
+        )
+        check_rows(map(str.split, run(*options)), map(str.split, expected_report(blocks, share)))
 
 
 def main():
     rng = random.Random(1)
     holes = [random_hole(rng, f"DH{i}") for i in range(int(sys.argv[1]) if sys.argv[1:] else 2000)]
-    write_inputs(rng, holes)
-    expected = list(expected_blocks(holes))
-    check_blocks(expected)
-    check_report(expected)
-    check_pieces(holes)
+    check_quarry(rng, holes, benches_between(range(300_000, 179_999, -12_000)), [DEFAULT_SHARE])
+
+    holes = [tiny_hole(rng, f"DH{i}") for i in range(1000)]
+    check_quarry(rng, holes, benches_between([10, 2, 1, -3, -13]), [1, 50, DEFAULT_SHARE, 76, 100])
 
 
 main()
