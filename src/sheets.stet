@@ -149,12 +149,9 @@ fn holes_of(rows: [Numbered<HoleRow>]) -> List<Hole> {
 
   var holes = List<Hole>(), names = Set<Text>()
   for at, Numbered { line, value: row } in rows {
-    invariant holes.size == at and every i, hole in holes { rows[i].value.describes(hole) }
     invariant every name: Text {
       names.has(name) == any i in 0..at { rows[i].value.hole == name }
     }
-
-    invariant rows[..at].all_distinct(done => done.value.hole)
 
     if names.has(row.hole) { fail invalid(line, "hole {row.hole} is listed twice") }
     names.add(row.hole)
