@@ -21,6 +21,11 @@ fn invalid(line: Int, problem: Str) -> Invalid { Invalid { message: "line {line}
 
 // Headings may be in any case and order, and other columns and blank rows are ignored.
 fn rows_of<T: csv.Csv + Owned>(text: Str) -> List<Numbered<T>> {
+  // No row that the CSV reader finds is dropped.
+  claim if succeeds {
+    result.size == csv.LineReader.add_line.calls.count(call => call.result == :row)
+  }
+
   var rows = List<Numbered<T>>()
   var reader = csv.named_line_reader_with(csv.Options {
     header_rules: csv.HeaderRules { duplicate_names: :first },
@@ -78,7 +83,17 @@ fn decoded<T: csv.Csv + Owned>(reader: csv.LineReader) -> Numbered<T> {
 }
 
 // The rows may come in any order.
-pub fn read_benches(text: Str) -> Benches { benches_of(rows_of<BenchRow>(text)) }
+pub fn read_benches(text: Str) -> Benches {
+  claim if succeeds {
+    any rows_of<BenchRow>(source) returned rows {
+      source == text and last benches_of(rows) returned found and found == result
+    }
+  }
+
+  claim fails == (rows_of failed _ or benches_of failed _)
+
+  benches_of(rows_of<BenchRow>(text))
+}
 
 spec fn BenchRow.describes(self, bench: Bench) -> Bool {
   bench.name == @bench and bench.crest == @crest and bench.floor == @floor
@@ -135,7 +150,17 @@ fn benches_of(rows: [Numbered<BenchRow>]) -> Benches {
 }
 
 // Returns the holes in the file's order, with no samples yet.
-pub fn read_holes(text: Str) -> List<Hole> { holes_of(rows_of<HoleRow>(text)) }
+pub fn read_holes(text: Str) -> List<Hole> {
+  claim if succeeds {
+    any rows_of<HoleRow>(source) returned rows {
+      source == text and last holes_of(rows) returned found and found == result
+    }
+  }
+
+  claim fails == (rows_of failed _ or holes_of failed _)
+
+  holes_of(rows_of<HoleRow>(text))
+}
 
 spec fn HoleRow.describes(self, hole: Hole) -> Bool {
   hole.name == @hole and hole.collar == @collar and hole.dip == @dip and hole.depth == @depth
@@ -169,6 +194,14 @@ fn holes_of(rows: [Numbered<HoleRow>]) -> List<Hole> {
 
 // Returns the holes with their samples. The rows may come in any order.
 pub fn read_samples(text: Str, holes: [Hole]) -> List<Hole> {
+  claim if succeeds {
+    any rows_of<SampleRow>(source) returned rows {
+      source == text and last with_samples(holes, rows) returned found and found == result
+    }
+  }
+
+  claim fails == (rows_of failed _ or with_samples failed _)
+
   with_samples(holes, rows_of<SampleRow>(text))
 }
 
