@@ -57,6 +57,9 @@ fn blocks_of(holes: [Hole], benches: Benches, min_sampled: MinSampled) -> List<B
     found.size == holes.size and result == found.flat_map(part => part)
   }
 
+  // A hole that couldn't be graded is never skipped.
+  claim fails == (blocks.of_hole failed _)
+
   holes.flat_map(hole => blocks.of_hole(hole, benches, min_sampled)) catch e {
     fail Failure { message: "the Python module failed: {e}" }
   }
@@ -90,6 +93,7 @@ fn run(options: Options) {
 
   claim io.write_stdout.calls.size <= 1
   claim if succeeds { io.write_stdout returned _ }
+  claim fails == (read_sheet failed _ or blocks_of failed _ or io.write_stdout failed _)
 
   benches = read_sheet(options.benches, sheets.read_benches)
   empty_holes = read_sheet(options.holes, sheets.read_holes)
