@@ -30,7 +30,7 @@
 - A block that's ungraded either way isn't counted as moving between saleable and waste. It's listed
   under its own heading.
 - The new average is rounded to 0.01%, halves up, before it's graded, so what's shown is what's
-  graded. The sampled percentage is shown rounded down.
+  graded. The old average is graded at two places too. The sampled percentage is shown rounded down.
 - A sample has all three oxides or none. One whose oxides are all 0 is refused, as it's likely to be
   lost core. A 0 in just one or two is a measurement.
 - Core that was partly recovered needs two rows, one for the part that was lost.
@@ -38,5 +38,7 @@
   number with too many decimal places are refused. One mistake refuses the whole run.
 - Depths and elevations must be within 100 km.
 - Rows may come in any order, and headings in any order and case. Other columns and blank rows are
-  ignored. The names of holes are matched exactly, apart from spaces around them.
+  ignored. A row is blank if all its cells are, however many it has. Two columns may share a heading
+  only if it isn't one that's read.
+- The names of holes are matched exactly, apart from spaces around them.
 - In a listing, a name that a spreadsheet would run or take for a number gets a ' before it.
