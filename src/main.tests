@@ -2,6 +2,7 @@
 import csv
 import glue
 import server/scenarios { CommandResult, run_command, write_file }
+import ./fixtures { hole_of, limestone, sample, two_benches }
 import ./legacy { Grade, Legacy }
 import ./survey { Assay, Bench, Elevation, Sample }
 
@@ -143,6 +144,12 @@ test "an error in one hole's old average refuses the run, and doesn't skip that 
     expect run_command("benches holes samples{options}")
       == refused("the Python module failed: ZeroDivisionError")
   })
+}
+
+test "a thousand short holes don't take a thousand calls to Python" {
+  holes = List.filled(1000, hole_of([sample(0, 10, limestone)], depth: 10))
+  expect blocks_of(holes, two_benches, 75).size == 1000
+  expect Legacy.averages.calls.size + Legacy.grade.calls.size <= 30
 }
 
 test "damaged samples are reported on or refused, and never panic" (position: u16, new_byte: u8?)
