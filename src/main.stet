@@ -6,6 +6,7 @@ import io
 import system
 import ./blocks { Block }
 import ./composite { MinSampled }
+import ./legacy { Legacy }
 import ./listings
 import ./report
 import ./sheets
@@ -41,6 +42,9 @@ spec fn was_asked_for(share: MinSampled) -> Bool {
 claim before composite.by_bench(_, _, share) { was_asked_for(share) }
 claim before report.changes(_, share) { was_asked_for(share) }
 
+// The limit that blocks_of puts on calls to Python covers the whole program.
+claim never uses Legacy except [blocks_of]
+
 fn read_sheet<T: Owned>(file: cli.File, parse: fn(Str) -> T fails sheets.Invalid) -> T {
   text = io.read_text(file.path()) catch e { fail Failure { message: "{e.unquoted()}" } }
   parse(text) catch e { fail Failure { message: "{file}: {e.message}" } }
@@ -59,6 +63,9 @@ fn blocks_of(holes: [Hole], benches: Benches, min_sampled: MinSampled) -> List<B
 
   // A hole that couldn't be graded is never skipped.
   claim fails == (blocks.of_hole failed _)
+
+  // Calls to Python are slow, so a hundred holes share three, however many blocks they have.
+  claim Legacy.averages.calls.size + Legacy.grade.calls.size <= 3 * holes.size.ceil_div(100)
 
   holes.flat_map(hole => blocks.of_hole(hole, benches, min_sampled)) catch e {
     fail Failure { message: "the Python module failed: {e}" }
