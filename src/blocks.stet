@@ -52,20 +52,33 @@ fn regrading(was: Grade, now: Grade) -> Change {
   }
 }
 
-fn graded(average: Assay?) -> Graded? {
-  claim if succeeds { result?.average == average }
-  claim if succeeds and result is some(stone) {
-    last Legacy.grade(stone.average) returned stone.grade
+// Whether the stone has just this average and this grade, or is none as they are.
+spec fn is_answer(stone: Graded?, average: Assay?, grade: Grade?) -> Bool {
+  stone?.average == average and stone?.grade == grade
+}
+
+fn graded(averages: [Assay?]) -> List<Graded?> {
+  claim if succeeds {
+    any Legacy.grades(asked) returned grades {
+      asked == averages
+        and result.size == averages.size
+        and every i, stone in result { is_answer(stone, averages[i], grades[i]) }
+    }
   }
 
-  assay = try average
-  Graded { average: assay, grade: Legacy.grade(assay) }
+  grades = Legacy.grades(averages)
+  List.filled_by(averages.size, i => Graded { average: try averages[i], grade: try grades[i] })
 }
 
 // Whether the old grading function gave this grade to this average.
 pub spec fn is_graded_by_legacy(stone: Graded?) -> Bool {
-  if stone is some(found) { Legacy.grade(found.average) returned found.grade }
+  any Legacy.grades(averages) returned grades {
+    any i, average in averages { is_answer(stone, average, grades[i]) }
+  }
 }
+
+// A block whose two averages are yet to be graded.
+data Averaged { hole: Text, bench: Text, composite: Composite, old_average: Assay? }
 
 // The positions of the benches that should have a block, among the first `count`.
 spec fn shown(composites: [Composite], old_averages: [Assay?], count: Int) -> [Int] {
@@ -75,31 +88,60 @@ spec fn shown(composites: [Composite], old_averages: [Assay?], count: Int) -> [I
 }
 
 // Returns a block for each bench that the hole enters, or that the old average thought it did.
-pub fn of_hole(hole: Hole, benches: Benches, min_sampled: MinSampled) -> List<Block> {
-  // What's graded by length is that bench's own average, so a bench that has none gets no grade.
-  spec all = composite.by_bench(hole, benches, min_sampled)
-  claim if succeeds {
-    every block in result {
-      block.by_length?.average == block.composite.average
-        and any i, bench in benches { block.bench == bench.name and block.composite == all[i] }
-    }
-  }
+fn averaged(
+  hole: Hole,
+  benches: Benches,
+  min_sampled: MinSampled,
+  old_averages: [Assay?],
+) -> List<Averaged> {
+  require old_averages.size == benches.size
 
   // No block is left out or given twice, and each has its own bench's old and new averages.
-  claim if succeeds {
-    any Legacy.averages(collar, samples, levels) returned by_midpoint {
-      positions = shown(all, by_midpoint, benches.size)
-      collar == hole.collar
-        and samples == hole.samples
-        and levels == benches
-        and result.size == positions.size
-        and every at, i in positions {
-          result[at].hole == hole.name
-            and result[at].bench == benches[i].name
-            and result[at].composite == all[i]
-            and result[at].by_midpoint?.average == by_midpoint[i]
-        }
+  spec all = composite.by_bench(hole, benches, min_sampled)
+  spec positions = shown(all, old_averages, benches.size)
+  claim result.size == positions.size and every at, i in positions {
+    result[at].hole == hole.name
+      and result[at].bench == benches[i].name
+      and result[at].composite == all[i]
+      and result[at].old_average == old_averages[i]
+  }
+
+  var blocks = List<Averaged>()
+  for i, weighted in composite.by_bench(hole, benches, min_sampled) {
+    spec so_far = shown(all, old_averages, i)
+
+    invariant blocks.size == so_far.size
+    invariant every at, bench in so_far {
+      blocks[at].hole == hole.name
+        and blocks[at].bench == benches[bench].name
+        and blocks[at].composite == all[bench]
+        and blocks[at].old_average == old_averages[bench]
     }
+
+    if weighted.drilled == 0 and old_averages[i] is none { continue }
+    blocks.push(Averaged {
+      hole: hole.name,
+      bench: benches[i].name,
+      composite: weighted,
+      old_average: old_averages[i],
+    })
+  }
+
+  blocks
+}
+
+// What's graded by length is the block's own average, so one that has none gets no grade.
+spec fn Averaged.describes(self, block: Block) -> Bool {
+  block.hole == @hole
+    and block.bench == @bench
+    and block.composite == @composite
+    and block.by_midpoint?.average == @old_average
+    and block.by_length?.average == @composite.average
+}
+
+fn with_grades(found: [Averaged]) -> List<Block> {
+  claim if succeeds {
+    result.size == found.size and every i, block in result { found[i].describes(block) }
   }
 
   claim if succeeds {
@@ -108,31 +150,52 @@ pub fn of_hole(hole: Hole, benches: Benches, min_sampled: MinSampled) -> List<Bl
     }
   }
 
-  // An error in the older module is never passed over, and nothing else makes this fail.
-  claim fails == (Legacy.averages failed _ or Legacy.grade failed _)
+  by_midpoint = graded(found.map(block => block.old_average))
+  by_length = graded(found.map(block => block.composite.average))
+  List.filled_by(found.size, i => Block {
+    hole: found[i].hole,
+    bench: found[i].bench,
+    composite: found[i].composite,
+    by_midpoint: by_midpoint[i],
+    by_length: by_length[i],
+  })
+}
 
-  old_averages = Legacy.averages(hole.collar, hole.samples, benches)
-  var blocks = List<Block>()
-  for i, weighted in composite.by_bench(hole, benches, min_sampled) {
-    spec positions = shown(all, old_averages, i)
-
-    invariant blocks.size == positions.size
-    invariant every at, bench in positions {
-      blocks[at].hole == hole.name
-        and blocks[at].bench == benches[bench].name
-        and blocks[at].composite == all[bench]
-        and blocks[at].by_midpoint?.average == old_averages[bench]
-    }
-
-    if weighted.drilled == 0 and old_averages[i] is none { continue }
-    blocks.push(Block {
-      hole: hole.name,
-      bench: benches[i].name,
-      composite: weighted,
-      by_midpoint: graded(old_averages[i]),
-      by_length: graded(weighted.average),
-    })
+// Returns the blocks of each hole in turn. All the holes go to Python at once.
+pub fn of_holes(holes: [Hole], benches: Benches, min_sampled: MinSampled) -> List<Block> {
+  // Each hole is averaged once, in order, beside the old averages that Python gave for it.
+  claim before averaged(hole, levels, share, old_averages) {
+    at = averaged.calls.size
+    holes.get(at) == hole
+      and levels == benches
+      and share == min_sampled
+      and any Legacy.averages(asked, asked_levels) returned answers {
+        asked == holes and asked_levels == benches and answers.get(at) == old_averages
+      }
   }
 
-  blocks
+  // All of their blocks are graded and kept.
+  claim if succeeds {
+    parts = averaged.calls.map(call => call.result else [])
+    parts.size == holes.size and any with_grades(found) returned blocks {
+      found == parts.flat_map(part => part) and blocks == result
+    }
+  }
+
+  // An error in the older module is never passed over, and nothing else makes this fail.
+  claim fails == (Legacy.averages failed _ or Legacy.grades failed _)
+
+  // However many holes there are, they share these calls.
+  claim Legacy.averages.calls.size + Legacy.grades.calls.size <= 3
+
+  old_averages = Legacy.averages(holes, benches)
+  var found = List<Averaged>()
+  for i, hole in holes {
+    invariant averaged.calls.size == i
+    invariant found == averaged.calls.map(call => call.result else []).flat_map(part => part)
+
+    found += averaged(hole, benches, min_sampled, old_averages[i])
+  }
+
+  with_grades(found)
 }

@@ -1,8 +1,8 @@
-import ./fixtures { hole_of, limestone, sample, shale, two_benches }
+import ./fixtures { grade_of, hole_of, limestone, sample, shale, two_benches }
 import ./survey { Metres, Percent, Sample }
 
 fn changes(hole: Hole) -> List<Change> {
-  of_hole(hole, two_benches, 75).map(block => block.change())
+  of_holes([hole], two_benches, 75).map(block => block.change())
 }
 
 test "lost core no longer turns good stone into waste" {
@@ -19,7 +19,7 @@ test "short good samples no longer hide a long bad one" {
 test "a move between saleable grades is told apart from a move to waste" {
   hole =
     hole_of([sample(0, 0.1, Assay { ..limestone, sio2: 9 }), sample(0.1, 10, limestone)], depth: 10)
-  [block] = of_hole(hole, two_benches, 75) else panic("the hole enters one bench")
+  [block] = of_holes([hole], two_benches, 75) else panic("the hole enters one bench")
   expect block.by_midpoint?.grade.name == "cement" and block.by_length?.grade.name == "lime"
   expect block.change() == :regraded
 }
@@ -39,7 +39,7 @@ test "a bench that a slanted hole never reached loses its grade" {
 }
 
 fn benches_shown(hole: Hole) -> List<Text> {
-  of_hole(hole, two_benches, 75).map(block => block.bench)
+  of_holes([hole], two_benches, 75).map(block => block.bench)
 }
 
 test "a millimetre of hole makes a block, and touching a bench doesn't" {
@@ -98,8 +98,8 @@ test "the blocks match a walk down the hole, a millimetre at a time" (
 
   collar = Metres.units(collar_cm * 10)
   hole = Hole { name: "H1", collar, dip: survey.Degrees(dip), depth, samples }
-  blocks = of_hole(hole, two_benches, min_sampled)
-  old_averages = Legacy.averages(collar, samples, two_benches)
+  blocks = of_holes([hole], two_benches, min_sampled)
+  old_averages = Legacy.averages([hole], two_benches)[0]
   for i, bench in two_benches {
     cores = millimetres_in(bench, F64(collar), F64(dip), runs)
     is_shown = not cores.is_empty() or old_averages[i] is not none
@@ -107,7 +107,7 @@ test "the blocks match a walk down the hole, a millimetre at a time" (
 
     block = blocks.first_where(found => found.bench == bench.name) else continue
     expect block.by_midpoint
-      == old_averages[i].map(average => Graded { average, grade: Legacy.grade(average) })
+      == old_averages[i].map(average => Graded { average, grade: grade_of(average) })
 
     assays = cores.filter_map(core => if core is :measured(assay) { assay } else { none })
     expect block.composite.sampled.units == assays.size
@@ -128,6 +128,6 @@ test "the blocks match a walk down the hole, a millimetre at a time" (
       sio2: plain_mean(assays.map(assay => assay.sio2.units)),
     }
 
-    expect block.by_length == Graded { average, grade: Legacy.grade(average) }
+    expect block.by_length == Graded { average, grade: grade_of(average) }
   }
 }

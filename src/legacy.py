@@ -5,18 +5,24 @@ import quarry_grades
 from stet import Assay, Grade
 
 
-def grade(assay):
+def grades(assays):
+    return [None if assay is None else _grade(assay) for assay in assays]
+
+
+def averages(holes, benches):
+    levels = [{"name": b.name, "crest": float(b.crest), "floor": float(b.floor)} for b in benches]
+    names = [b.name for b in benches]
+    found = [quarry_grades.bench_averages(float(h.collar), _samples(h), levels) for h in holes]
+    return [[_assay(**by_name[n]) if n in by_name else None for n in names] for by_name in found]
+
+
+def _grade(assay):
     name = quarry_grades.grade(**_oxides(assay))
     return Grade(name, name in quarry_grades.SALEABLE)
 
 
-def averages(collar, samples, benches):
-    by_name = quarry_grades.bench_averages(
-        float(collar),
-        [{"from": float(s.from_), "to": float(s.to), **_oxides(s.assay)} for s in samples],
-        [{"name": b.name, "crest": float(b.crest), "floor": float(b.floor)} for b in benches],
-    )
-    return [_assay(**by_name[b.name]) if b.name in by_name else None for b in benches]
+def _samples(hole):
+    return [{"from": float(s.from_), "to": float(s.to), **_oxides(s.assay)} for s in hole.samples]
 
 
 def _oxides(assay):

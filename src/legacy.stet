@@ -1,15 +1,22 @@
 // Calls the geologist's older Python module, legacy/quarry_grades.py. legacy.py answers the port.
 import glue
-import ./survey { Assay, Bench, Elevation, Sample }
+import ./survey { Assay, Bench, Hole }
 
 // The older module alone knows the grades, and which of them can be sold.
 pub data Grade { name: Text, is_saleable: Bool }
 
+// A call takes far longer than the work for one hole, so each operation takes a list.
 pub port Legacy {
-  grade(assay: Assay) readonly -> Grade fails glue.LibraryError
+  // Returns the grade of each average, or none where there's no average.
+  grades(averages: [Assay?]) readonly -> List<Grade?> fails glue.LibraryError
+    guarded claim if succeeds {
+      result.size == averages.size
+        and every i, grade in result { (grade is none) == (averages[i] is none) }
+    }
 
-  // Returns a hole's average by midpoints for each bench, or none where no midpoint falls.
-  averages(collar: Elevation, samples: [Sample], benches: [Bench]) readonly -> List<Assay?>
-    fails glue.LibraryError
-    guarded claim if succeeds { result.size == benches.size }
+  // Returns each hole's average by midpoints for each bench, or none where no midpoint falls.
+  averages(holes: [Hole], benches: [Bench]) readonly -> List<List<Assay?>> fails glue.LibraryError
+    guarded claim if succeeds {
+      result.size == holes.size and every by_bench in result { by_bench.size == benches.size }
+    }
 }

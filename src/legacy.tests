@@ -1,26 +1,52 @@
 // These call the real Python module.
-import ./fixtures { limestone, shale, two_benches }
+import ./fixtures { grade_of, hole_of, limestone, shale, two_benches }
+import ./survey { Elevation, Sample, Samples }
 
-expect Legacy.grade(limestone) == Grade { name: "lime", is_saleable: true }
-expect Legacy.grade(shale) == Grade { name: "waste", is_saleable: false }
+fn averages_of(collar: Elevation, samples: Samples) -> List<Assay?> {
+  Legacy.averages([Hole { ..hole_of(samples), collar }], two_benches)[0]
+}
+
+expect grade_of(limestone) == Grade { name: "lime", is_saleable: true }
+expect grade_of(shale) == Grade { name: "waste", is_saleable: false }
 
 test "stone that's exactly on a cut-off meets it" {
-  expect Legacy.grade(Assay { cao: 42, mgo: 8, sio2: 15 }).name == "aggregate"
-  expect Legacy.grade(Assay { cao: 41.99, mgo: 8, sio2: 15 }).name == "waste"
-  expect Legacy.grade(Assay { cao: 42, mgo: 8.01, sio2: 15 }).name == "waste"
-  expect Legacy.grade(Assay { cao: 42, mgo: 8, sio2: 15.01 }).name == "waste"
+  expect grade_of(Assay { cao: 42, mgo: 8, sio2: 15 }).name == "aggregate"
+  expect grade_of(Assay { cao: 41.99, mgo: 8, sio2: 15 }).name == "waste"
+  expect grade_of(Assay { cao: 42, mgo: 8.01, sio2: 15 }).name == "waste"
+  expect grade_of(Assay { cao: 42, mgo: 8, sio2: 15.01 }).name == "waste"
 }
 
 test "the old average ignores length, and puts a whole sample where its midpoint is" {
-  samples = [Sample { from: 0, to: 1, assay: shale }, Sample { from: 1, to: 15, assay: limestone }]
-  expect Legacy.averages(100, samples, two_benches) == [Assay { cao: 37, mgo: 2, sio2: 23 }, none]
+  samples: Samples = [
+    Sample { from: 0, to: 1, assay: shale },
+    Sample { from: 1, to: 15, assay: limestone },
+  ]
+  expect averages_of(100, samples) == [Assay { cao: 37, mgo: 2, sio2: 23 }, none]
 }
 
 test "the old average reads lost core as zero" {
-  samples = [Sample { from: 0, to: 9, assay: limestone }, Sample { from: 9, to: 10, assay: none }]
-  expect Legacy.averages(90, samples, two_benches) == [none, Assay { cao: 27, mgo: 0.5, sio2: 0.5 }]
+  samples: Samples = [
+    Sample { from: 0, to: 9, assay: limestone },
+    Sample { from: 9, to: 10, assay: none },
+  ]
+  expect averages_of(90, samples) == [none, Assay { cao: 27, mgo: 0.5, sio2: 0.5 }]
 }
 
 test "any assay comes back from Python as it went" (assay: Assay) {
-  expect Legacy.averages(100, [Sample { from: 0, to: 1, assay }], two_benches) == [assay, none]
+  expect averages_of(100, [Sample { from: 0, to: 1, assay }]) == [assay, none]
+}
+
+test "each average in a list gets its own grade, and a missing one gets none" (
+  averages: List<Assay?>,
+) {
+  expect Legacy.grades(averages) == averages.map(average => average.map(assay => grade_of(assay)))
+}
+
+test "each hole in a list gets its own averages" {
+  holes = [
+    hole_of([Sample { from: 0, to: 1, assay: shale }]),
+    hole_of([]),
+    Hole { ..hole_of([Sample { from: 0, to: 1, assay: limestone }]), collar: 90 },
+  ]
+  expect Legacy.averages(holes, two_benches) == [[shale, none], [none, none], [none, limestone]]
 }

@@ -31,6 +31,10 @@ Options is cli.Cli {
   list as "--list"
 }
 
+// Python is given this many holes at a time. Fewer would need more calls, and more would need more
+// memory.
+const batch_size = 100
+
 type Failure { message: Text }
 
 // Whatever is printed, every block is judged by the share on the command line, and the report
@@ -52,24 +56,38 @@ fn read_sheet<T: Owned>(file: cli.File, parse: fn(Str) -> T fails sheets.Invalid
 
 fn blocks_of(holes: [Hole], benches: Benches, min_sampled: MinSampled) -> List<Block> {
   // Each hole is graded once, in order, and all of its blocks are kept.
-  claim before blocks.of_hole(hole, levels, share) {
-    holes.get(blocks.of_hole.calls.size) == hole and levels == benches and share == min_sampled
+  claim before blocks.of_holes(batch, levels, share) {
+    start = batch_size * blocks.of_holes.calls.size
+    start < holes.size
+      and batch == holes[start..min(start + batch_size, holes.size)]
+      and levels == benches
+      and share == min_sampled
   }
 
   claim if succeeds {
-    found = blocks.of_hole.calls.map(call => call.result else [])
-    found.size == holes.size and result == found.flat_map(part => part)
+    found = blocks.of_holes.calls.map(call => call.result else [])
+    batch_size * found.size >= holes.size and result == found.flat_map(part => part)
   }
 
   // A hole that couldn't be graded is never skipped.
-  claim fails == (blocks.of_hole failed _)
+  claim fails == (blocks.of_holes failed _)
 
   // Calls to Python are slow, so a hundred holes share three, however many blocks they have.
-  claim Legacy.averages.calls.size + Legacy.grade.calls.size <= 3 * holes.size.ceil_div(100)
+  claim Legacy.averages.calls.size + Legacy.grades.calls.size <= 3 * holes.size.ceil_div(100)
 
-  holes.flat_map(hole => blocks.of_hole(hole, benches, min_sampled)) catch e {
-    fail Failure { message: "the Python module failed: {e}" }
+  var all = List<Block>()
+  for done in 0..holes.size.ceil_div(batch_size) {
+    invariant blocks.of_holes.calls.size == done
+    invariant all == blocks.of_holes.calls.map(call => call.result else []).flat_map(part => part)
+    invariant Legacy.averages.calls.size + Legacy.grades.calls.size <= 3 * done
+
+    batch = holes[done * batch_size..].first_items(batch_size)
+    all += blocks.of_holes(batch, benches, min_sampled) catch e {
+      fail Failure { message: "the Python module failed: {e}" }
+    }
   }
+
+  all
 }
 
 // Whether these are the benches, and the holes with their samples, that were read.

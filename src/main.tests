@@ -4,7 +4,7 @@ import glue
 import server/scenarios { CommandResult, run_command, write_file }
 import ./fixtures { hole_of, limestone, sample, two_benches }
 import ./legacy { Grade, Legacy }
-import ./survey { Assay, Bench, Elevation, Sample }
+import ./survey { Assay, Bench }
 
 const benches_csv: Str = embed "../example/benches.csv"
 const holes_csv: Str = embed "../example/holes.csv"
@@ -105,15 +105,19 @@ test "a mistake names its file, and nothing is reported" with scenarios {
   })
 }
 
+fn no_averages(holes: [Hole], benches: [Bench]) -> List<List<Assay?>> {
+  List.filled(holes.size, List.filled(benches.size, none))
+}
+
 shared type BrokenLegacy {}
 
 BrokenLegacy is Legacy {
-  fn grade(self, _assay: Assay) -> Grade fails glue.LibraryError {
+  fn grades(self, _averages: [Assay?]) -> List<Grade?> fails glue.LibraryError {
     fail glue.LibraryError { message: "KeyError: 'cao'" }
   }
 
-  fn averages(self, _collar: Elevation, _samples: [Sample], benches: [Bench]) -> List<Assay?> {
-    List.filled(benches.size, none)
+  fn averages(self, holes: [Hole], benches: [Bench]) -> List<List<Assay?>> {
+    no_averages(holes, benches)
   }
 }
 
@@ -128,12 +132,16 @@ test "an error in the Python module is reported, and gives no grades"
 shared type FailsOnSecondHole {}
 
 FailsOnSecondHole is Legacy {
-  fn grade(self, _assay: Assay) -> Grade { Grade { name: "lime", is_saleable: true } }
+  fn grades(self, averages: [Assay?]) -> List<Grade?> {
+    averages.map(average => average.map(_ => Grade { name: "lime", is_saleable: true }))
+  }
 
-  fn averages(self, collar: Elevation, _samples: [Sample], benches: [Bench]) -> List<Assay?>
-      fails glue.LibraryError {
-    if collar == 121.5 { fail glue.LibraryError { message: "ZeroDivisionError" } }
-    List.filled(benches.size, none)
+  fn averages(self, holes: [Hole], benches: [Bench]) -> List<List<Assay?>> fails glue.LibraryError {
+    if holes.any(hole => hole.collar == 121.5) {
+      fail glue.LibraryError { message: "ZeroDivisionError" }
+    }
+
+    no_averages(holes, benches)
   }
 }
 
@@ -146,10 +154,29 @@ test "an error in one hole's old average refuses the run, and doesn't skip that 
   })
 }
 
+test "an error in a later batch of holes refuses the run too" with Legacy = FailsOnSecondHole {} {
+  holes = List.filled(batch_size, hole_of([])) + [Hole { ..hole_of([]), collar: 121.5 }]
+  expect blocks_of(holes, two_benches, 75) fails Failure {
+    message: "the Python module failed: ZeroDivisionError",
+  }
+}
+
+test "a hole has the same blocks in any batch as it has alone" {
+  count = each(0, 1, batch_size - 1, batch_size, batch_size + 1, 2 * batch_size + 1)
+  holes = List.filled_by(count, i => {
+    stone = Assay { ..limestone, cao: survey.Percent(40 + i % 17) }
+    depth = survey.Metres(1 + i % 19)
+    Hole { ..hole_of([sample(0, depth, stone)], depth: depth), name: "H{i}" }
+  })
+
+  expect blocks_of(holes, two_benches, 75)
+    == holes.flat_map(hole => blocks.of_holes([hole], two_benches, 75))
+}
+
 test "a thousand short holes don't take a thousand calls to Python" {
   holes = List.filled(1000, hole_of([sample(0, 10, limestone)], depth: 10))
   expect blocks_of(holes, two_benches, 75).size == 1000
-  expect Legacy.averages.calls.size + Legacy.grade.calls.size <= 30
+  expect Legacy.averages.calls.size + Legacy.grades.calls.size <= 30
 }
 
 test "damaged samples are reported on or refused, and never panic" (position: u16, new_byte: u8?)
