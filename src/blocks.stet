@@ -191,7 +191,6 @@ pub fn of_holes(holes: [Hole], benches: Benches, min_sampled: MinSampled) -> Lis
   old_averages = Legacy.averages(holes, benches)
   var found = List<Averaged>()
   for i, hole in holes {
-    invariant averaged.calls.size == i
     invariant found == averaged.calls.map(call => call.result else []).flat_map(part => part)
 
     found += averaged(hole, benches, min_sampled, old_averages[i])

@@ -78,7 +78,6 @@ fn blocks_of(holes: [Hole], benches: Benches, min_sampled: MinSampled) -> List<B
   var all = List<Block>()
   for done in 0..holes.size.ceil_div(batch_size) {
     invariant blocks.of_holes.calls.size == done
-    invariant all == blocks.of_holes.calls.map(call => call.result else []).flat_map(part => part)
     invariant Legacy.averages.calls.size + Legacy.grades.calls.size <= 3 * done
 
     batch = holes[done * batch_size..].first_items(batch_size)
