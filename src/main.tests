@@ -179,18 +179,43 @@ test "a thousand short holes don't take a thousand calls to Python" {
   expect Legacy.averages.calls.size + Legacy.grades.calls.size <= 30
 }
 
+// Changes one byte of a file, or cuts it off there.
+fn damaged(text: Str, position: u16, new_byte: u8?) -> List<u8> {
+  var bytes = copy text.bytes
+  at = Int(position) % bytes.size
+  if new_byte is some(byte) { bytes[at] = byte } else { bytes.truncate(at) }
+  bytes
+}
+
 test "damaged samples are reported on or refused, and never panic" (position: u16, new_byte: u8?)
     with scenarios {
-  var damaged = copy samples_csv.bytes
-  at = Int(position) % damaged.size
-  if new_byte is some(byte) { damaged[at] = byte } else { damaged.truncate(at) }
   with_example(() => {
-    write_file("samples", damaged)
+    write_file("samples", damaged(samples_csv, position, new_byte))
     ran = run_command("benches holes samples")
     expect if ran.exit_code == 0 {
       ran.stdout.starts_with("Compared")
     } else {
       ran.exit_code == 1 and ran.stdout == "" and ran.stderr.starts_with("benches: samples: ")
+    }
+  })
+}
+
+test "damaged benches or holes are reported on or refused, and never panic" (
+  position: u16,
+  new_byte: u8?,
+) with scenarios {
+  (name, text) = each(("benches", benches_csv), ("holes", holes_csv))
+  with_example(() => {
+    write_file(name, damaged(text, position, new_byte))
+    ran = run_command("benches holes samples")
+
+    // A hole that's lost, renamed or shortened only shows as a mistake in its samples.
+    is_named = ran.stderr.starts_with("benches: {name}: ")
+      or (name == "holes" and ran.stderr.starts_with("benches: samples: line "))
+    expect if ran.exit_code == 0 {
+      ran.stdout.starts_with("Compared")
+    } else {
+      ran.exit_code == 1 and ran.stdout == "" and is_named
     }
   })
 }
