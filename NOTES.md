@@ -11,6 +11,21 @@
 - **Should a bench that starts below its crest be graded on what's there?** Here the part above the
   hole's collar counts as not drilled, so a sliver of stone can't be graded on one short sample.
   The price is that a thin top bench may be left ungraded.
+- **Does her module round its averages?** The old average is rounded to two places before it's
+  graded. If hers isn't, a CaO of 41.996 that she called waste is shown as saleable by the old
+  average, and a move can be missed. It could be graded unrounded instead.
+- **Should a hole that misses every bench be refused?** Here it has no blocks and the report doesn't
+  mention it, so a collar typed as 1200 for 120 drops a hole without warning.
+- **Should oxides that add up to more than 100% be refused?** Here each is only checked by itself, so
+  99.9, 1 and 1 is graded as lime. A limit would have to allow for the laboratory's error.
+- **Should damage that's still valid CSV be looked for?** A file that's cut off in its last number is
+  read as it stands, so an SiO2 of 34.5 can become 3. Two hand-typed ditto marks (") in a column of
+  notes make one cell of all that's between them, so the later rows count as unlogged. Requiring a
+  final line break, and none in a cell, would catch these, but would refuse some sound files.
+- **Are the listings for a spreadsheet or for other programs?** Here names are changed as little as
+  possible, so Excel may read MAR-01 as a date and garble accents, and a control character in a name
+  reaches the terminal. A ' before every name with a digit, a byte-order mark and replacing control
+  characters would stop that, but the names would no longer match the files'.
 
 ## Rules that must always hold
 1. The pieces of a sample add up exactly to its original length.
@@ -41,4 +56,5 @@
   ignored. A row is blank if all its cells are, however many it has. Two columns may share a heading
   only if it isn't one that's read.
 - The names of holes are matched exactly, apart from spaces around them.
-- In a listing, a name that a spreadsheet would run or take for a number gets a ' before it.
+- In a listing, a name that a spreadsheet would run or change as a number, such as =A or 007, gets a '
+  before it. A plain number such as 110 doesn't.
