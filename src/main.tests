@@ -15,6 +15,22 @@ fn with_example(scene: fn()) {
   scenarios.run(main, autostart: false, files: files.map(x => (x.0, x.1.bytes)), scene)
 }
 
+// Two benches from 120 to 100, with these rows of holes and samples.
+fn with_rows(holes: Str, samples: Str, scene: fn()) {
+  with_example(() => {
+    write_file("benches", "bench,crest,floor\nTop,120,110\nLow,110,100\n")
+    write_file("holes", "hole,collar,dip,depth\n{holes}")
+    write_file("samples", "hole,from,to,cao,mgo,sio2\n{samples}")
+    scene()
+  })
+}
+
+fn block_listing(rows: [Str]) -> CommandResult {
+  headings = "hole,bench,change,old_grade,old_cao,old_mgo,old_sio2,new_grade,new_cao,new_mgo,"
+    + "new_sio2,length,sampled,lost,unlogged,undrilled"
+  CommandResult { stdout: "{headings}\n{rows.join("\n")}\n" }
+}
+
 fn refused(message: Str) -> CommandResult {
   CommandResult { exit_code: 1, stderr: "benches: {message}\n" }
 }
@@ -91,6 +107,44 @@ test "holes with no samples are listed as ungraded" with scenarios {
   with_example(() => {
     write_file("samples", "hole,from,to,cao,mgo,sio2\n")
     expect run_command("benches holes samples").stdout.contains("Ungraded both ways: 6")
+  })
+}
+
+test "the report ends with the holes that are in no bench, in their file's order" with scenarios {
+  expected = """
+    Compared 1 block. A block needs 75% of its length sampled to be graded.
+
+    Saleable to waste: 0
+
+    Waste to saleable: 0
+
+    Moved to another grade: 0
+
+    Now ungraded: 0
+
+    Newly graded: 0
+
+    Ungraded both ways: 0
+
+    Unchanged: 1
+
+    Holes in no bench: 2
+    Z
+    B
+
+    """
+  with_rows("Z,12,90,10\nA,120,90,10\nB,1200,90,10\n", "A,0,10,54,1,1\nB,0,10,30,1,30\n", () => {
+    expect run_command("benches holes samples") == CommandResult { stdout: expected }
+  })
+}
+
+test "--list blocks names a hole that's in no bench on standard error" with scenarios {
+  listing = block_listing([
+    "A,Top,unchanged,lime,54.00,1.00,1.00,lime,54.00,1.00,1.00,10.000,10.000,0.000,0.000,0.000",
+  ])
+  with_rows("A,120,90,10\nB,1200,90,10\n", "A,0,10,54,1,1\nB,0,10,30,1,30\n", () => {
+    expect run_command("benches holes samples --list blocks")
+      == CommandResult { ..listing, stderr: "benches: hole B is in no bench\n" }
   })
 }
 
