@@ -148,6 +148,35 @@ test "--list blocks names a hole that's in no bench on standard error" with scen
   })
 }
 
+// A few values of each, so that holes often start or end just on a boundary.
+type Fives = Int where 0 <= it <= 8
+data Drilling { collar: Fives, depth: Fives, is_slanted: Bool, is_sampled: Bool }
+
+test "every hole has a block or is named as being in no bench, and never both" (
+  drillings: List<Drilling>,
+) with scenarios {
+  var names = List<Text>(), holes = "", samples = ""
+  for i, Drilling { collar, depth, is_slanted, is_sampled } in drillings {
+    name = "H{drillings.size - i}"
+    names.push(name)
+    holes += "{name},{95 + 5 * collar},{if is_slanted { 30 } else { 90 }},{5 * depth}\n"
+    if is_sampled and depth > 0 { samples += "{name},0,{5 * depth},54,1,1\n" }
+  }
+
+  with_rows(holes, samples, () => {
+    listed = run_command("benches holes samples --list blocks")
+    rows = csv.rows(listed.stdout, ',')[1..]
+    missing = names.filter(name => not rows.any(row => row[0] == name))
+    expect listed.exit_code == 0
+    expect listed.stderr == missing.map(name => "benches: hole {name} is in no bench\n").join("")
+
+    reported = run_command("benches holes samples")
+    expect reported.exit_code == 0 and reported.stderr == ""
+    expect reported.stdout.cut_text("\nHoles in no bench: ").1
+      == if missing.is_empty() { none } else { "{missing.size}\n{missing.join("\n")}\n" }
+  })
+}
+
 test "a mistake names its file, and nothing is reported" with scenarios {
   with_example(() => {
     expect run_command("benches holes nothing") == refused("nothing: no such file or folder")
