@@ -14,8 +14,6 @@
 - **Does her module round its averages?** The old average is rounded to two places before it's
   graded. If hers isn't, a CaO of 41.996 that she called waste is shown as saleable by the old
   average, and a move can be missed. It could be graded unrounded instead.
-- **Should a hole that misses every bench be refused?** Here it has no blocks and the report doesn't
-  mention it, so a collar typed as 1200 for 120 drops a hole without warning.
 - **Should oxides that add up to more than 100% be refused?** Here each is only checked by itself, so
   99.9, 1 and 1 is graded as lime. A limit would have to allow for the laboratory's error.
 - **Should damage that's still valid CSV be looked for?** A file that's cut off in its last number is
@@ -36,12 +34,15 @@
 5. A bench with too little sampled length is left ungraded, however good its few samples look.
 6. Both averages are graded by the old grading function, and every block that moves between
    saleable and waste is listed.
+7. Every hole has a block or is named as being in no bench, and never both.
 
 ## Other rules
 - A hole is straight. A dip of 0 or less is refused, even where a survey means -60 as downward.
 - Benches must meet, with no gap or overlap. Samples above or below them all count in no block.
 - A block is shown if its hole enters the bench, or if the old average put a midpoint there. The old
   average takes every hole as vertical, so a slanted one may lose a grade for a bench it never reached.
+- A hole of no depth is in no bench. `--list pieces` doesn't name the holes that are in no bench,
+  though it lists their samples.
 - A block that's ungraded either way isn't counted as moving between saleable and waste. It's listed
   under its own heading.
 - The new average is rounded to 0.01%, halves up, before it's graded, so what's shown is what's

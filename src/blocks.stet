@@ -198,3 +198,17 @@ pub fn of_holes(holes: [Hole], benches: Benches, min_sampled: MinSampled) -> Lis
 
   with_grades(found)
 }
+
+// Returns the names of the holes that have none of these blocks, in the holes' order.
+pub fn holes_in_no_bench(holes: [Hole], all: [Block]) -> List<Text> {
+  claim result
+    == holes.map(hole => hole.name).filter(name => not all.any(block => block.hole == name))
+
+  // Every hole has a block or is named, and never both.
+  claim every hole in holes {
+    result.has(hole.name) != all.any(block => block.hole == hole.name)
+  }
+
+  with_block = Set.of(all.map(block => block.hole))
+  holes.map(hole => hole.name).filter(name => not with_block.has(name))
+}

@@ -44,7 +44,7 @@ spec fn was_asked_for(share: MinSampled) -> Bool {
 }
 
 claim before composite.by_bench(_, _, share) { was_asked_for(share) }
-claim before report.changes(_, share) { was_asked_for(share) }
+claim before report.changes(_, _, share) { was_asked_for(share) }
 
 // The limit that blocks_of puts on calls to Python covers the whole program.
 claim never uses Legacy except [blocks_of]
@@ -101,13 +101,33 @@ spec fn are_all_blocks(all: [Block]) -> Bool {
   any blocks_of(holes, benches, _) returned found { found == all and were_read(holes, benches) }
 }
 
+// Whether these are the names of just the holes that were read and have no block.
+spec fn are_in_no_bench(names: [Text]) -> Bool {
+  any blocks_of(holes, benches, _) returned all {
+    were_read(holes, benches) and names == blocks.holes_in_no_bench(holes, all)
+  }
+}
+
+// A listing has no place for these holes, so they go to standard error.
+fn warn_of_no_bench(holes: [Text]) {
+  claim Log.line.calls.size == holes.size
+
+  for name in holes {
+    Log.line("benches: hole {system.unquoted_line(name)} is in no bench")
+  }
+}
+
 fn run(options: Options) {
   // What's printed is the whole report or listing that was asked for, of all that was read.
   claim before io.write_stdout(output) {
     match options.list {
-      none => any report.changes(all, _) returned text { output == text and are_all_blocks(all) }
+      none => any report.changes(all, names, _) returned text {
+        output == text and are_all_blocks(all) and are_in_no_bench(names)
+      }
       some(:blocks) => any listings.of_blocks(all) returned text {
-        output == text and are_all_blocks(all)
+        output == text
+          and are_all_blocks(all)
+          and any warn_of_no_bench(names) returned _ { are_in_no_bench(names) }
       }
       some(:pieces) => any listings.of_pieces(holes, benches) returned text {
         output == text and were_read(holes, benches)
@@ -124,8 +144,15 @@ fn run(options: Options) {
   holes = read_sheet(options.samples, text => sheets.read_samples(text, empty_holes))
 
   output = match options.list {
-    none => report.changes(blocks_of(holes, benches, options.min_sampled), options.min_sampled)
-    some(:blocks) => listings.of_blocks(blocks_of(holes, benches, options.min_sampled))
+    none => {
+      all = blocks_of(holes, benches, options.min_sampled)
+      report.changes(all, blocks.holes_in_no_bench(holes, all), options.min_sampled)
+    }
+    some(:blocks) => {
+      all = blocks_of(holes, benches, options.min_sampled)
+      warn_of_no_bench(blocks.holes_in_no_bench(holes, all))
+      listings.of_blocks(all)
+    }
     some(:pieces) => listings.of_pieces(holes, benches)
   }
 

@@ -148,6 +148,15 @@ test "--list blocks names a hole that's in no bench on standard error" with scen
   })
 }
 
+test "a hole in no bench is named as it was typed, but can't control the terminal" with scenarios {
+  with_rows("DH 7/É,12,90,10\nA\u{1b}[2J,12,90,10\n", "", () => {
+    expect run_command("benches holes samples").stdout
+      .ends_with("\n\nHoles in no bench: 2\nDH 7/É\nA\u{fffd}[2J\n")
+    expect run_command("benches holes samples --list blocks").stderr
+      == "benches: hole DH 7/É is in no bench\nbenches: hole A\\x1b[2J is in no bench\n"
+  })
+}
+
 // A few values of each, so that holes often start or end just on a boundary.
 type Fives = Int where 0 <= it <= 8
 data Drilling { collar: Fives, depth: Fives, is_slanted: Bool, is_sampled: Bool }

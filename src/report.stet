@@ -99,7 +99,24 @@ fn section(all: [Block], change: Change) -> Text {
   text
 }
 
-pub fn changes(all: [Block], min_sampled: MinSampled) -> Text {
+fn no_bench_section(holes: [Text]) -> Text {
+  // It's left out if there are no such holes. Otherwise it counts them, and has a row for each.
+  claim if holes.is_empty() {
+    result == ""
+  } else {
+    any unicode.format_table(rows, _) returned text {
+      result == "\nHoles in no bench: {holes.size.with_commas()}\n" + text
+        and rows.size == holes.size
+        and every i, name in holes { rows[i] == [name] }
+    }
+  }
+
+  if holes.is_empty() { return "" }
+  "\nHoles in no bench: {holes.size.with_commas()}\n"
+    + unicode.format_table(holes.map(name => [name]), [])
+}
+
+pub fn changes(all: [Block], holes_in_no_bench: [Text], min_sampled: MinSampled) -> Text {
   // It names the share that it was given, and has every section once, with the moves first.
   claim result
     == "Compared {all.size.with_noun("block", "blocks")}. "
@@ -111,9 +128,10 @@ pub fn changes(all: [Block], min_sampled: MinSampled) -> Text {
       + section(all, :newly_graded)
       + section(all, :never_graded)
       + section(all, :unchanged)
+      + no_bench_section(holes_in_no_bench)
 
   var text = "Compared {all.size.with_noun("block", "blocks")}. "
   text += "A block needs {min_sampled}% of its length sampled to be graded.\n"
   for change in Change.all { text += section(all, change) }
-  text
+  text + no_bench_section(holes_in_no_bench)
 }

@@ -89,9 +89,12 @@ def write_inputs(rng, holes, benches):
     write("samples.csv", "hole,from,to,cao,mgo,sio2", samples)
 
 
-def run(*options):
+def run(*options, warnings=()):
     command = [os.environ["PROGRAM"], "benches.csv", "holes.csv", "samples.csv", *options]
-    return subprocess.run(command, check=True, stdout=subprocess.PIPE, text=True).stdout.splitlines()
+    ran = subprocess.run(command, capture_output=True, text=True)
+    assert ran.returncode == 0, ran.stderr
+    check_rows(ran.stderr.splitlines(), warnings)
+    return ran.stdout.splitlines()
 
 
 def span(hole, bench):
@@ -151,7 +154,7 @@ def expected_blocks(holes, benches, share):
                 yield Block([hole.name, bench.name], change_between(was[0], now[0]), was + now, lengths)
 
 
-def expected_report(blocks, share):
+def expected_report(blocks, in_no_bench, share):
     yield f"Compared {len(blocks):,} blocks. A block needs {share}% of its length sampled to be graded."
     for change, heading in HEADINGS.items():
         listed = [block for block in blocks if block.change == change]
@@ -162,6 +165,8 @@ def expected_report(blocks, share):
             for block in listed:
                 whole, sampled, *_ = block.lengths
                 yield " ".join([*block.names, *block.grades, f"{sampled * 100 // whole}%"])
+    if in_no_bench:
+        yield from ["", f"Holes in no bench: {len(in_no_bench):,}", *in_no_bench]
 
 
 def expected_pieces(holes, benches):
@@ -187,11 +192,14 @@ def check_quarry(rng, holes, benches, shares):
     for share in shares:
         options = [] if share == DEFAULT_SHARE else ["--min-sampled", str(share)]
         blocks = list(expected_blocks(holes, benches, share))
+        with_block = {block.names[0] for block in blocks}
+        in_no_bench = [hole.name for hole in holes if hole.name not in with_block]
+        warnings = [f"benches: hole {name} is in no bench" for name in in_no_bench]
         check_rows(
-            csv.reader(run("--list", "blocks", *options)[1:]),
+            csv.reader(run("--list", "blocks", *options, warnings=warnings)[1:]),
             ([*b.names, b.change, *b.grades, *length_cells(b.lengths)] for b in blocks),
         )
-        check_rows(map(str.split, run(*options)), map(str.split, expected_report(blocks, share)))
+        check_rows(map(str.split, run(*options)), map(str.split, expected_report(blocks, in_no_bench, share)))
 
 
 def main():
