@@ -197,6 +197,35 @@ test "a mistake names its file, and nothing is reported" with scenarios {
   })
 }
 
+test "ditto marks are refused, and don't swallow the sample between them" with scenarios {
+  rows = """
+    hole,from,to,cao,mgo,sio2,notes
+    A,0,4,54,1,1,grey
+    A,4,8,54,1,1,"
+    A,8,10,10,1,70,"
+
+    """
+  with_rows("A,120,90,10\n", "", () => {
+    write_file("samples", rows)
+    expect run_command("benches holes samples") == refused(
+      "samples: line 3: a quote isn't closed on this line, and a cell can't hold a line break"
+    )
+  })
+}
+
+test "a quoted cell on one line is read, and so is a last line with no line break" with scenarios {
+  rows = "hole,from,to,cao,mgo,sio2,notes\r\n"
+    + "A,0,1,0.5,0.5,100,\"chert, 2\"\" bands\"\r\n"
+    + "A,1,10,54,1,1,"
+  with_rows("A,120,90,10\n", "", () => {
+    write_file("samples", rows)
+    expect run_command("benches holes samples --list blocks") == block_listing([
+      "A,Top,waste_to_saleable,waste,27.25,0.75,50.50,aggregate,48.65,0.95,10.90,"
+        + "10.000,10.000,0.000,0.000,0.000",
+    ])
+  })
+}
+
 fn no_averages(holes: [Hole], benches: [Bench]) -> List<List<Assay?>> {
   List.filled(holes.size, List.filled(benches.size, none))
 }
