@@ -19,11 +19,25 @@ data Numbered<T> { line: Int, value: T }
 
 fn invalid(line: Int, problem: Str) -> Invalid { Invalid { message: "line {line}: {problem}" } }
 
+// The numbers of the lines that aren't blank, among the first `count`.
+spec fn filled_lines(lines: [Str], count: Int) -> [Int] {
+  require count <= lines.size
+
+  range_list(0, count).filter(i => not is_blank_row(lines[i])).map(i => i + 1)
+}
+
 // Headings may be in any case and order, and other columns and blank rows are ignored.
 fn rows_of<T: csv.Csv + Owned>(text: Str) -> List<Numbered<T>> {
   // No row that the CSV reader finds is dropped.
   claim if succeeds {
     result.size == csv.LineReader.add_line.calls.count(call => call.result == :row)
+  }
+
+  // The first line that isn't blank has the headings, and each later one is one row.
+  spec lines = text.trim_prefix("\u{feff}").lines()
+  spec filled = filled_lines(lines, lines.size)
+  claim if succeeds {
+    filled.size == result.size + 1 and every i, row in result { row.line == filled[i + 1] }
   }
 
   var rows = List<Numbered<T>>()

@@ -42,6 +42,63 @@ test "a quoted cell may span lines, even ones that look blank" {
   expect refusal(() => read_holes(rows + ",H2,100,90,x")).starts_with("line 8: depth: ")
 }
 
+table Note   | cell: Str            | is_one_line: Bool {
+  empty      | ""                   | true
+  plain      | "grey"               | true
+  quoted     | `"chert, 2"" bands"` | true
+  ditto      | `"`                  | false
+  unclosed   | `"grey`              | false
+  with_lf    | "\"a\nb\""           | false
+  with_cr_lf | "\"a\r\nb\""         | false
+  with_cr    | "\"a\rb\""           | false
+  with_blank | "\"\n,,\n\""         | false
+}
+
+data TypedRow { note: Note, follows_blank: Bool }
+type Sheet = benches | holes | samples
+
+// Row 0 is the headings.
+fn Sheet.cells(self, row: Int) -> Text {
+  match self {
+    :benches => if row == 0 { "bench,crest,floor" } else { "B{row},{1 - row},{-row}" }
+    :holes => if row == 0 { "hole,collar,dip,depth" } else { "H{row},100,90,20" }
+    :samples => if row == 0 { "hole,from,to,cao,mgo,sio2" } else { "H1,{row - 1},{row},54,1,1" }
+  }
+}
+
+fn Sheet.count_read(self, text: Str) -> Int {
+  match self {
+    :benches => read_benches(text).size
+    :holes => read_holes(text).size
+    :samples => read_samples(text, [hole_of([], depth: 100_000)])[0].samples.size
+  }
+}
+
+test "every row that was typed is read, or the first that isn't on one line is named" (
+  headings: TypedRow,
+  first: TypedRow,
+  others: List<TypedRow>,
+  is_note_first: Bool,
+  has_cr_lf: Bool,
+) {
+  sheet = each(Sheet.all)
+  var lines = List<Text>(), broken = List<Int>()
+  for i, row in [headings, first] + others {
+    if row.follows_blank { lines.push(",,") }
+    note = row.note.cell
+    lines.push(if is_note_first { "{note},{sheet.cells(i)}" } else { "{sheet.cells(i)},{note}" })
+    if not row.note.is_one_line { broken.push(lines.size) }
+  }
+
+  text = lines.join(if has_cr_lf { "\r\n" } else { "\n" })
+  if broken.first() is some(line) {
+    message = refusal(() => sheet.count_read(text))
+    expect message.starts_with("line {line}: ") and message.ends_with("can't hold a line break")
+  } else {
+    expect sheet.count_read(text) == 1 + others.size
+  }
+}
+
 test "a row that isn't CSV is refused, and never skipped" {
   (rows, problem) = each(
     ("\"H2,100,90,20\nH3,100,90,20", csv.ErrorKind.unclosed_quote),
