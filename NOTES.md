@@ -17,9 +17,8 @@
 - **Should oxides that add up to more than 100% be refused?** Here each is only checked by itself, so
   99.9, 1 and 1 is graded as lime. A limit would have to allow for the laboratory's error.
 - **Should damage that's still valid CSV be looked for?** A file that's cut off in its last number is
-  read as it stands, so an SiO2 of 34.5 can become 3. Two hand-typed ditto marks (") in a column of
-  notes make one cell of all that's between them, so the later rows count as unlogged. Requiring a
-  final line break, and none in a cell, would catch these, but would refuse some sound files.
+  read as it stands, so an SiO2 of 34.5 can become 3. Requiring a final line break would catch that,
+  but would refuse some sound files.
 - **Are the listings for a spreadsheet or for other programs?** Here names are changed as little as
   possible, so Excel may read MAR-01 as a date and garble accents, and a control character in a name
   reaches the terminal. A ' before every name with a digit, a byte-order mark and replacing control
@@ -35,6 +34,7 @@
 6. Both averages are graded by the old grading function, and every block that moves between
    saleable and waste is listed.
 7. Every hole has a block or is named as being in no bench, and never both.
+8. Every line of a file that isn't blank is its heading or one row, or the run is refused.
 
 ## Other rules
 - A hole is straight. A dip of 0 or less is refused, even where a survey means -60 as downward.
@@ -56,6 +56,7 @@
 - Rows may come in any order, and headings in any order and case. Other columns and blank rows are
   ignored. A row is blank if all its cells are, however many it has. Two columns may share a heading
   only if it isn't one that's read.
+- A CR by itself in a cell counts as a line break.
 - The names of holes are matched exactly, apart from spaces around them.
 - In a listing, a name that a spreadsheet would run or change as a number, such as =A or 007, gets a '
   before it. A plain number such as 110 doesn't.

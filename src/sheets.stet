@@ -46,27 +46,41 @@ fn rows_of<T: csv.Csv + Owned>(text: Str) -> List<Numbered<T>> {
     max_row_bytes: text.size + 1,
   })
 
-  for line in text.trim_prefix("\u{feff}").lines() {
-    is_header = reader.names.is_empty()
-    outcome = if not reader.is_mid_row() and is_blank_row(line) {
-      reader.add_line("")  // The reader skips an empty line, but still counts it.
-    } else if is_header {
-      reader.add_line(line.lower_ascii())
+  var has_headings = false
+  for at, line in text.trim_prefix("\u{feff}").lines() {
+    spec so_far = filled_lines(lines, at)
+
+    invariant if has_headings {
+      so_far.size == rows.size + 1
     } else {
-      reader.add_line(line)
+      so_far.size == 0 and rows.size == 0
     }
 
-    match outcome {
-      :row => rows.push(decoded<T>(reader))
-      :invalid(problem) => fail invalid(reader.error_line(), "{problem.message()}")
-      :need_input => if is_header and not reader.names.is_empty() {
-        check_headings<T>(reader.names)
-      }
+    invariant every i, row in rows { row.line == so_far[i + 1] }
+
+    if is_blank_row(line) { continue }
+
+    number = at + 1
+    outcome = if has_headings { reader.add_line(line) } else { reader.add_line(line.lower_ascii()) }
+    if outcome is :invalid(problem) { fail invalid(number, "{problem.message()}") }
+
+    // CSV allows a line break between quotes, but then two ditto marks would swallow rows.
+    if reader.is_mid_row() {
+      fail invalid(number, "a quote isn't closed on this line, and a cell can't hold a line break")
     }
+
+    if line.has('\r') { fail invalid(number, "a cell can't hold a line break") }
+
+    match (has_headings, outcome) {
+      (false, :need_input) => check_headings<T>(reader.names)
+      (true, :row) => rows.push(decoded<T>(reader, number))
+      else => panic("the reader takes its first line as the headings, and each later one as a row")
+    }
+
+    has_headings = true
   }
 
-  if reader.end() is :invalid(problem) { fail invalid(reader.error_line(), "{problem.message()}") }
-  if reader.names.is_empty() { check_headings<T>([]) }
+  if not has_headings { check_headings<T>([]) }
   rows
 }
 
@@ -75,7 +89,7 @@ fn is_blank_row(line: Str) -> Bool {
 }
 
 fn is_quoted_blank(cell: Str) -> Bool {
-  cell.strip_prefix(`"`)?.strip_suffix(`"`)?.is_blank() else false
+  not cell.has('\r') and (cell.strip_prefix(`"`)?.strip_suffix(`"`)?.is_blank() else false)
 }
 
 fn check_headings<T: csv.Csv>(headings: [Text]) {
@@ -88,12 +102,12 @@ fn check_headings<T: csv.Csv>(headings: [Text]) {
   }
 }
 
-fn decoded<T: csv.Csv + Owned>(reader: csv.LineReader) -> Numbered<T> {
+fn decoded<T: csv.Csv + Owned>(reader: csv.LineReader, line: Int) -> Numbered<T> {
   value = reader.decode<T>(csv.RecordOptions { trim_cells: true }) catch e {
-    fail invalid(e.line, "{e.column}: {e.message}")
+    fail invalid(line, "{e.column}: {e.message}")
   }
 
-  Numbered { line: reader.line, value }
+  Numbered { line, value }
 }
 
 // The rows may come in any order.

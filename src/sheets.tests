@@ -36,10 +36,21 @@ test "other columns may share a heading, but one that's read may not" {
     == "there's more than one column named dip"
 }
 
-test "a quoted cell may span lines, even ones that look blank" {
-  rows = "\"Lab\nnote\",Hole,collar,dip,depth\n\"a\n,,\nb\",\"H\n, \n1\",100,90,20\n"
-  expect read_holes(rows).map(hole => hole.name) == ["H\n, \n1"]
-  expect refusal(() => read_holes(rows + ",H2,100,90,x")).starts_with("line 8: depth: ")
+test "a cell with a line break is refused, even in a column that's read or a row that looks blank" {
+  row = each(
+    "\"H\n, \n2\",100,90,20",
+    "H2,100,90,\"20\n\"",
+    "\"\n\",,,",
+    "\"H2,100,90,20\nH3,100,90,20",
+  )
+  expect refusal(() => holes_from("H1,100,90,20\n{row}"))
+    == "line 3: a quote isn't closed on this line, and a cell can't hold a line break"
+}
+
+test "a lone CR is a line break too" {
+  row = each("\"H\r2\",100,90,20", "H2,100,90,\"20\r\"", "\"\r\",,,")
+  expect refusal(() => holes_from("H1,100,90,20\n{row}"))
+    == "line 3: a cell can't hold a line break"
 }
 
 table Note   | cell: Str            | is_one_line: Bool {
@@ -101,8 +112,7 @@ test "every row that was typed is read, or the first that isn't on one line is n
 
 test "a row that isn't CSV is refused, and never skipped" {
   (rows, problem) = each(
-    ("\"H2,100,90,20\nH3,100,90,20", csv.ErrorKind.unclosed_quote),
-    ("H\"2,100,90,20", :bare_quote),
+    ("H\"2,100,90,20", csv.ErrorKind.bare_quote),
     ("\"H\"2,100,90,20", :text_after_quote),
     ("H2,100,90,20\rH3,100,90,20", :bare_cr),
     ("H2,100,90,20,5", :wrong_cell_count),
