@@ -2,25 +2,28 @@
 """Runs a copy of the built program whose Python module doesn't round its averages."""
 import os
 import pathlib
+import random
+import runpy
 import shutil
 import subprocess
 
 PROGRAM = pathlib.Path(os.environ["PROGRAM"])
+SPANS = [(0, 1), (1, 2), (2, 10)]
 
 
 def unrounded_copy():
-    """Returns the copy of the program, and its module's file."""
+    """Returns the copy of the program, and the names in its module."""
     folder = pathlib.Path("unrounded")
     shutil.copytree(f"{PROGRAM}.foreign", folder / f"{PROGRAM.name}.foreign", symlinks=True)
     [module] = folder.rglob("quarry_grades.py")
     shutil.rmtree(module.with_name("__pycache__"), ignore_errors=True)
     with open(module, "a") as file:
         file.write("\n\ndef round(number, places=None):\n    return number\n")
-    return shutil.copy(PROGRAM, folder), module
+    return shutil.copy(PROGRAM, folder), runpy.run_path(str(module))
 
 
 def listed_blocks(program, holes):
-    """Returns the rows of --list blocks. Each hole is three samples' oxides, 1, 1 and 8 m long."""
+    """Returns the rows of --list blocks. Each hole is the oxides of a sample for each of the SPANS."""
     files = {
         "benches.csv": ["bench,crest,floor", "Top,120,110", "Low,110,100"],
         "holes.csv": ["hole,collar,dip,depth", *(f"{name},120,90,10" for name in holes)],
@@ -29,7 +32,7 @@ def listed_blocks(program, holes):
             *(
                 ",".join(map(str, [name, *span, *oxides]))
                 for name, samples in holes.items()
-                for span, oxides in zip([(0, 1), (1, 2), (2, 10)], samples, strict=True)
+                for span, oxides in zip(SPANS, samples, strict=True)
             ),
         ],
     }
@@ -49,8 +52,30 @@ def check_move_from_just_under_a_cut_off(program):
     assert rows == [f"A,Top,waste_to_saleable,waste,{rest}"], rows
 
 
+def check_old_grades_near_every_cut_off(program, module):
+    """Each old grade is the module's own for its own average, and each new one is for what's shown."""
+    rng, grade, oxides = random.Random(1), module["grade"], module["OXIDES"]
+    holes = {}
+    for i in range(3000):
+        _, *limits = rng.choice(module["CUT_OFFS"])
+        holes[f"H{i}"] = [[round(limit + rng.randint(-2, 2) / 100, 2) for limit in limits] for _ in SPANS]
+
+    hidden_by_rounding = set()
+    for row, (name, assays) in zip(listed_blocks(program, holes), holes.items(), strict=True):
+        samples = [dict(zip(["from", "to", *oxides], [*span, *assay])) for span, assay in zip(SPANS, assays)]
+        average = module["bench_averages"](120, samples, [{"name": "Top", "crest": 120, "floor": 110}])["Top"]
+        was, shown = grade(**average), [f"{average[oxide]:.2f}" for oxide in oxides]
+        cells = row.split(",")
+        assert [cells[0], *cells[3:7]] == [name, was, *shown], (row, was, average)
+        assert cells[7] == grade(*map(float, cells[8:11])), row
+        if was != grade(*map(float, shown)):
+            hidden_by_rounding.add(was)
+    assert len(hidden_by_rounding) == len(module["CUT_OFFS"]), "rounding has to matter at every cut-off"
+
+
 def main():
-    program, _ = unrounded_copy()
+    program, module = unrounded_copy()
+    check_old_grades_near_every_cut_off(program, module)
     check_move_from_just_under_a_cut_off(program)
 
 
