@@ -11,9 +11,6 @@
 - **Should a bench that starts below its crest be graded on what's there?** Here the part above the
   hole's collar counts as not drilled, so a sliver of stone can't be graded on one short sample.
   The price is that a thin top bench may be left ungraded.
-- **Does her module round its averages?** The old average is rounded to two places before it's
-  graded. If hers isn't, a CaO of 41.996 that she called waste is shown as saleable by the old
-  average, and a move can be missed. It could be graded unrounded instead.
 - **Should oxides that add up to more than 100% be refused?** Here each is only checked by itself, so
   99.9, 1 and 1 is graded as lime. A limit would have to allow for the laboratory's error.
 - **Should damage that's still valid CSV be looked for?** A file that's cut off in its last number is
@@ -46,7 +43,7 @@
 - A block that's ungraded either way isn't counted as moving between saleable and waste. It's listed
   under its own heading.
 - The new average is rounded to 0.01%, halves up, before it's graded, so what's shown is what's
-  graded. The old average is graded at two places too. The sampled percentage is shown rounded down.
+  graded. The sampled percentage is shown rounded down.
 - A sample has all three oxides or none. One whose oxides are all 0 is refused, as it's likely to be
   lost core. A 0 in just one or two is a measurement.
 - Core that was partly recovered needs two rows, one for the part that was lost.

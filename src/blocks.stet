@@ -1,9 +1,7 @@
 // Grades each block by both averages, and says how its grade changed.
 import ./composite { Composite, MinSampled }
-import ./legacy { Grade, Legacy }
+import ./legacy { Grade, Graded, Legacy }
 import ./survey { Assay, Benches, Hole }
-
-pub data Graded { average: Assay, grade: Grade }
 
 // The stone of one bench at one hole.
 pub data Block {
@@ -77,11 +75,11 @@ pub spec fn is_graded_by_legacy(stone: Graded?) -> Bool {
   }
 }
 
-// A block whose two averages are yet to be graded.
-data Averaged { hole: Text, bench: Text, composite: Composite, old_average: Assay? }
+// A block whose new average is yet to be graded.
+data Averaged { hole: Text, bench: Text, composite: Composite, by_midpoint: Graded? }
 
 // The positions of the benches that should have a block, among the first `count`.
-spec fn shown(composites: [Composite], old_averages: [Assay?], count: Int) -> [Int] {
+spec fn shown(composites: [Composite], old_averages: [Graded?], count: Int) -> [Int] {
   require count <= composites.size and count <= old_averages.size
 
   range_list(0, count).filter(i => composites[i].drilled > 0 or old_averages[i] is not none)
@@ -92,7 +90,7 @@ fn averaged(
   hole: Hole,
   benches: Benches,
   min_sampled: MinSampled,
-  old_averages: [Assay?],
+  old_averages: [Graded?],
 ) -> List<Averaged> {
   require old_averages.size == benches.size
 
@@ -103,7 +101,7 @@ fn averaged(
     result[at].hole == hole.name
       and result[at].bench == benches[i].name
       and result[at].composite == all[i]
-      and result[at].old_average == old_averages[i]
+      and result[at].by_midpoint == old_averages[i]
   }
 
   var blocks = List<Averaged>()
@@ -115,7 +113,7 @@ fn averaged(
       blocks[at].hole == hole.name
         and blocks[at].bench == benches[bench].name
         and blocks[at].composite == all[bench]
-        and blocks[at].old_average == old_averages[bench]
+        and blocks[at].by_midpoint == old_averages[bench]
     }
 
     if weighted.drilled == 0 and old_averages[i] is none { continue }
@@ -123,7 +121,7 @@ fn averaged(
       hole: hole.name,
       bench: benches[i].name,
       composite: weighted,
-      old_average: old_averages[i],
+      by_midpoint: old_averages[i],
     })
   }
 
@@ -135,7 +133,7 @@ spec fn Averaged.describes(self, block: Block) -> Bool {
   block.hole == @hole
     and block.bench == @bench
     and block.composite == @composite
-    and block.by_midpoint?.average == @old_average
+    and block.by_midpoint == @by_midpoint
     and block.by_length?.average == @composite.average
 }
 
@@ -145,18 +143,15 @@ fn with_grades(found: [Averaged]) -> List<Block> {
   }
 
   claim if succeeds {
-    every block in result {
-      is_graded_by_legacy(block.by_midpoint) and is_graded_by_legacy(block.by_length)
-    }
+    every block in result { is_graded_by_legacy(block.by_length) }
   }
 
-  by_midpoint = graded(found.map(block => block.old_average))
   by_length = graded(found.map(block => block.composite.average))
   List.filled_by(found.size, i => Block {
     hole: found[i].hole,
     bench: found[i].bench,
     composite: found[i].composite,
-    by_midpoint: by_midpoint[i],
+    by_midpoint: found[i].by_midpoint,
     by_length: by_length[i],
   })
 }
@@ -186,7 +181,7 @@ pub fn of_holes(holes: [Hole], benches: Benches, min_sampled: MinSampled) -> Lis
   claim fails == (Legacy.averages failed _ or Legacy.grades failed _)
 
   // However many holes there are, they share these calls.
-  claim Legacy.averages.calls.size + Legacy.grades.calls.size <= 3
+  claim Legacy.averages.calls.size + Legacy.grades.calls.size <= 2
 
   old_averages = Legacy.averages(holes, benches)
   var found = List<Averaged>()

@@ -106,8 +106,7 @@ test "the blocks match a walk down the hole, a millimetre at a time" (
     expect blocks.count(found => found.bench == bench.name) == if is_shown { 1 } else { 0 }
 
     block = blocks.first_where(found => found.bench == bench.name) else continue
-    expect block.by_midpoint
-      == old_averages[i].map(average => Graded { average, grade: grade_of(average) })
+    expect block.by_midpoint == old_averages[i]
 
     assays = cores.filter_map(core => if core is :measured(assay) { assay } else { none })
     expect block.composite.sampled.units == assays.size

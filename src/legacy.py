@@ -2,22 +2,26 @@
 from decimal import Decimal
 
 import quarry_grades
-from stet import Assay, Grade
+from stet import Assay, Grade, Graded
 
 
 def grades(assays):
-    return [None if assay is None else _grade(assay) for assay in assays]
+    return [None if assay is None else _grade(_oxides(assay)) for assay in assays]
 
 
 def averages(holes, benches):
     levels = [{"name": b.name, "crest": float(b.crest), "floor": float(b.floor)} for b in benches]
     names = [b.name for b in benches]
     found = [quarry_grades.bench_averages(float(h.collar), _samples(h), levels) for h in holes]
-    return [[_assay(**by_name[n]) if n in by_name else None for n in names] for by_name in found]
+    return [[_graded(by_name[n]) if n in by_name else None for n in names] for by_name in found]
 
 
-def _grade(assay):
-    name = quarry_grades.grade(**_oxides(assay))
+def _graded(average):
+    return Graded(_assay(**average), _grade(average))
+
+
+def _grade(oxides):
+    name = quarry_grades.grade(**oxides)
     return Grade(name, name in quarry_grades.SALEABLE)
 
 

@@ -5,6 +5,8 @@ import ./survey { Assay, Bench, Hole }
 // The older module alone knows the grades, and which of them can be sold.
 pub data Grade { name: Text, is_saleable: Bool }
 
+pub data Graded { average: Assay, grade: Grade }
+
 // A call takes far longer than the work for one hole, so each operation takes a list.
 pub port Legacy {
   // Returns the grade of each average, or none where there's no average.
@@ -15,7 +17,9 @@ pub port Legacy {
     }
 
   // Returns each hole's average by midpoints for each bench, or none where no midpoint falls.
-  averages(holes: [Hole], benches: [Bench]) readonly -> List<List<Assay?>> fails glue.LibraryError
+  // Its grade is the module's for that average as the module returned it, before it's rounded to be
+  // shown, so `grades` may give the rounded one another.
+  averages(holes: [Hole], benches: [Bench]) readonly -> List<List<Graded?>> fails glue.LibraryError
     guarded claim if succeeds {
       result.size == holes.size and every by_bench in result { by_bench.size == benches.size }
     }

@@ -4,6 +4,7 @@ import ./survey { Elevation, Sample, Samples }
 
 fn averages_of(collar: Elevation, samples: Samples) -> List<Assay?> {
   Legacy.averages([Hole { ..hole_of(samples), collar }], two_benches)[0]
+    .map(stone => stone?.average)
 }
 
 expect grade_of(limestone) == Grade { name: "lime", is_saleable: true }
@@ -36,17 +37,24 @@ test "any assay comes back from Python as it went" (assay: Assay) {
   expect averages_of(100, [Sample { from: 0, to: 1, assay }]) == [assay, none]
 }
 
+test "an old average that needs no rounding has the grade that a new one would" (assay: Assay) {
+  hole = hole_of([Sample { from: 0, to: 1, assay }])
+  expect Legacy.averages([hole], two_benches)[0][0]?.grade == grade_of(assay)
+}
+
 test "each average in a list gets its own grade, and a missing one gets none" (
   averages: List<Assay?>,
 ) {
   expect Legacy.grades(averages) == averages.map(average => average.map(assay => grade_of(assay)))
 }
 
-test "each hole in a list gets its own averages" {
+test "each hole in a list gets its own averages and grades" {
   holes = [
     hole_of([Sample { from: 0, to: 1, assay: shale }]),
     hole_of([]),
     Hole { ..hole_of([Sample { from: 0, to: 1, assay: limestone }]), collar: 90 },
   ]
-  expect Legacy.averages(holes, two_benches) == [[shale, none], [none, none], [none, limestone]]
+  waste = Graded { average: shale, grade: grade_of(shale) }
+  lime = Graded { average: limestone, grade: grade_of(limestone) }
+  expect Legacy.averages(holes, two_benches) == [[waste, none], [none, none], [none, lime]]
 }

@@ -72,13 +72,13 @@ fn blocks_of(holes: [Hole], benches: Benches, min_sampled: MinSampled) -> List<B
   // A hole that couldn't be graded is never skipped.
   claim fails == (blocks.of_holes failed _)
 
-  // Calls to Python are slow, so a hundred holes share three, however many blocks they have.
-  claim Legacy.averages.calls.size + Legacy.grades.calls.size <= 3 * holes.size.ceil_div(100)
+  // Calls to Python are slow, so a hundred holes share two, however many blocks they have.
+  claim Legacy.averages.calls.size + Legacy.grades.calls.size <= 2 * holes.size.ceil_div(100)
 
   var all = List<Block>()
   for done in 0..holes.size.ceil_div(batch_size) {
     invariant blocks.of_holes.calls.size == done
-    invariant Legacy.averages.calls.size + Legacy.grades.calls.size <= 3 * done
+    invariant Legacy.averages.calls.size + Legacy.grades.calls.size <= 2 * done
 
     batch = holes[done * batch_size..].first_items(batch_size)
     all += blocks.of_holes(batch, benches, min_sampled) catch e {

@@ -3,7 +3,7 @@ import csv
 import glue
 import server/scenarios { CommandResult, run_command, write_file }
 import ./fixtures { hole_of, limestone, sample, two_benches }
-import ./legacy { Grade, Legacy }
+import ./legacy { Grade, Graded, Legacy }
 import ./survey { Assay, Bench }
 
 const benches_csv: Str = embed "../example/benches.csv"
@@ -226,7 +226,7 @@ test "a quoted cell on one line is read, and so is a last line with no line brea
   })
 }
 
-fn no_averages(holes: [Hole], benches: [Bench]) -> List<List<Assay?>> {
+fn no_averages(holes: [Hole], benches: [Bench]) -> List<List<Graded?>> {
   List.filled(holes.size, List.filled(benches.size, none))
 }
 
@@ -237,7 +237,7 @@ BrokenLegacy is Legacy {
     fail glue.LibraryError { message: "KeyError: 'cao'" }
   }
 
-  fn averages(self, holes: [Hole], benches: [Bench]) -> List<List<Assay?>> {
+  fn averages(self, holes: [Hole], benches: [Bench]) -> List<List<Graded?>> {
     no_averages(holes, benches)
   }
 }
@@ -257,7 +257,8 @@ FailsOnSecondHole is Legacy {
     averages.map(average => average.map(_ => Grade { name: "lime", is_saleable: true }))
   }
 
-  fn averages(self, holes: [Hole], benches: [Bench]) -> List<List<Assay?>> fails glue.LibraryError {
+  fn averages(self, holes: [Hole], benches: [Bench]) -> List<List<Graded?>>
+      fails glue.LibraryError {
     if holes.any(hole => hole.collar == 121.5) {
       fail glue.LibraryError { message: "ZeroDivisionError" }
     }
@@ -297,7 +298,7 @@ test "a hole has the same blocks in any batch as it has alone" {
 test "a thousand short holes don't take a thousand calls to Python" {
   holes = List.filled(1000, hole_of([sample(0, 10, limestone)], depth: 10))
   expect blocks_of(holes, two_benches, 75).size == 1000
-  expect Legacy.averages.calls.size + Legacy.grades.calls.size <= 30
+  expect Legacy.averages.calls.size + Legacy.grades.calls.size <= 20
 }
 
 // Changes one byte of a file, or cuts it off there.

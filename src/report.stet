@@ -1,7 +1,8 @@
 // Writes the report of the blocks whose grade changed.
 import unicode { Align }
-import ./blocks { Block, Change, Graded }
+import ./blocks { Block, Change }
 import ./composite { MinSampled }
+import ./legacy { Graded }
 import ./survey { Assay }
 
 table heading(change: Change) -> Str {
