@@ -226,6 +226,23 @@ test "a quoted cell on one line is read, and so is a last line with no line brea
   })
 }
 
+test "oxides that add up to more than 101% are refused, and not graded" with scenarios {
+  (rows, line, total) =
+    each(("A,0,10,99.9,1,1\n", 2, "101.90"), ("A,0,5,99,1,1\nA,5,10,99,1,1.01\n", 3, "101.01"))
+  options = each("", " --list blocks", " --list pieces")
+  with_rows("A,120,90,10\n", rows, () => {
+    expect run_command("benches holes samples{options}")
+      == refused("samples: line {line}: the oxides add up to {total}%, which is more than 101.00%")
+  })
+}
+
+test "samples of exactly 101% are graded, even if their average rounds to more" with scenarios {
+  with_rows("A,120,90,10\n", "A,0,5,99,1,1\nA,5,10,98.98,1.01,1.01\n", () => {
+    listed = run_command("benches holes samples --list blocks")
+    expect listed.exit_code == 0 and listed.stdout.contains(",lime,98.99,1.01,1.01,10.000,")
+  })
+}
+
 fn no_averages(holes: [Hole], benches: [Bench]) -> List<List<Graded?>> {
   List.filled(holes.size, List.filled(benches.size, none))
 }
