@@ -230,6 +230,15 @@ pub fn read_samples(text: Str, holes: [Hole]) -> List<Hole> {
 
   claim fails == (rows_of failed _ or with_samples failed _)
 
+  // No impossible analysis gets as far as being averaged, graded or listed.
+  claim if succeeds {
+    every hole in result {
+      every sample in hole.samples {
+        if sample.assay is some(assay) { assay.cao + assay.mgo + assay.sio2 <= 101 }
+      }
+    }
+  }
+
   with_samples(holes, rows_of<SampleRow>(text))
 }
 
