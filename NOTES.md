@@ -11,8 +11,6 @@
 - **Should a bench that starts below its crest be graded on what's there?** Here the part above the
   hole's collar counts as not drilled, so a sliver of stone can't be graded on one short sample.
   The price is that a thin top bench may be left ungraded.
-- **Should oxides that add up to more than 100% be refused?** Here each is only checked by itself, so
-  99.9, 1 and 1 is graded as lime. A limit would have to allow for the laboratory's error.
 - **Should damage that's still valid CSV be looked for?** A file that's cut off in its last number is
   read as it stands, so an SiO2 of 34.5 can become 3. Requiring a final line break would catch that,
   but would refuse some sound files.

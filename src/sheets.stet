@@ -1,9 +1,12 @@
 // Reads the benches, holes and samples from CSV. A mistake refuses the whole file, since a row that
 // was skipped could change a grade.
 import csv
-import ./survey { Assay, Bench, Benches, Content, Depth, Dip, Elevation, Hole, Sample }
+import ./survey { Assay, Bench, Benches, Content, Depth, Dip, Elevation, Hole, Percent, Sample }
 
 pub data Invalid { message: Text }
+
+// A sample's three oxides may add up to a little over 100%, for the laboratory's error.
+const max_oxides: Percent = 101
 
 type Name = Text where not it.is_empty(), "can't be empty"
 
@@ -356,10 +359,7 @@ spec fn SampleRow.is_lost(self) -> Bool { @cao is none and @mgo is none and @sio
 
 // A 0 in just one or two of the oxides is a measurement.
 spec fn SampleRow.is_measured(self) -> Bool {
-  @cao is some(cao)
-    and @mgo is some(mgo)
-    and @sio2 is some(sio2)
-    and cao.units + mgo.units + sio2.units > 0
+  @cao is some(cao) and @mgo is some(mgo) and @sio2 is some(sio2) and 0 < cao + mgo + sio2 <= 101
 }
 
 fn assay_of(row: SampleRow, line: Int) -> Assay? {
@@ -381,6 +381,11 @@ fn assay_of(row: SampleRow, line: Int) -> Assay? {
       // No stone analyses as nothing at all, so this is lost core that someone typed as zeros.
       if cao == 0 and mgo == 0 and sio2 == 0 {
         fail invalid(line, "every oxide is 0; if the core was lost, leave them empty")
+      }
+
+      total = cao + mgo + sio2
+      if total > max_oxides {
+        fail invalid(line, "the oxides add up to {total}%, which is more than {max_oxides}%")
       }
 
       Assay { cao, mgo, sio2 }

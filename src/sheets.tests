@@ -136,6 +136,14 @@ test "a 0 in one or two oxides is a measurement" {
   }
 }
 
+test "the oxides may add up to 101%, and not a hundredth more" {
+  (most, more) =
+    each(("100,1,0", "100,1,0.01"), ("0,100,1", "0.01,100,1"), ("1,0,100", "1,0.01,100"))
+  expect samples_from("H1,0,1,{most}").size == 1
+  expect refusal(() => samples_from("H1,0,1,{more}"))
+    == "line 2: the oxides add up to 101.01%, which is more than 101.00%"
+}
+
 test "an empty oxide beside a measured one is neither 0 nor lost core" {
   oxides = each("54,,", ",1,", ",,1", "54,1,", "54,,1", ",1,1", "0,,")
   expect refusal(() => samples_from("H1,0,1,{oxides}"))
@@ -161,6 +169,8 @@ test "any sample that's written as a row reads back the same" (written: Sample) 
   holes = [hole_of([], depth: 100_000)]
   if oxides == "0.00,0.00,0.00" {
     expect refusal(() => read_samples(text, holes)).starts_with("line 2: every oxide is 0")
+  } else if written.assay is some(a) and a.cao + a.mgo + a.sio2 > 101 {
+    expect refusal(() => read_samples(text, holes)).starts_with("line 2: the oxides add up to ")
   } else {
     expect read_samples(text, holes)[0].samples == [written]
   }
