@@ -1,23 +1,7 @@
 # Notes
 
 ## Open questions
-- **The older Python module wasn't supplied.** legacy/quarry_grades.py is written from the spec's
-  description of it, and its grades and cut-offs are made up. Put the geologist's own in its place
-  before anyone acts on a report.
-- **What is a block?** Here it's one bench at one drill hole. Holes aren't pooled, since nothing
-  says which stone they share.
-- **How little is too little?** Here it's under 75% of the length that the hole would need to cross
-  the whole bench. `--min-sampled` changes that.
-- **Should a bench that starts below its crest be graded on what's there?** Here the part above the
-  hole's collar counts as not drilled, so a sliver of stone can't be graded on one short sample.
-  The price is that a thin top bench may be left ungraded.
-- **Should damage that's still valid CSV be looked for?** A file that's cut off in its last number is
-  read as it stands, so an SiO2 of 34.5 can become 3. Requiring a final line break would catch that,
-  but would refuse some sound files.
-- **Are the listings for a spreadsheet or for other programs?** Here names are changed as little as
-  possible, so Excel may read MAR-01 as a date and garble accents, and a control character in a name
-  reaches the terminal. A ' before every name with a digit, a byte-order mark and replacing control
-  characters would stop that, but the names would no longer match the files'.
+None.
 
 ## Rules that must always hold
 1. The pieces of a sample add up exactly to its original length.
@@ -30,6 +14,9 @@
    saleable and waste is listed.
 7. Every hole has a block or is named as being in no bench, and never both.
 8. Every line of a file that isn't blank is its heading or one row, or the run is refused.
+9. A graded block's sampled length is at least the required share of its length. That runs along the
+   hole from the bench's crest to its floor. Where the collar is strictly between those, it runs from
+   the collar to the floor, but is never less than a quarter of the whole, rounded up to a millimetre.
 
 ## Other rules
 - A hole is straight. A dip of 0 or less is refused, even where a survey means -60 as downward.
