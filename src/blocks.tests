@@ -113,10 +113,12 @@ test "the blocks match a walk down the hole, a millimetre at a time" (
     expect block.composite.lost.units == cores.count(core => core == :lost)
     expect block.composite.unlogged().units == cores.count(core => core == :unlogged)
 
-    // Each end of the bench is rounded to a millimetre.
-    crossing = block.composite.crossing
-    expect (F64(crossing) - 10.0 / F64(dip).to_radians().sin()).abs() <= 0.001
-    if assays.size * 100 < crossing.units * min_sampled {
+    // Each end of the bench is rounded to a millimetre, and then so is a quarter of it.
+    is_collar_inside = bench.floor < collar < bench.crest
+    height = if is_collar_inside { max(F64(collar - bench.floor), 2.5) } else { 10.0 }
+    length = block.composite.length
+    expect (F64(length) - height / F64(dip).to_radians().sin()).abs() <= 0.001
+    if assays.size * 100 < length.units * min_sampled {
       expect block.by_length is none
       continue
     }

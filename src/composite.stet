@@ -9,8 +9,8 @@ pub type MinSampled = Int where 1 <= it <= 100, "must be from 1 to 100"
 
 // One bench at one hole. Every length is measured along the hole.
 pub data Composite {
-  crossing: Metres,  // From the bench's crest to its floor, whether or not the hole goes that far.
-  drilled: Metres,   // The part of that between the collar and the end of the hole.
+  length: Metres,   // Down to the bench's floor, whether or not the hole goes that far.
+  drilled: Metres,  // The part of that between the collar and the end of the hole.
   sampled: Metres,
   lost: Metres,
   average: Assay?,  // This is none if too little was sampled.
@@ -19,13 +19,21 @@ pub data Composite {
 // The length that was drilled, but has no row among the samples.
 pub fn Composite.unlogged(self) -> Metres { @drilled - @sampled - @lost }
 
-pub fn Composite.undrilled(self) -> Metres { @crossing - @drilled }
+pub fn Composite.undrilled(self) -> Metres { @length - @drilled }
 
 // This rounds down, so that a bench that falls just short never seems to have enough.
-pub fn Composite.percent_sampled(self) -> Int { @sampled.units * 100 / @crossing.units }
+pub fn Composite.percent_sampled(self) -> Int { @sampled.units * 100 / @length.units }
 
-fn is_enough(sampled: Metres, crossing: Metres, min_sampled: MinSampled) -> Bool {
-  sampled > 0 and sampled * 100 >= crossing * min_sampled
+// Returns the length of the block whose crest is at `start` along its hole, and floor at `end`. The
+// air above a collar isn't part of it, but a sliver of stone still counts as a quarter of its
+// bench, so that it can't be graded on one short sample.
+fn block_length(start: Metres, end: Metres) -> Metres {
+  crossing = end - start
+  if start < 0 < end { max(end, Metres.units(crossing.units.ceil_div(4))) } else { crossing }
+}
+
+fn is_enough(sampled: Metres, length: Metres, min_sampled: MinSampled) -> Bool {
+  sampled > 0 and sampled * 100 >= length * min_sampled
 }
 
 // Rounds to the nearest hundredth of a percent, so that what's graded is what's shown.
@@ -45,6 +53,18 @@ spec fn is_nearest(content: Content, amount: Int, length: Int) -> Bool {
   -length < 2 * (content.units * length - amount) <= length
 }
 
+// Under a collar that's inside the bench, it's the shortest length that covers both the way to the
+// floor and a quarter of the bench.
+spec fn is_block_length(length: Int, start: Int, end: Int) -> Bool {
+  if start < 0 and 0 < end {
+    length >= end
+      and 4 * length >= end - start
+      and (length == end or 4 * (length - 1) < end - start)
+  } else {
+    length == end - start
+  }
+}
+
 // Whether this is the right composite for the part of a hole from `start` to `end`.
 pub spec fn Composite.is_right(
   self,
@@ -54,13 +74,12 @@ pub spec fn Composite.is_right(
   min_sampled: Int,
 ) -> Bool {
   sampled = true_total(hole.samples, start, end, :sampled)
-  crossing = end.units - start.units
 
-  @crossing.units == crossing
+  is_block_length(@length.units, start.units, end.units)
     and @drilled.units == max(min(end.units, hole.depth.units) - max(start.units, 0), 0)
     and @sampled.units == sampled
     and @lost.units == true_total(hole.samples, start, end, :lost)
-    and (@average is not none) == (sampled > 0 and 100 * sampled >= min_sampled * crossing)
+    and (@average is not none) == (sampled > 0 and 100 * sampled >= min_sampled * @length.units)
     and if @average is some(average) {
       is_nearest(average.cao, true_total(hole.samples, start, end, :cao), sampled)
         and is_nearest(average.mgo, true_total(hole.samples, start, end, :mgo), sampled)
@@ -81,17 +100,13 @@ fn from_tally(
 
   claim result.is_right(hole, start, end, min_sampled)
 
-  crossing = end - start
+  length = block_length(start, end)
   Composite {
-    crossing,
+    length,
     drilled: max(min(end, hole.depth) - max(start, 0), 0),
     sampled: totals.sampled,
     lost: totals.lost,
-    average: if is_enough(totals.sampled, crossing, min_sampled) {
-      average_of(totals)
-    } else {
-      none
-    },
+    average: if is_enough(totals.sampled, length, min_sampled) { average_of(totals) } else { none },
   }
 }
 
@@ -123,9 +138,25 @@ pub proof fn no_length_counts_twice(
   require start <= end and composite.is_right(hole, start, end, min_sampled)
 
   claim composite.sampled.units + composite.lost.units <= composite.drilled.units
-  claim composite.drilled <= composite.crossing
+  claim composite.drilled <= composite.length
 
   samples_fit(hole.samples, hole.depth, start, end)
+}
+
+// However low its collar is, a graded block has the required share sampled, both of the stone
+// that's below the collar and of a quarter of its bench.
+pub proof fn no_grade_rests_on_too_little(
+  composite: Composite,
+  hole: Hole,
+  start: Metres,
+  end: Metres,
+  min_sampled: MinSampled,
+) {
+  require composite.is_right(hole, start, end, min_sampled) and composite.average is not none
+
+  spec sampled = true_total(hole.samples, start, end, :sampled)
+  claim 100 * sampled >= min_sampled * (end.units - max(start.units, 0))
+  claim 400 * sampled >= min_sampled * (end.units - start.units)
 }
 
 // The percentage that's shown beside a bench never contradicts whether it was graded.

@@ -19,7 +19,7 @@ test "lost core and gaps don't dilute the average" {
   composite =
     upper(hole_of([sample(0, 4, limestone), sample(4, 5.5, none), sample(6, 10, limestone)]))
   expect composite
-    == Composite { crossing: 10, drilled: 10, sampled: 8, lost: 1.5, average: limestone }
+    == Composite { length: 10, drilled: 10, sampled: 8, lost: 1.5, average: limestone }
   expect composite.unlogged() == 0.5
 }
 
@@ -35,12 +35,36 @@ test "a millimetre too little leaves a bench ungraded" {
   expect short.average is none and short.percent_sampled() == 74
 }
 
-test "a hole that stops or starts partway is judged against the whole bench" {
+test "a hole that stops partway is judged against the whole bench" {
   short = upper(hole_of([sample(0, 2, limestone)], depth: 2))
   expect short.average is none and short.undrilled() == 8
+}
 
+test "a block starts at a collar that's inside its bench, but is at least a quarter of it" {
+  cases: List<(Metres, Metres)> = [
+    (100.001, 10),
+    (100, 10),
+    (99.999, 9.999),
+    (92.501, 2.501),
+    (92.5, 2.5),
+    (92.499, 2.5),
+    (90.001, 2.5),
+    (90, 10),
+  ]
+  (collar, length) = each(cases)
+  expect by_bench(Hole { ..hole_of([]), collar }, two_benches, 75)[0].length == length
+}
+
+test "a sliver under a low collar isn't graded on one short sample" {
   low = upper(Hole { ..hole_of([sample(0, 20, limestone)]), collar: 91 })
-  expect low.average is none and low.undrilled() == 9
+  expect low.average is none and low.undrilled() == 1.5
+}
+
+test "a quarter of a bench is measured along the hole, and rounded up to a millimetre" {
+  thick: Benches = [survey.Bench { name: "thick", crest: 100.001, floor: 90 }]
+  hole = Hole { ..hole_of([]), collar: 91 }
+  expect by_bench(hole, thick, 75)[0].length == 2.501
+  expect by_bench(Hole { ..hole, dip: 30 }, thick, 75)[0].length == 5.001
 }
 
 test "a bench with no samples has no average, however little is asked" {

@@ -22,7 +22,7 @@ fn block_row(block: Block) -> List<Text> {
     and shows_grade(result[7..11], block.by_length)
 
   core = block.composite
-  lengths = [core.crossing, core.sampled, core.lost, core.unlogged(), core.undrilled()]
+  lengths = [core.length, core.sampled, core.lost, core.unlogged(), core.undrilled()]
   [block.hole, block.bench, block.change().name]
     + report.grade_cells(block.by_midpoint)
     + report.grade_cells(block.by_length)

@@ -95,6 +95,49 @@ test "75% is enough unless another share is given, and a millimetre less isn't" 
   })
 }
 
+test "a fully cored bench on a hillside is graded, and a sliver isn't" with scenarios {
+  expected = """
+    Compared 4 blocks. A block needs 75% of its length sampled to be graded.
+
+    Saleable to waste: 0
+
+    Waste to saleable: 0
+
+    Moved to another grade: 0
+
+    Now ungraded: 1
+    Hole  Bench  Old grade    CaO   MgO  SiO2  New grade  CaO  MgO  SiO2  Sampled
+    B     Top    lime       55.00  0.50  0.50  ungraded                       40%
+
+    Newly graded: 0
+
+    Ungraded both ways: 0
+
+    Unchanged: 3
+
+    """
+  samples = "A,0,7,54,1,1\nA,7,17,50,1,4\nB,0,1,55,0.5,0.5\nB,1,11,50,1,4\n"
+  with_rows("A,117,90,17\nB,111,90,11\n", samples, () => {
+    expect run_command("benches holes samples") == CommandResult { stdout: expected }
+  })
+}
+
+test "--list blocks measures from a low collar, and still down to the floor" with scenarios {
+  holes = "A,111.875,90,1.875\nB,111.874,90,1.874\nC,116,30,11\nD,120,90,7\n"
+  samples = "A,0,1.875,54,1,1\nB,0,1.874,54,1,1\nC,1,2,,,\nC,2,11,50,1,4\nD,0,7,54,1,1\n"
+  listing = block_listing([
+    "A,Top,unchanged,lime,54.00,1.00,1.00,lime,54.00,1.00,1.00,2.500,1.875,0.000,0.000,0.625",
+    "B,Top,now_ungraded,lime,54.00,1.00,1.00,ungraded,,,,2.500,1.874,0.000,0.000,0.626",
+    "C,Top,waste_to_saleable,waste,0.00,0.00,0.00,cement,50.00,1.00,4.00,"
+      + "12.000,9.000,1.000,1.000,1.000",
+    "C,Low,now_ungraded,cement,50.00,1.00,4.00,ungraded,,,,20.000,0.000,0.000,0.000,20.000",
+    "D,Top,now_ungraded,lime,54.00,1.00,1.00,ungraded,,,,10.000,7.000,0.000,0.000,3.000",
+  ])
+  with_rows(holes, samples, () => {
+    expect run_command("benches holes samples --list blocks") == listing
+  })
+}
+
 test "the report names the share that it used" with scenarios {
   share = each(1, 74, 76, 100)
   with_example(() => {

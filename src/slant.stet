@@ -29,6 +29,11 @@ pub fn boundaries(collar: Elevation, dip: Dip, benches: Benches) -> List<Metres>
   // However thin a bench is, rounding leaves it some length.
   claim every i in 0..benches.size { result[i] < result[i + 1] }
 
+  // Nor does it move a level onto the collar, so the signs tell which bench the collar is inside.
+  claim every i, bench in benches {
+    (result[i] < 0 < result[i + 1]) == (bench.floor < collar < bench.crest)
+  }
+
   claim every i, bench in benches {
     result[i] == distance_to(bench.crest, collar, sine_of(dip))
       and result[i + 1] == distance_to(bench.floor, collar, sine_of(dip))

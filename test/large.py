@@ -110,8 +110,11 @@ def composite(hole, bench, share):
     sampled = sum(length for length, assay in parts if assay)
     lost = sum(length for length, assay in parts if not assay)
     drilled = len(range(max(top, 0), min(floor, hole.depth)))
-    lengths = [floor - top, sampled, lost, drilled - sampled - lost, floor - top - drilled]
-    if sampled * 100 < share * (floor - top):
+    whole = floor - top
+    if bench.floor < hole.collar < bench.crest:
+        whole = max(floor, math.ceil(whole / 4))
+    lengths = [whole, sampled, lost, drilled - sampled - lost, whole - drilled]
+    if sampled * 100 < share * whole:
         return None, lengths
     amounts = [sum(length * assay[i] for length, assay in parts if assay) for i in range(3)]
     return oxides([math.floor(amount / sampled + 0.5) for amount in amounts]), lengths
