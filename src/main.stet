@@ -135,6 +135,9 @@ fn run(options: Options) {
     }
   }
 
+  // No hole is graded or named twice.
+  claim blocks_of.calls.size <= 1 and warn_of_no_bench.calls.size <= 1
+
   claim io.write_stdout.calls.size <= 1
   claim if succeeds { io.write_stdout returned _ }
   claim fails == (read_sheet failed _ or blocks_of failed _ or io.write_stdout failed _)
