@@ -17,6 +17,10 @@ None.
 9. A graded block's sampled length is at least the required share of its length. That runs along the
    hole from the bench's crest to its floor. Where the collar is strictly between those, it runs from
    the collar to the floor, but is never less than a quarter of the whole, rounded up to a millimetre.
+10. Every tonne is counted exactly once. A bench's saleable, waste and ungraded tonnes add up to its
+    tonnes, and so do its old tonnes and its new tonnes in `--list tonnes`.
+11. Ungraded stone is never counted as saleable or waste, and has no part in a blend.
+12. A whole bench with too little sampled is left ungraded, however good its graded blocks look.
 
 ## Other rules
 - A hole is straight. A dip of 0 or less is refused, even where a survey means -60 as downward.
@@ -42,3 +46,10 @@ None.
 - The names of holes are matched exactly, apart from spaces around them.
 - In a listing, a name that a spreadsheet would run or change as a number, such as =A or 007, gets a '
   before it. A plain number such as 110 doesn't.
+- With `--density`, a missing or wrong area is refused whatever is printed, even by `--list pieces`.
+- A hole that's in no bench still stands for its column of stone. So a collar that's typed too high
+  adds ungraded tonnes to every bench below it.
+- A block that weighs under half a tonne has 0 tonnes. It's still counted and listed as a block.
+- Sampled tonnes are rounded up block by block, so a bench whose stone is all in graded blocks is
+  graded too, if it has any tonnes. Blocks of only a few tonnes can make it look better sampled.
+- `--list tonnes` orders the grades by their characters' codes, so capitals come first.
