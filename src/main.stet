@@ -10,7 +10,7 @@ import ./legacy { Legacy }
 import ./listings
 import ./report
 import ./sheets
-import ./survey { Benches, Hole }
+import ./survey { Benches, Density, Hole }
 
 // Averages drill samples by their length within each bench, and lists the blocks that change grade.
 data Options {
@@ -18,6 +18,7 @@ data Options {
   holes: cli.File,               // CSV with the columns hole, collar, dip and depth
   samples: cli.File,             // CSV with the columns hole, from, to, cao, mgo and sio2
   min_sampled: MinSampled = 75,  // leave a block ungraded if less of it than this was sampled
+  density: Density?,             // tonnes per cubic metre; HOLES then needs the column area
   list: Listing?,                // print them all as CSV, in place of the report
 }
 
@@ -28,6 +29,7 @@ Options is cli.Cli {
   holes as "HOLES"
   samples as "SAMPLES"
   min_sampled as "--min-sampled PERCENT"
+  density as "--density DENSITY"
   list as "--list"
 }
 
@@ -93,7 +95,8 @@ fn blocks_of(holes: [Hole], benches: Benches, min_sampled: MinSampled) -> List<B
 spec fn were_read(holes: [Hole], benches: Benches) -> Bool {
   (any sheets.read_benches(_) returned found { found == benches })
     and any sheets.read_samples(_, empty) returned found {
-      found == holes and sheets.read_holes returned empty
+      found == holes
+        and (sheets.read_holes returned empty or sheets.read_holes_with_areas returned empty)
     }
 }
 
@@ -143,7 +146,12 @@ fn run(options: Options) {
   claim fails == (read_sheet failed _ or blocks_of failed _ or io.write_stdout failed _)
 
   benches = read_sheet(options.benches, sheets.read_benches)
-  empty_holes = read_sheet(options.holes, sheets.read_holes)
+  empty_holes = if options.density is none {
+    read_sheet(options.holes, sheets.read_holes)
+  } else {
+    read_sheet(options.holes, sheets.read_holes_with_areas)
+  }
+
   holes = read_sheet(options.samples, text => sheets.read_samples(text, empty_holes))
 
   output = match options.list {

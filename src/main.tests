@@ -452,3 +452,41 @@ test "a listed name isn't changed into a number by a spreadsheet" with scenarios
     expect csv.rows(listing, ',')[1..].map(row => "{row[0]} {row[1]}") == ["'007 '1E5", "'007 110"]
   })
 }
+
+// Like with_rows, for any benches, and for holes that have an area.
+fn with_areas(benches: Str, holes: Str, samples: Str, scene: fn()) {
+  with_rows("", samples, () => {
+    write_file("benches", "bench,crest,floor\n{benches}")
+    write_file("holes", "hole,collar,dip,depth,area\n{holes}")
+    scene()
+  })
+}
+
+const top: Str = "Top,120,110\n"
+
+test "--density is from 1 to 5, with up to two places" with scenarios {
+  with_areas(top, "A,120,90,10,400\n", "", () => {
+    for density in ["1", "2.65", "5.00"] {
+      expect run_command("benches holes samples --density {density}").exit_code == 0
+    }
+
+    for density in ["0.99", "5.01", "2.655", "-2", "2,65", "heavy", ""] {
+      ran = run_command("benches holes samples --density {density}")
+      expect ran.exit_code == 2 and ran.stdout == "" and ran.stderr.contains("--density")
+    }
+  })
+}
+
+test "a missing area is refused with --density, and ignored without" with scenarios {
+  listing = block_listing([
+    "A,Top,unchanged,lime,54.00,1.00,1.00,lime,54.00,1.00,1.00,10.000,10.000,0.000,0.000,0.000",
+    "B,Top,never_graded,ungraded,,,,ungraded,,,,10.000,0.000,0.000,10.000,0.000",
+  ])
+  options = each("", " --list blocks", " --list pieces")
+  with_areas(top, "A,120,90,10,400\nB,120,90,10,\n", "A,0,10,54,1,1\n", () => {
+    expect run_command("benches holes samples --density 2.65{options}") == refused(
+      "holes: line 3: area: is empty, but must be a number with at most 2 decimal places"
+    )
+    expect run_command("benches holes samples --list blocks") == listing
+  })
+}

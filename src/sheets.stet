@@ -1,7 +1,9 @@
 // Reads the benches, holes and samples from CSV. A mistake refuses the whole file, since a row that
 // was skipped could change a grade.
 import csv
-import ./survey { Assay, Bench, Benches, Content, Depth, Dip, Elevation, Hole, Percent, Sample }
+import ./survey {
+  Area, Assay, Bench, Benches, Content, Depth, Dip, Elevation, Hole, Percent, Sample,
+}
 
 pub data Invalid { message: Text }
 
@@ -12,10 +14,12 @@ type Name = Text where not it.is_empty(), "can't be empty"
 
 data BenchRow { bench: Name, crest: Elevation, floor: Elevation }
 data HoleRow { hole: Name, collar: Elevation, dip: Dip, depth: Depth }
+data HoleRowWithArea { hole: Name, collar: Elevation, dip: Dip, depth: Depth, area: Area }
 data SampleRow { hole: Name, from: Depth, to: Depth, cao: Content?, mgo: Content?, sio2: Content? }
 
 BenchRow is csv.Csv
 HoleRow is csv.Csv
+HoleRowWithArea is csv.Csv
 SampleRow is csv.Csv
 
 data Numbered<T> { line: Int, value: T }
@@ -223,6 +227,40 @@ fn holes_of(rows: [Numbered<HoleRow>]) -> List<Hole> {
   holes
 }
 
+// Like read_holes, but every hole has to have an area.
+pub fn read_holes_with_areas(text: Str) -> List<Hole> {
+  claim if succeeds {
+    any rows_of<HoleRowWithArea>(source) returned rows {
+      source == text and last holes_with_areas(rows) returned found and found == result
+    }
+  }
+
+  claim fails == (rows_of failed _ or holes_with_areas failed _)
+
+  holes_with_areas(rows_of<HoleRowWithArea>(text))
+}
+
+fn HoleRowWithArea.without_area(self) -> HoleRow {
+  claim result.hole == @hole
+    and result.collar == @collar
+    and result.dip == @dip
+    and result.depth == @depth
+
+  HoleRow { hole: @hole, collar: @collar, dip: @dip, depth: @depth }
+}
+
+fn holes_with_areas(rows: [Numbered<HoleRowWithArea>]) -> List<Hole> {
+  claim succeeds == rows.all_distinct(row => row.value.hole)
+  claim if succeeds {
+    result.size == rows.size and every i, hole in result {
+      rows[i].value.without_area().describes(hole) and hole.area == rows[i].value.area
+    }
+  }
+
+  holes = holes_of(rows.map(row => Numbered { line: row.line, value: row.value.without_area() }))
+  List.filled_by(holes.size, i => Hole { ..holes[i], area: rows[i].value.area })
+}
+
 // Returns the holes with their samples. The rows may come in any order.
 pub fn read_samples(text: Str, holes: [Hole]) -> List<Hole> {
   claim if succeeds {
@@ -273,7 +311,11 @@ spec fn has_no_mistake(rows: [Numbered<SampleRow>], holes: [Hole]) -> Bool {
 }
 
 spec fn is_same_drilling(a: Hole, b: Hole) -> Bool {
-  a.name == b.name and a.collar == b.collar and a.dip == b.dip and a.depth == b.depth
+  a.name == b.name
+    and a.collar == b.collar
+    and a.dip == b.dip
+    and a.depth == b.depth
+    and a.area == b.area
 }
 
 fn with_samples(holes: [Hole], rows: [Numbered<SampleRow>]) -> List<Hole> {

@@ -4,6 +4,8 @@
 pub type Metres = Decimal(3)
 pub type Percent = Decimal(2)
 pub type Degrees = Decimal(2)
+pub type SquareMetres = Decimal(2)
+pub type TonnesPerCubicMetre = Decimal(2)
 
 // These ranges are far beyond any quarry's, and keep the arithmetic from overflowing.
 pub type Elevation = Metres where -100_000 <= it <= 100_000, "must be from -100000 to 100000"
@@ -15,6 +17,11 @@ pub type Dip = Degrees
   where 0 < it <= 90, "must be the degrees below horizontal, above 0 and at most 90"
 
 pub type Content = Percent where 0 <= it <= 100, "must be from 0 to 100"
+
+// The ground that a hole stands for, as seen from above.
+pub type Area = SquareMetres where 0 < it <= 1_000_000, "must be above 0 and at most 1000000"
+
+pub type Density = TonnesPerCubicMetre where 1 <= it <= 5, "must be from 1 to 5"
 
 // A chemical analysis of the stone.
 pub data Assay { cao: Content, mgo: Content, sio2: Content }
@@ -31,5 +38,11 @@ pub type Benches = List<Bench>
 // A hole's samples from the top down. They may leave gaps, but don't overlap.
 pub type Samples = List<Sample> where every i in 1..it.size { it[i - 1].to <= it[i].from }
 
-pub data Hole { name: Text, collar: Elevation, dip: Dip, depth: Depth, samples: Samples }
-  where every sample in samples { sample.to <= depth }
+pub data Hole {
+  name: Text,
+  collar: Elevation,
+  dip: Dip,
+  depth: Depth,
+  samples: Samples,
+  area: Area? = none,  // This is only read if the stone is to be weighed.
+} where every sample in samples { sample.to <= depth }
