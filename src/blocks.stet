@@ -1,7 +1,8 @@
 // Grades each block by both averages, and says how its grade changed.
 import ./composite { Composite, MinSampled }
 import ./legacy { Grade, Graded, Legacy }
-import ./survey { Assay, Benches, Hole }
+import ./survey { Assay, Bench, Benches, Density, Hole }
+import ./weight { Tonnes }
 
 // The stone of one bench at one hole.
 pub data Block {
@@ -10,6 +11,7 @@ pub data Block {
   composite: Composite,
   by_midpoint: Graded?,
   by_length: Graded?,
+  tonnes: Tonnes?,  // This is none if there's no density.
 }
 
 pub type Change =
@@ -76,7 +78,13 @@ pub spec fn is_graded_by_legacy(stone: Graded?) -> Bool {
 }
 
 // A block whose new average is yet to be graded.
-data Averaged { hole: Text, bench: Text, composite: Composite, by_midpoint: Graded? }
+data Averaged {
+  hole: Text,
+  bench: Text,
+  composite: Composite,
+  by_midpoint: Graded?,
+  tonnes: Tonnes?,
+}
 
 // The positions of the benches that should have a block, among the first `count`.
 spec fn shown(composites: [Composite], old_averages: [Graded?], count: Int) -> [Int] {
@@ -85,16 +93,22 @@ spec fn shown(composites: [Composite], old_averages: [Graded?], count: Int) -> [
   range_list(0, count).filter(i => composites[i].drilled > 0 or old_averages[i] is not none)
 }
 
+spec fn is_weighed(tonnes: Tonnes?, hole: Hole, bench: Bench, density: Density?) -> Bool {
+  known = density else return tonnes is none
+  tonnes is some(found) and weight.is_weight(found, hole, bench, known)
+}
+
 // Returns a block for each bench that the hole enters, or that the old average thought it did.
 fn averaged(
   hole: Hole,
   benches: Benches,
   min_sampled: MinSampled,
   old_averages: [Graded?],
+  density: Density?,
 ) -> List<Averaged> {
   require old_averages.size == benches.size
 
-  // No block is left out or given twice, and each has its own bench's old and new averages.
+  // No block is left out or given twice, and each has its own bench's averages and tonnes.
   spec all = composite.by_bench(hole, benches, min_sampled)
   spec positions = shown(all, old_averages, benches.size)
   claim result.size == positions.size and every at, i in positions {
@@ -102,6 +116,7 @@ fn averaged(
       and result[at].bench == benches[i].name
       and result[at].composite == all[i]
       and result[at].by_midpoint == old_averages[i]
+      and is_weighed(result[at].tonnes, hole, benches[i], density)
   }
 
   var blocks = List<Averaged>()
@@ -114,6 +129,7 @@ fn averaged(
         and blocks[at].bench == benches[bench].name
         and blocks[at].composite == all[bench]
         and blocks[at].by_midpoint == old_averages[bench]
+        and is_weighed(blocks[at].tonnes, hole, benches[bench], density)
     }
 
     if weighted.drilled == 0 and old_averages[i] is none { continue }
@@ -122,6 +138,7 @@ fn averaged(
       bench: benches[i].name,
       composite: weighted,
       by_midpoint: old_averages[i],
+      tonnes: density.map(known => weight.in_bench(hole, benches[i], known)),
     })
   }
 
@@ -135,6 +152,7 @@ spec fn Averaged.describes(self, block: Block) -> Bool {
     and block.composite == @composite
     and block.by_midpoint == @by_midpoint
     and block.by_length?.average == @composite.average
+    and block.tonnes == @tonnes
 }
 
 fn with_grades(found: [Averaged]) -> List<Block> {
@@ -153,17 +171,24 @@ fn with_grades(found: [Averaged]) -> List<Block> {
     composite: found[i].composite,
     by_midpoint: found[i].by_midpoint,
     by_length: by_length[i],
+    tonnes: found[i].tonnes,
   })
 }
 
 // Returns the blocks of each hole in turn. All the holes go to Python at once.
-pub fn of_holes(holes: [Hole], benches: Benches, min_sampled: MinSampled) -> List<Block> {
+pub fn of_holes(
+  holes: [Hole],
+  benches: Benches,
+  min_sampled: MinSampled,
+  density: Density? = none,
+) -> List<Block> {
   // Each hole is averaged once, in order, beside the old averages that Python gave for it.
-  claim before averaged(hole, levels, share, old_averages) {
+  claim before averaged(hole, levels, share, old_averages, used_density) {
     at = averaged.calls.size
     holes.get(at) == hole
       and levels == benches
       and share == min_sampled
+      and used_density == density
       and any Legacy.averages(asked, asked_levels) returned answers {
         asked == holes and asked_levels == benches and answers.get(at) == old_averages
       }
@@ -188,7 +213,7 @@ pub fn of_holes(holes: [Hole], benches: Benches, min_sampled: MinSampled) -> Lis
   for i, hole in holes {
     invariant found == averaged.calls.map(call => call.result else []).flat_map(part => part)
 
-    found += averaged(hole, benches, min_sampled, old_averages[i])
+    found += averaged(hole, benches, min_sampled, old_averages[i], density)
   }
 
   with_grades(found)

@@ -14,7 +14,8 @@ fn sheet_with(headings: Str) -> csv.Writer {
 }
 
 fn block_row(block: Block) -> List<Text> {
-  claim result.size == 16
+  claim result.size >= 16
+    and result[16..] == (if block.tonnes is some(tonnes) { [tonnes.text()] } else { [] })
     and result[0] == block.hole
     and result[1] == block.bench
     and result[2] == block.change().name
@@ -23,13 +24,15 @@ fn block_row(block: Block) -> List<Text> {
 
   core = block.composite
   lengths = [core.length, core.sampled, core.lost, core.unlogged(), core.undrilled()]
-  [block.hole, block.bench, block.change().name]
+  var cells = [block.hole, block.bench, block.change().name]
     + report.grade_cells(block.by_midpoint)
     + report.grade_cells(block.by_length)
     + lengths.map(length => length.text())
+  if block.tonnes is some(tonnes) { cells.push(tonnes.text()) }
+  cells
 }
 
-pub fn of_blocks(all: [Block]) -> Text {
+pub fn of_blocks(all: [Block], has_tonnes: Bool) -> Text {
   // After the headings, there's one row for each block, in order.
   claim csv.Writer.write_row.calls.size == 1 + all.size
   claim before csv.Writer.write_row(_, cells) {
@@ -40,6 +43,7 @@ pub fn of_blocks(all: [Block]) -> Text {
   var sheet = sheet_with(
     "hole,bench,change,old_grade,old_cao,old_mgo,old_sio2,new_grade,new_cao,new_mgo,new_sio2,"
       + "length,sampled,lost,unlogged,undrilled"
+      + if has_tonnes { ",tonnes" } else { "" }
   )
   for block in all { sheet.write_row(block_row(block)) }
   sheet.take_text()

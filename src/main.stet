@@ -48,6 +48,13 @@ spec fn was_asked_for(share: MinSampled) -> Bool {
 claim before composite.by_bench(_, _, share) { was_asked_for(share) }
 claim before report.changes(_, _, share) { was_asked_for(share) }
 
+// Every block is weighed at the density on the command line, if there is one.
+spec fn is_given_density(density: Density?) -> Bool {
+  any cli.read<Options>(_, _, _, _, _) returned options { density == options.density }
+}
+
+claim before blocks_of(_, _, _, density) { is_given_density(density) }
+
 // The limit that blocks_of puts on calls to Python covers the whole program.
 claim never uses Legacy except [blocks_of]
 
@@ -56,14 +63,20 @@ fn read_sheet<T: Owned>(file: cli.File, parse: fn(Str) -> T fails sheets.Invalid
   parse(text) catch e { fail Failure { message: "{file}: {e.message}" } }
 }
 
-fn blocks_of(holes: [Hole], benches: Benches, min_sampled: MinSampled) -> List<Block> {
+fn blocks_of(
+  holes: [Hole],
+  benches: Benches,
+  min_sampled: MinSampled,
+  density: Density? = none,
+) -> List<Block> {
   // Each hole is graded once, in order, and all of its blocks are kept.
-  claim before blocks.of_holes(batch, levels, share) {
+  claim before blocks.of_holes(batch, levels, share, used_density) {
     start = batch_size * blocks.of_holes.calls.size
     start < holes.size
       and batch == holes[start..min(start + batch_size, holes.size)]
       and levels == benches
       and share == min_sampled
+      and used_density == density
   }
 
   claim if succeeds {
@@ -83,7 +96,7 @@ fn blocks_of(holes: [Hole], benches: Benches, min_sampled: MinSampled) -> List<B
     invariant Legacy.averages.calls.size + Legacy.grades.calls.size <= 2 * done
 
     batch = holes[done * batch_size..].first_items(batch_size)
-    all += blocks.of_holes(batch, benches, min_sampled) catch e {
+    all += blocks.of_holes(batch, benches, min_sampled, density) catch e {
       fail Failure { message: "the Python module failed: {e}" }
     }
   }
@@ -101,12 +114,12 @@ spec fn were_read(holes: [Hole], benches: Benches) -> Bool {
 }
 
 spec fn are_all_blocks(all: [Block]) -> Bool {
-  any blocks_of(holes, benches, _) returned found { found == all and were_read(holes, benches) }
+  any blocks_of(holes, benches, _, _) returned found { found == all and were_read(holes, benches) }
 }
 
 // Whether these are the names of just the holes that were read and have no block.
 spec fn are_in_no_bench(names: [Text]) -> Bool {
-  any blocks_of(holes, benches, _) returned all {
+  any blocks_of(holes, benches, _, _) returned all {
     were_read(holes, benches) and names == blocks.holes_in_no_bench(holes, all)
   }
 }
@@ -127,8 +140,9 @@ fn run(options: Options) {
       none => any report.changes(all, names, _) returned text {
         output == text and are_all_blocks(all) and are_in_no_bench(names)
       }
-      some(:blocks) => any listings.of_blocks(all) returned text {
+      some(:blocks) => any listings.of_blocks(all, has_tonnes) returned text {
         output == text
+          and has_tonnes == (options.density is not none)
           and are_all_blocks(all)
           and any warn_of_no_bench(names) returned _ { are_in_no_bench(names) }
       }
@@ -156,13 +170,13 @@ fn run(options: Options) {
 
   output = match options.list {
     none => {
-      all = blocks_of(holes, benches, options.min_sampled)
+      all = blocks_of(holes, benches, options.min_sampled, options.density)
       report.changes(all, blocks.holes_in_no_bench(holes, all), options.min_sampled)
     }
     some(:blocks) => {
-      all = blocks_of(holes, benches, options.min_sampled)
+      all = blocks_of(holes, benches, options.min_sampled, options.density)
       warn_of_no_bench(blocks.holes_in_no_bench(holes, all))
-      listings.of_blocks(all)
+      listings.of_blocks(all, options.density is not none)
     }
     some(:pieces) => listings.of_pieces(holes, benches)
   }

@@ -463,6 +463,7 @@ fn with_areas(benches: Str, holes: Str, samples: Str, scene: fn()) {
 }
 
 const top: Str = "Top,120,110\n"
+const top_and_low: Str = "Top,120,110\nLow,110,100\n"
 
 test "--density is from 1 to 5, with up to two places" with scenarios {
   with_areas(top, "A,120,90,10,400\n", "", () => {
@@ -488,5 +489,29 @@ test "a missing area is refused with --density, and ignored without" with scenar
       "holes: line 3: area: is empty, but must be a number with at most 2 decimal places"
     )
     expect run_command("benches holes samples --list blocks") == listing
+  })
+}
+
+test "--list blocks ends each row with its tonnes, by its upright height" with scenarios {
+  expected = """
+    hole,bench,change,old_grade,old_cao,old_mgo,old_sio2,new_grade,new_cao,new_mgo,new_sio2,length,sampled,lost,unlogged,undrilled,tonnes
+    A,Top,now_ungraded,lime,54.00,1.00,1.00,ungraded,,,,2.500,1.000,0.000,0.000,1.500,3
+    A,Low,unchanged,lime,54.00,1.00,1.00,lime,54.00,1.00,1.00,10.000,10.000,0.000,0.000,0.000,25
+    B,Top,unchanged,cement,50.00,2.00,5.00,cement,50.00,2.00,5.00,20.000,20.000,0.000,0.000,0.000,306
+    B,Low,now_ungraded,cement,50.00,2.00,5.00,ungraded,,,,20.000,0.000,0.000,0.000,20.000,306
+
+    """
+  samples = "A,0,1,54,1,1\nA,1,11,54,1,1\nB,0,8,50,2,5\nB,8,20,50,2,5\n"
+  with_areas(top_and_low, "A,111,90,11,1\nB,120,30,20,12.25\n", samples, () => {
+    expect run_command("benches holes samples --density 2.5 --list blocks")
+      == CommandResult { stdout: expected }
+  })
+}
+
+test "--list pieces is the same with --density" with scenarios {
+  with_areas(top_and_low, "A,120,90,20,400\n", "A,0,15,54,1,1\n", () => {
+    listed = run_command("benches holes samples --list pieces")
+    expect listed.stdout.lines().size == 3
+    expect run_command("benches holes samples --list pieces --density 2.5") == listed
   })
 }
