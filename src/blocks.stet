@@ -44,6 +44,13 @@ pub fn Block.change(self) -> Change {
   }
 }
 
+// What blocks that have been weighed add up to.
+pub fn total_tonnes(all: [Block]) -> Tonnes {
+  require every block in all { block.tonnes is not none }
+
+  all.filter_map(block => block.tonnes).sum()
+}
+
 fn regrading(was: Grade, now: Grade) -> Change {
   match (was.is_saleable, now.is_saleable) {
     (true, false) => :saleable_to_waste

@@ -7,6 +7,9 @@ pub data Grade { name: Text, is_saleable: Bool }
 
 pub data Graded { average: Assay, grade: Grade }
 
+// Ungraded stone is neither saleable nor waste.
+pub fn is_saleable(stone: Graded?) -> Bool { stone?.grade.is_saleable == true }
+
 // A call takes far longer than the work for one hole, so each operation takes a list.
 pub port Legacy {
   // Returns the grade of each average, or none where there's no average.

@@ -46,7 +46,7 @@ spec fn was_asked_for(share: MinSampled) -> Bool {
 }
 
 claim before composite.by_bench(_, _, share) { was_asked_for(share) }
-claim before report.changes(_, _, share) { was_asked_for(share) }
+claim before report.changes(_, _, share, _) { was_asked_for(share) }
 
 // Every block is weighed at the density on the command line, if there is one.
 spec fn is_given_density(density: Density?) -> Bool {
@@ -137,8 +137,11 @@ fn run(options: Options) {
   // What's printed is the whole report or listing that was asked for, of all that was read.
   claim before io.write_stdout(output) {
     match options.list {
-      none => any report.changes(all, names, _) returned text {
-        output == text and are_all_blocks(all) and are_in_no_bench(names)
+      none => any report.changes(all, names, _, has_tonnes) returned text {
+        output == text
+          and has_tonnes == (options.density is not none)
+          and are_all_blocks(all)
+          and are_in_no_bench(names)
       }
       some(:blocks) => any listings.of_blocks(all, has_tonnes) returned text {
         output == text
@@ -171,7 +174,12 @@ fn run(options: Options) {
   output = match options.list {
     none => {
       all = blocks_of(holes, benches, options.min_sampled, options.density)
-      report.changes(all, blocks.holes_in_no_bench(holes, all), options.min_sampled)
+      report.changes(
+        all,
+        blocks.holes_in_no_bench(holes, all),
+        options.min_sampled,
+        options.density is not none,
+      )
     }
     some(:blocks) => {
       all = blocks_of(holes, benches, options.min_sampled, options.density)

@@ -515,3 +515,49 @@ test "--list pieces is the same with --density" with scenarios {
     expect run_command("benches holes samples --list pieces --density 2.5") == listed
   })
 }
+
+// Two holes through both benches, one of them slanted, and one that stops at the top one's floor.
+fn with_three_holes(scene: fn()) {
+  holes = "A,120,90,20,400\nB,116,30,32,600\nC,120,90,10,100\n"
+  samples = "A,0,9,54,1,1\nA,9,10,,,\nA,10,11,54,1,1\nA,11,12,54,1,1\nA,12,20,32,2,30\n"
+    + "B,0,4,50,2,5\nB,4,12,50,2,5\nB,12,32,45,3,10\nC,0,10,55,0.5,0.5\n"
+  with_areas(top_and_low, holes, samples, scene)
+}
+
+test "the report with tonnes" with scenarios {
+  expected = """
+    Compared 5 blocks. A block needs 75% of its length sampled to be graded.
+    Saleable stone: 36,500 t by the old average, 36,500 t by the new.
+
+    Saleable to waste: 1 (10,000 t)
+    Hole  Bench  Old grade    CaO   MgO   SiO2  New grade    CaO   MgO   SiO2  Sampled  Tonnes
+    A     Low    aggregate  46.67  1.33  10.67  waste      36.40  1.80  24.20     100%  10,000
+
+    Waste to saleable: 1 (10,000 t)
+    Hole  Bench  Old grade    CaO   MgO  SiO2  New grade    CaO   MgO  SiO2  Sampled  Tonnes
+    A     Top    waste      27.00  0.50  0.50  lime       54.00  1.00  1.00      90%  10,000
+
+    Moved to another grade: 1 (15,000 t)
+    Hole  Bench  Old grade    CaO   MgO  SiO2  New grade    CaO   MgO   SiO2  Sampled  Tonnes
+    B     Low    cement     50.00  2.00  5.00  aggregate  45.00  3.00  10.00     100%  15,000
+
+    Now ungraded: 0 (0 t)
+
+    Newly graded: 0 (0 t)
+
+    Ungraded both ways: 0 (0 t)
+
+    Unchanged: 2 (11,500 t)
+
+    """
+  with_three_holes(() => {
+    expect run_command("benches holes samples --density 2.5") == CommandResult { stdout: expected }
+  })
+}
+
+test "a block that's now ungraded is no longer saleable stone" with scenarios {
+  with_areas(top, "A,120,90,10,300\nB,120,90,10,100\n", "A,0,10,54,1,1\nB,0,5,55,1,1\n", () => {
+    expect run_command("benches holes samples --density 2").stdout.lines()[1]
+      == "Saleable stone: 8,000 t by the old average, 6,000 t by the new."
+  })
+}

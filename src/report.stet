@@ -4,6 +4,7 @@ import ./blocks { Block, Change }
 import ./composite { MinSampled }
 import ./legacy { Graded }
 import ./survey { Assay }
+import ./weight { Tonnes }
 
 table heading(change: Change) -> Str {
   :saleable_to_waste => "Saleable to waste"
@@ -34,13 +35,16 @@ pub spec fn shows_grade(cells: [Text], graded: Graded?) -> Bool {
 }
 
 spec fn shows_block(cells: [Text], block: Block) -> Bool {
-  cells.size == 11
+  cells.size >= 11
+    and cells[11..] == (if block.tonnes is some(tonnes) { [with_commas(tonnes)] } else { [] })
     and cells[0] == block.hole
     and cells[1] == block.bench
     and shows_grade(cells[2..6], block.by_midpoint)
     and shows_grade(cells[6..10], block.by_length)
     and cells[10] == "{block.composite.percent_sampled()}%"
 }
+
+fn with_commas(tonnes: Tonnes) -> Text { tonnes.text().with_commas() }
 
 pub fn oxide_cells(assay: Assay?) -> List<Text> {
   claim shows_oxides(result, assay)
@@ -59,13 +63,15 @@ pub fn grade_cells(graded: Graded?) -> List<Text> {
 fn row(block: Block) -> List<Text> {
   claim shows_block(result, block)
 
-  [block.hole, block.bench]
+  var cells = [block.hole, block.bench]
     + grade_cells(block.by_midpoint)
     + grade_cells(block.by_length)
     + ["{block.composite.percent_sampled()}%"]
+  if block.tonnes is some(tonnes) { cells.push(with_commas(tonnes)) }
+  cells
 }
 
-fn table_of(listed: [Block]) -> Text {
+fn table_of(listed: [Block], has_tonnes: Bool) -> Text {
   // Below the headings, there's one row for each block.
   claim any unicode.format_table(rows, _) returned text {
     result == text
@@ -73,30 +79,41 @@ fn table_of(listed: [Block]) -> Text {
       and every i, block in listed { shows_block(rows[i + 1], block) }
   }
 
-  headings: List<Text> = [
+  var headings: List<Text> = [
     "Hole", "Bench", "Old grade", "CaO", "MgO", "SiO2", "New grade", "CaO", "MgO", "SiO2",
     "Sampled",
   ]
+  if has_tonnes { headings.push("Tonnes") }
+
   graded: List<Align> = [:left, :right, :right, :right]
   unicode.format_table(
     [headings] + listed.map(row),
-    [Align.left, :left] + graded + graded + [:right],
+    [Align.left, :left] + graded + graded + [:right, :right],
   )
 }
 
-fn section(all: [Block], change: Change) -> Text {
-  // It counts just the blocks with this change, and lists them all unless they're unchanged.
-  spec found = all.filter(block => block.change() == change)
-  spec title = "\n{heading(change)}: {found.size.with_commas()}\n"
-  claim if change == :unchanged or found.is_empty() {
-    result == title
+fn title(change: Change, found: [Block], has_tonnes: Bool) -> Text {
+  counted = "\n{heading(change)}: {found.size.with_commas()}"
+  if has_tonnes {
+    "{counted} ({with_commas(blocks.total_tonnes(found))} t)\n"
   } else {
-    result == title + table_of(found)
+    "{counted}\n"
+  }
+}
+
+fn section(all: [Block], change: Change, has_tonnes: Bool) -> Text {
+  // It counts and weighs just the blocks with this change, and lists them all unless they're
+  // unchanged.
+  spec found = all.filter(block => block.change() == change)
+  claim if change == :unchanged or found.is_empty() {
+    result == title(change, found, has_tonnes)
+  } else {
+    result == title(change, found, has_tonnes) + table_of(found, has_tonnes)
   }
 
   listed = all.filter(block => block.change() == change)
-  var text = "\n{heading(change)}: {listed.size.with_commas()}\n"
-  if change != :unchanged and not listed.is_empty() { text += table_of(listed) }
+  var text = title(change, listed, has_tonnes)
+  if change != :unchanged and not listed.is_empty() { text += table_of(listed, has_tonnes) }
   text
 }
 
@@ -117,22 +134,35 @@ fn no_bench_section(holes: [Text]) -> Text {
     + unicode.format_table(holes.map(name => [name]), [])
 }
 
-pub fn changes(all: [Block], holes_in_no_bench: [Text], min_sampled: MinSampled) -> Text {
+fn saleable_line(all: [Block]) -> Text {
+  was = blocks.total_tonnes(all.filter(block => legacy.is_saleable(block.by_midpoint)))
+  now = blocks.total_tonnes(all.filter(block => legacy.is_saleable(block.by_length)))
+  "Saleable stone: {with_commas(was)} t by the old average, {with_commas(now)} t by the new.\n"
+}
+
+pub fn changes(
+  all: [Block],
+  holes_in_no_bench: [Text],
+  min_sampled: MinSampled,
+  has_tonnes: Bool,
+) -> Text {
   // It names the share that it was given, and has every section once, with the moves first.
   claim result
     == "Compared {all.size.with_noun("block", "blocks")}. "
       + "A block needs {min_sampled}% of its length sampled to be graded.\n"
-      + section(all, :saleable_to_waste)
-      + section(all, :waste_to_saleable)
-      + section(all, :regraded)
-      + section(all, :now_ungraded)
-      + section(all, :newly_graded)
-      + section(all, :never_graded)
-      + section(all, :unchanged)
+      + (if has_tonnes { saleable_line(all) } else { "" })
+      + section(all, :saleable_to_waste, has_tonnes)
+      + section(all, :waste_to_saleable, has_tonnes)
+      + section(all, :regraded, has_tonnes)
+      + section(all, :now_ungraded, has_tonnes)
+      + section(all, :newly_graded, has_tonnes)
+      + section(all, :never_graded, has_tonnes)
+      + section(all, :unchanged, has_tonnes)
       + no_bench_section(holes_in_no_bench)
 
   var text = "Compared {all.size.with_noun("block", "blocks")}. "
   text += "A block needs {min_sampled}% of its length sampled to be graded.\n"
-  for change in Change.all { text += section(all, change) }
+  if has_tonnes { text += saleable_line(all) }
+  for change in Change.all { text += section(all, change, has_tonnes) }
   text + no_bench_section(holes_in_no_bench)
 }
