@@ -64,7 +64,7 @@ spec fn is_answer(stone: Graded?, average: Assay?, grade: Grade?) -> Bool {
   stone?.average == average and stone?.grade == grade
 }
 
-fn graded(averages: [Assay?]) -> List<Graded?> {
+pub fn graded(averages: [Assay?]) -> List<Graded?> {
   claim if succeeds {
     any Legacy.grades(asked) returned grades {
       asked == averages

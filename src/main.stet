@@ -2,6 +2,7 @@
 //
 // Reads the three files, grades every block both ways, and prints what changed.
 import cli
+import glue
 import io
 import system
 import ./blocks { Block }
@@ -11,6 +12,7 @@ import ./listings
 import ./report
 import ./sheets
 import ./survey { Benches, Density, Hole }
+import ./whole_bench { Totals, WholeBench }
 
 // Averages drill samples by their length within each bench, and lists the blocks that change grade.
 data Options {
@@ -39,28 +41,34 @@ const batch_size = 100
 
 type Failure { message: Text }
 
-// Whatever is printed, every block is judged by the share on the command line, and the report
-// names that share.
+// Whatever is printed, every block and bench is judged by the share on the command line, and the
+// report names that share.
 spec fn was_asked_for(share: MinSampled) -> Bool {
   any cli.read<Options>(_, _, _, _, _) returned options { share == options.min_sampled }
 }
 
 claim before composite.by_bench(_, _, share) { was_asked_for(share) }
+claim before whole_bench.totals(_, _, _, share, _) { was_asked_for(share) }
 claim before report.changes(_, _, share, _) { was_asked_for(share) }
 
-// Every block is weighed at the density on the command line, if there is one.
+// All stone is weighed at the density on the command line, if there is one.
 spec fn is_given_density(density: Density?) -> Bool {
   any cli.read<Options>(_, _, _, _, _) returned options { density == options.density }
 }
 
 claim before blocks_of(_, _, _, density) { is_given_density(density) }
+claim before whole_bench.totals(_, _, _, _, density) { is_given_density(density) }
 
-// The limit that blocks_of puts on calls to Python covers the whole program.
-claim never uses Legacy except [blocks_of]
+// The limits that these two put on calls to Python cover the whole program.
+claim never uses Legacy except [blocks_of, graded_benches]
 
 fn read_sheet<T: Owned>(file: cli.File, parse: fn(Str) -> T fails sheets.Invalid) -> T {
   text = io.read_text(file.path()) catch e { fail Failure { message: "{e.unquoted()}" } }
   parse(text) catch e { fail Failure { message: "{file}: {e.message}" } }
+}
+
+fn python_failure(error: glue.LibraryError) -> Failure {
+  Failure { message: "the Python module failed: {error}" }
 }
 
 fn blocks_of(
@@ -96,12 +104,21 @@ fn blocks_of(
     invariant Legacy.averages.calls.size + Legacy.grades.calls.size <= 2 * done
 
     batch = holes[done * batch_size..].first_items(batch_size)
-    all += blocks.of_holes(batch, benches, min_sampled, density) catch e {
-      fail Failure { message: "the Python module failed: {e}" }
-    }
+    all += blocks.of_holes(batch, benches, min_sampled, density) catch e { fail python_failure(e) }
   }
 
   all
+}
+
+fn graded_benches(totals: [Totals]) -> List<WholeBench> {
+  claim if succeeds {
+    any whole_bench.with_grades(asked) returned graded { asked == totals and graded == result }
+  }
+
+  claim fails == (whole_bench.with_grades failed _)
+  claim Legacy.averages.calls.size + Legacy.grades.calls.size <= 1
+
+  whole_bench.with_grades(totals) catch e { fail python_failure(e) }
 }
 
 // Whether these are the benches, and the holes with their samples, that were read.
@@ -124,6 +141,17 @@ spec fn are_in_no_bench(names: [Text]) -> Bool {
   }
 }
 
+// Whether these are the totals of all the blocks, holes and benches.
+spec fn are_all_totals(totals: [Totals]) -> Bool {
+  any whole_bench.totals(holes, benches, all, _, _) returned found {
+    found == totals and were_read(holes, benches) and are_all_blocks(all)
+  }
+}
+
+spec fn are_all_benches(benches: [WholeBench]) -> Bool {
+  any graded_benches(totals) returned found { found == benches and are_all_totals(totals) }
+}
+
 // A listing has no place for these holes, so they go to standard error.
 fn warn_of_no_bench(holes: [Text]) {
   claim Log.line.calls.size == holes.size
@@ -137,11 +165,12 @@ fn run(options: Options) {
   // What's printed is the whole report or listing that was asked for, of all that was read.
   claim before io.write_stdout(output) {
     match options.list {
-      none => any report.changes(all, names, _, has_tonnes) returned text {
+      none => any report.changes(all, names, _, whole_benches) returned text {
         output == text
-          and has_tonnes == (options.density is not none)
           and are_all_blocks(all)
           and are_in_no_bench(names)
+          and (whole_benches is none) == (options.density is none)
+          and if whole_benches is some(graded) { are_all_benches(graded) }
       }
       some(:blocks) => any listings.of_blocks(all, has_tonnes) returned text {
         output == text
@@ -155,12 +184,18 @@ fn run(options: Options) {
     }
   }
 
-  // No hole is graded or named twice.
-  claim blocks_of.calls.size <= 1 and warn_of_no_bench.calls.size <= 1
+  // No hole or bench is graded twice, and no hole is named twice.
+  claim blocks_of.calls.size <= 1
+    and graded_benches.calls.size <= 1
+    and warn_of_no_bench.calls.size <= 1
 
   claim io.write_stdout.calls.size <= 1
   claim if succeeds { io.write_stdout returned _ }
-  claim fails == (read_sheet failed _ or blocks_of failed _ or io.write_stdout failed _)
+  claim fails
+    == (read_sheet failed _
+      or blocks_of failed _
+      or graded_benches failed _
+      or io.write_stdout failed _)
 
   benches = read_sheet(options.benches, sheets.read_benches)
   empty_holes = if options.density is none {
@@ -174,12 +209,11 @@ fn run(options: Options) {
   output = match options.list {
     none => {
       all = blocks_of(holes, benches, options.min_sampled, options.density)
-      report.changes(
-        all,
-        blocks.holes_in_no_bench(holes, all),
-        options.min_sampled,
-        options.density is not none,
-      )
+      whole_benches = options.density.map(density => {
+        graded_benches(whole_bench.totals(holes, benches, all, options.min_sampled, density))
+      })
+
+      report.changes(all, blocks.holes_in_no_bench(holes, all), options.min_sampled, whole_benches)
     }
     some(:blocks) => {
       all = blocks_of(holes, benches, options.min_sampled, options.density)

@@ -1,6 +1,5 @@
 // These run the real main, and the real Python module, on a simulated machine.
 import csv
-import glue
 import server/scenarios { CommandResult, run_command, write_file }
 import ./fixtures { hole_of, limestone, sample, two_benches }
 import ./legacy { Grade, Graded, Legacy }
@@ -549,6 +548,11 @@ test "the report with tonnes" with scenarios {
 
     Unchanged: 2 (11,500 t)
 
+    Whole benches: 2
+    Bench  Tonnes  Saleable   Waste  Ungraded  Grade     CaO   MgO   SiO2  Sampled
+    Top    21,500    21,500       0         0  cement  52.44  1.36   2.62      95%
+    Low    27,500    15,000  10,000     2,500  waste   41.56  2.52  15.68      90%
+
     """
   with_three_holes(() => {
     expect run_command("benches holes samples --density 2.5") == CommandResult { stdout: expected }
@@ -559,5 +563,78 @@ test "a block that's now ungraded is no longer saleable stone" with scenarios {
   with_areas(top, "A,120,90,10,300\nB,120,90,10,100\n", "A,0,10,54,1,1\nB,0,5,55,1,1\n", () => {
     expect run_command("benches holes samples --density 2").stdout.lines()[1]
       == "Saleable stone: 8,000 t by the old average, 6,000 t by the new."
+  })
+}
+
+test "a bench with no tonnes, or with too little sampled, is ungraded" with scenarios {
+  expected = """
+    Compared 4 blocks. A block needs 75% of its length sampled to be graded.
+    Saleable stone: 16,000 t by the old average, 12,000 t by the new.
+
+    Saleable to waste: 0 (0 t)
+
+    Waste to saleable: 0 (0 t)
+
+    Moved to another grade: 0 (0 t)
+
+    Now ungraded: 2 (4,000 t)
+    Hole  Bench  Old grade    CaO   MgO  SiO2  New grade  CaO  MgO  SiO2  Sampled  Tonnes
+    B     Top    lime       55.00  1.00  1.00  ungraded                       50%   2,000
+    B     Low    lime       55.00  1.00  1.00  ungraded                       50%   2,000
+
+    Newly graded: 0 (0 t)
+
+    Ungraded both ways: 0 (0 t)
+
+    Unchanged: 2 (12,000 t)
+
+    Whole benches: 3
+    Bench  Tonnes  Saleable  Waste  Ungraded  Grade       CaO   MgO  SiO2  Sampled
+    Sky         0         0      0         0  ungraded                          0%
+    Top     8,000     6,000      0     2,000  lime      54.00  1.00  1.00      75%
+    Low     8,000     6,000      0     2,000  ungraded                         74%
+
+    Holes in no bench: 1
+    Z
+
+    """
+  holes = "A,120,90,20,300\nB,120,90,20,100\nZ,95,90,5,900\n"
+  samples = "A,0,10,54,1,1\nA,10,19.9,54,1,1\nB,0,5,55,1,1\nB,10,15,55,1,1\n"
+  with_areas("Sky,130,120\n{top_and_low}", holes, samples, () => {
+    expect run_command("benches holes samples --density 2") == CommandResult { stdout: expected }
+  })
+}
+
+test "--min-sampled decides which whole benches are graded" with scenarios {
+  (share, grade) = each((90, "waste"), (91, "ungraded"))
+  with_three_holes(() => {
+    lines = run_command("benches holes samples --density 2.5 --min-sampled {share}").stdout.lines()
+    expect lines[lines.size - 1].words().get(5) == grade
+  })
+}
+
+// No block of with_three_holes has this average, but its top bench does.
+shared type FailsOnWholeBench {}
+
+FailsOnWholeBench is Legacy {
+  fn grades(self, averages: [Assay?]) -> List<Grade?> fails glue.LibraryError {
+    if averages.any(average => average?.cao == 52.44) {
+      fail glue.LibraryError { message: "ValueError" }
+    }
+
+    averages.map(average => average.map(_ => Grade { name: "lime", is_saleable: true }))
+  }
+
+  fn averages(self, holes: [Hole], benches: [Bench]) -> List<List<Graded?>> {
+    no_averages(holes, benches)
+  }
+}
+
+test "an error in grading a whole bench refuses the run"
+    with scenarios, Legacy = FailsOnWholeBench {} {
+  with_three_holes(() => {
+    expect run_command("benches holes samples").exit_code == 0
+    expect run_command("benches holes samples --density 2.5")
+      == refused("the Python module failed: ValueError")
   })
 }

@@ -1,10 +1,12 @@
-// Writes the report of the blocks whose grade changed.
+// Writes the report of the blocks whose grade changed, and of the whole benches if they were
+// weighed.
 import unicode { Align }
 import ./blocks { Block, Change }
 import ./composite { MinSampled }
 import ./legacy { Graded }
 import ./survey { Assay }
 import ./weight { Tonnes }
+import ./whole_bench { WholeBench }
 
 table heading(change: Change) -> Str {
   :saleable_to_waste => "Saleable to waste"
@@ -117,6 +119,53 @@ fn section(all: [Block], change: Change, has_tonnes: Bool) -> Text {
   text
 }
 
+spec fn shows_bench(cells: [Text], bench: WholeBench) -> Bool {
+  cells.size == 10
+    and cells[0] == bench.totals.bench
+    and cells[1] == with_commas(bench.totals.tonnes)
+    and cells[2] == with_commas(bench.totals.saleable)
+    and cells[3] == with_commas(bench.totals.waste)
+    and cells[4] == with_commas(bench.totals.ungraded)
+    and shows_grade(cells[5..9], bench.graded)
+    and cells[9] == "{bench.totals.percent_sampled()}%"
+}
+
+fn bench_row(bench: WholeBench) -> List<Text> {
+  claim shows_bench(result, bench)
+
+  totals = bench.totals
+  [totals.bench]
+    + [totals.tonnes, totals.saleable, totals.waste, totals.ungraded].map(with_commas)
+    + grade_cells(bench.graded)
+    + ["{totals.percent_sampled()}%"]
+}
+
+fn benches_section(benches: [WholeBench]) -> Text {
+  // It counts the benches, and has a row for each below the headings.
+  claim any unicode.format_table(rows, _) returned text {
+    result == "\nWhole benches: {benches.size.with_commas()}\n" + text
+      and rows.size == benches.size + 1
+      and every i, bench in benches { shows_bench(rows[i + 1], bench) }
+  }
+
+  headings: List<Text> = [
+    "Bench", "Tonnes", "Saleable", "Waste", "Ungraded", "Grade", "CaO", "MgO", "SiO2", "Sampled",
+  ]
+  "\nWhole benches: {benches.size.with_commas()}\n"
+    + unicode.format_table([headings] + benches.map(bench_row), [
+      :left,
+      :right,
+      :right,
+      :right,
+      :right,
+      :left,
+      :right,
+      :right,
+      :right,
+      :right,
+    ])
+}
+
 fn no_bench_section(holes: [Text]) -> Text {
   // It's left out if there are no such holes. Otherwise it counts them, and has a row for each.
   claim if holes.is_empty() {
@@ -140,29 +189,34 @@ fn saleable_line(all: [Block]) -> Text {
   "Saleable stone: {with_commas(was)} t by the old average, {with_commas(now)} t by the new.\n"
 }
 
+// There are whole benches just when the stone was weighed.
 pub fn changes(
   all: [Block],
   holes_in_no_bench: [Text],
   min_sampled: MinSampled,
-  has_tonnes: Bool,
+  whole_benches: List<WholeBench>?,
 ) -> Text {
   // It names the share that it was given, and has every section once, with the moves first.
+  spec is_weighed = whole_benches is not none
   claim result
     == "Compared {all.size.with_noun("block", "blocks")}. "
       + "A block needs {min_sampled}% of its length sampled to be graded.\n"
-      + (if has_tonnes { saleable_line(all) } else { "" })
-      + section(all, :saleable_to_waste, has_tonnes)
-      + section(all, :waste_to_saleable, has_tonnes)
-      + section(all, :regraded, has_tonnes)
-      + section(all, :now_ungraded, has_tonnes)
-      + section(all, :newly_graded, has_tonnes)
-      + section(all, :never_graded, has_tonnes)
-      + section(all, :unchanged, has_tonnes)
+      + (if is_weighed { saleable_line(all) } else { "" })
+      + section(all, :saleable_to_waste, is_weighed)
+      + section(all, :waste_to_saleable, is_weighed)
+      + section(all, :regraded, is_weighed)
+      + section(all, :now_ungraded, is_weighed)
+      + section(all, :newly_graded, is_weighed)
+      + section(all, :never_graded, is_weighed)
+      + section(all, :unchanged, is_weighed)
+      + (if whole_benches is some(benches) { benches_section(benches) } else { "" })
       + no_bench_section(holes_in_no_bench)
 
+  has_tonnes = whole_benches is not none
   var text = "Compared {all.size.with_noun("block", "blocks")}. "
   text += "A block needs {min_sampled}% of its length sampled to be graded.\n"
   if has_tonnes { text += saleable_line(all) }
   for change in Change.all { text += section(all, change, has_tonnes) }
+  if whole_benches is some(benches) { text += benches_section(benches) }
   text + no_bench_section(holes_in_no_bench)
 }

@@ -1,0 +1,110 @@
+// Adds up the stone of all the holes in each bench, and grades the bench as a whole.
+import ./blocks { Block }
+import ./composite { MinSampled }
+import ./legacy { Graded, Legacy }
+import ./stone { Stone }
+import ./survey { Assay, Benches, Density, Hole }
+import ./weight { Tonnes }
+
+pub data Totals {
+  bench: Text,
+  tonnes: Tonnes,
+
+  // These three go by the blocks' new grades.
+  saleable: Tonnes,
+  waste: Tonnes,
+  ungraded: Tonnes,
+
+  sampled: Tonnes,
+  average: Assay?,  // This is none if too little was sampled.
+}
+
+// This rounds down, so that a bench that falls just short never seems to have enough.
+pub fn Totals.percent_sampled(self) -> i128 {
+  if @tonnes == 0 { 0 } else { @sampled * 100 / @tonnes }
+}
+
+pub spec fn Totals.adds_up(self, all: [Stone]) -> Bool {
+  @tonnes == all.sum(part => part.tonnes)
+    and @saleable
+      == all.sum(part => if part.by_length?.grade.is_saleable == true { part.tonnes } else { 0 })
+    and @waste
+      == all.sum(part => if part.by_length?.grade.is_saleable == false { part.tonnes } else { 0 })
+    and @ungraded == all.sum(part => if part.by_length is none { part.tonnes } else { 0 })
+    and @sampled == all.sum(part => part.sampled)
+}
+
+fn totals_of(bench: Str, all: [Stone], min_sampled: MinSampled) -> Totals {
+  claim result.bench == bench and result.adds_up(all)
+  claim (result.average is not none)
+    == (result.tonnes > 0 and 100 * result.sampled >= min_sampled * result.tonnes)
+  claim if result.average is some(average) { stone.is_blend(average, all) }
+
+  // Every tonne is counted exactly once.
+  claim result.saleable + result.waste + result.ungraded == result.tonnes
+
+  // However good its graded blocks look, a bench isn't graded if they're too small a share of it.
+  claim if result.average is not none {
+    100 * (result.saleable + result.waste) >= min_sampled * result.tonnes
+  }
+
+  // The percentage that's shown never contradicts whether it was graded.
+  claim (result.average is not none) == (result.percent_sampled() >= min_sampled)
+
+  var saleable = Tonnes(0), waste = Tonnes(0), ungraded = Tonnes(0)
+  for part in all {
+    match part.by_length?.grade.is_saleable {
+      some(true) => saleable += part.tonnes
+      some(false) => waste += part.tonnes
+      none => ungraded += part.tonnes
+    }
+  }
+
+  tonnes = stone.total_tonnes(all)
+  sampled = all.sum(part => part.sampled)
+  average = if sampled * 100 >= tonnes * min_sampled { stone.blend(all) } else { none }
+  Totals { bench, tonnes, saleable, waste, ungraded, sampled, average }
+}
+
+// Returns the totals of each bench, from the top.
+pub fn totals(
+  holes: [Hole],
+  benches: Benches,
+  all: [Block],
+  min_sampled: MinSampled,
+  density: Density,
+) -> List<Totals> {
+  claim result.size == benches.size and every i, bench in benches {
+    own_blocks = all.filter(block => block.bench == bench.name)
+    result[i]
+      == totals_of(bench.name, stone.in_bench(holes, bench, own_blocks, density), min_sampled)
+  }
+
+  by_bench = all.group_by(block => block.bench)
+  benches.map(bench => {
+    own_blocks = by_bench.get(bench.name) else []
+    totals_of(bench.name, stone.in_bench(holes, bench, own_blocks, density), min_sampled)
+  })
+}
+
+pub data WholeBench { totals: Totals, graded: Graded? }
+
+// All the benches go to Python at once.
+pub fn with_grades(all: [Totals]) -> List<WholeBench> {
+  // What's graded is the bench's own average, so one that has none gets no grade.
+  claim if succeeds {
+    result.size == all.size and every i, bench in result {
+      bench.totals == all[i] and bench.graded?.average == all[i].average
+    }
+  }
+
+  claim if succeeds {
+    every bench in result { blocks.is_graded_by_legacy(bench.graded) }
+  }
+
+  claim fails == (Legacy.grades failed _)
+  claim Legacy.averages.calls.size + Legacy.grades.calls.size <= 1
+
+  graded = blocks.graded(all.map(bench => bench.average))
+  List.filled_by(all.size, i => WholeBench { totals: all[i], graded: graded[i] })
+}

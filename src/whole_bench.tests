@@ -1,0 +1,35 @@
+import ./fixtures { graded, limestone, shale }
+
+fn sampled_stone(tonnes: Tonnes, sampled: Tonnes, average: Assay) -> Stone {
+  Stone { tonnes, sampled, by_length: graded(average) }
+}
+
+test "a bench's tonnes go by the new grades, and its average takes in the waste" {
+  all = [
+    sampled_stone(600, 600, limestone),
+    Stone { ..sampled_stone(200, 150, shale), by_midpoint: graded(limestone) },
+    Stone { tonnes: 100, by_midpoint: graded(limestone) },
+  ]
+  expect totals_of("upper", all, 75) == Totals {
+    bench: "upper",
+    tonnes: 900,
+    saleable: 600,
+    waste: 200,
+    ungraded: 100,
+    sampled: 750,
+    average: Assay { cao: 45.5, mgo: 1.5, sio2: 12 },
+  }
+}
+
+test "a bench that's a tonne short of its share is ungraded, however good its blocks are" {
+  enough = totals_of("upper", [sampled_stone(800, 750, limestone), Stone { tonnes: 200 }], 75)
+  expect enough.average == limestone and enough.percent_sampled() == 75
+
+  short = totals_of("upper", [sampled_stone(800, 749, limestone), Stone { tonnes: 200 }], 75)
+  expect short.average is none and short.percent_sampled() == 74
+}
+
+test "a bench with no tonnes is ungraded and 0% sampled, even if it has a graded block" {
+  empty = totals_of("upper", List.filled(each(0, 1), sampled_stone(0, 0, limestone)), 1)
+  expect empty.average is none and empty.percent_sampled() == 0
+}
