@@ -1,12 +1,14 @@
-// Writes every block, or every piece of every sample, as CSV for a spreadsheet.
+// Writes the blocks, the pieces of the samples or the benches' tonnes as CSV for a spreadsheet.
 import csv
 import ./blocks { Block }
 import ./cutting
-import ./report { shows_grade }
+import ./grade_totals { GradeTotal }
+import ./report { shows_grade, shows_oxides }
 import ./slant
 import ./survey { Assay, Benches, Hole }
+import ./whole_bench { Totals }
 
-// Both listings begin with a hole and a bench, whose names a spreadsheet mustn't take for numbers.
+// Each listing begins with two names, which a spreadsheet mustn't take for numbers.
 fn sheet_with(headings: Str) -> csv.Writer {
   var sheet = csv.Writer.for_people(',', [:words, :words], line_ending: :lf)
   sheet.write_row(headings.split(',').map(heading => Text(heading)))
@@ -46,6 +48,37 @@ pub fn of_blocks(all: [Block], has_tonnes: Bool) -> Text {
       + if has_tonnes { ",tonnes" } else { "" }
   )
   for block in all { sheet.write_row(block_row(block)) }
+  sheet.take_text()
+}
+
+fn tonnes_row(bench: Str, total: GradeTotal) -> List<Text> {
+  claim result.size == 7
+    and result[0] == bench
+    and result[1] == (total.grade else "ungraded")
+    and result[2] == total.old_tonnes.text()
+    and result[3] == total.new_tonnes.text()
+    and shows_oxides(result[4..], total.blend)
+
+  grade: Text = total.grade else "ungraded"
+  [Text(bench), grade, total.old_tonnes.text(), total.new_tonnes.text()]
+    + report.oxide_cells(total.blend)
+}
+
+fn tonnes_rows(all: [Totals]) -> List<List<Text>> {
+  all.flat_map(totals => totals.by_grade.map(total => tonnes_row(totals.bench, total)))
+}
+
+pub fn of_tonnes(all: [Totals]) -> Text {
+  // After the headings, each of those rows is written once, in order.
+  spec rows = tonnes_rows(all)
+  claim csv.Writer.write_row.calls.size == 1 + rows.size
+  claim before csv.Writer.write_row(_, cells) {
+    written = csv.Writer.write_row.calls.size
+    written == 0 or (written <= rows.size and cells == rows[written - 1])
+  }
+
+  var sheet = sheet_with("bench,grade,old_tonnes,new_tonnes,cao,mgo,sio2")
+  for row in tonnes_rows(all) { sheet.write_row(row) }
   sheet.take_text()
 }
 

@@ -22,9 +22,9 @@ data Options {
   min_sampled: MinSampled = 75,  // leave a block ungraded if less of it than this was sampled
   density: Density?,             // tonnes per cubic metre; HOLES then needs the column area
   list: Listing?,                // print them all as CSV, in place of the report
-}
+} where list != :tonnes or density is not none, "--list tonnes needs --density"
 
-type Listing = blocks | pieces
+type Listing = blocks | pieces | tonnes
 
 Options is cli.Cli {
   benches as "BENCHES"
@@ -181,6 +181,11 @@ fn run(options: Options) {
       some(:pieces) => any listings.of_pieces(holes, benches) returned text {
         output == text and were_read(holes, benches)
       }
+      some(:tonnes) => any listings.of_tonnes(totals) returned text {
+        output == text
+          and are_all_totals(totals)
+          and any warn_of_no_bench(names) returned _ { are_in_no_bench(names) }
+      }
     }
   }
 
@@ -221,6 +226,12 @@ fn run(options: Options) {
       listings.of_blocks(all, options.density is not none)
     }
     some(:pieces) => listings.of_pieces(holes, benches)
+    some(:tonnes) => {
+      density = options.density else panic("Options has a density with --list tonnes")
+      all = blocks_of(holes, benches, options.min_sampled, density)
+      warn_of_no_bench(blocks.holes_in_no_bench(holes, all))
+      listings.of_tonnes(whole_bench.totals(holes, benches, all, options.min_sampled, density))
+    }
   }
 
   io.write_stdout(output) catch e { fail Failure { message: "the output is incomplete: {e}" } }

@@ -482,7 +482,7 @@ test "a missing area is refused with --density, and ignored without" with scenar
     "A,Top,unchanged,lime,54.00,1.00,1.00,lime,54.00,1.00,1.00,10.000,10.000,0.000,0.000,0.000",
     "B,Top,never_graded,ungraded,,,,ungraded,,,,10.000,0.000,0.000,10.000,0.000",
   ])
-  options = each("", " --list blocks", " --list pieces")
+  options = each("", " --list blocks", " --list pieces", " --list tonnes")
   with_areas(top, "A,120,90,10,400\nB,120,90,10,\n", "A,0,10,54,1,1\n", () => {
     expect run_command("benches holes samples --density 2.65{options}") == refused(
       "holes: line 3: area: is empty, but must be a number with at most 2 decimal places"
@@ -636,5 +636,59 @@ test "an error in grading a whole bench refuses the run"
     expect run_command("benches holes samples").exit_code == 0
     expect run_command("benches holes samples --density 2.5")
       == refused("the Python module failed: ValueError")
+  })
+}
+
+fn tonnes_listing(rows: [Str]) -> CommandResult {
+  CommandResult { stdout: "bench,grade,old_tonnes,new_tonnes,cao,mgo,sio2\n{rows.join("\n")}\n" }
+}
+
+test "--list tonnes has each bench's tonnes of each grade, both ways" with scenarios {
+  listing = tonnes_listing([
+    "Top,cement,9000,9000,50.00,2.00,5.00",
+    "Top,lime,2500,12500,54.20,0.90,0.90",
+    "Top,waste,10000,0,,,",
+    "Low,aggregate,10000,15000,45.00,3.00,10.00",
+    "Low,cement,15000,0,,,",
+    "Low,waste,0,10000,36.40,1.80,24.20",
+    "Low,ungraded,2500,2500,,,",
+  ])
+  with_three_holes(() => {
+    expect run_command("benches holes samples --density 2.5 --list tonnes") == listing
+  })
+}
+
+test "--list tonnes blends in an ungraded bench, and counts and names a hole in no bench"
+    with scenarios {
+  listing = tonnes_listing(["Top,lime,5300,5300,54.01,0.75,1.25", "Top,ungraded,10600,10600,,,"])
+  holes = "A,120,90,10,100\nB,120,90,10,100\nZ,1200,90,10,400\n"
+  with_areas(top, holes, "A,0,10,54.01,1,1\nB,0,6,54,0.5,1.5\nZ,0,10,54,1,1\n", () => {
+    expect run_command("benches holes samples --density 2.65 --min-sampled 60 --list tonnes")
+      == CommandResult { ..listing, stderr: "benches: hole Z is in no bench\n" }
+  })
+}
+
+test "--list tonnes needs --density" with scenarios {
+  with_areas(top, "A,120,90,10,400\n", "A,0,10,54,1,1\n", () => {
+    ran = run_command("benches holes samples --list tonnes")
+    expect ran.exit_code == 2 and ran.stdout == ""
+    expect ran.stderr.contains("--list tonnes needs --density")
+  })
+}
+
+test "a bench's name in --list tonnes is safe from a spreadsheet" with scenarios {
+  with_areas("=A,130,120\n007,120,110\n110,110,100\n", "A,130,90,30,1\n", "", () => {
+    listing = run_command("benches holes samples --density 2 --list tonnes").stdout
+    expect csv.rows(listing, ',')[1..].map(row => row[0]) == ["'=A", "'007", "110"]
+  })
+}
+
+test "with no holes, every bench has no tonnes" with scenarios {
+  with_areas(top, "", "", () => {
+    expect run_command("benches holes samples --density 2 --list tonnes").stdout.lines().size == 1
+    expect run_command("benches holes samples --density 2 --list blocks").stdout
+      .ends_with(",undrilled,tonnes\n")
+    expect run_command("benches holes samples --density 2").stdout
+      .ends_with("\nTop         0         0      0         0  ungraded                       0%\n")
   })
 }

@@ -1,5 +1,4 @@
-// Writes the report of the blocks whose grade changed, and of the whole benches if they were
-// weighed.
+// Writes the report of the blocks whose grade changed, and of the whole benches.
 import unicode { Align }
 import ./blocks { Block, Change }
 import ./composite { MinSampled }

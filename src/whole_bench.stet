@@ -1,6 +1,7 @@
 // Adds up the stone of all the holes in each bench, and grades the bench as a whole.
 import ./blocks { Block }
 import ./composite { MinSampled }
+import ./grade_totals { GradeTotal }
 import ./legacy { Graded, Legacy }
 import ./stone { Stone }
 import ./survey { Assay, Benches, Density, Hole }
@@ -17,6 +18,7 @@ pub data Totals {
 
   sampled: Tonnes,
   average: Assay?,  // This is none if too little was sampled.
+  by_grade: List<GradeTotal>,
 }
 
 // This rounds down, so that a bench that falls just short never seems to have enough.
@@ -36,12 +38,15 @@ pub spec fn Totals.adds_up(self, all: [Stone]) -> Bool {
 
 fn totals_of(bench: Str, all: [Stone], min_sampled: MinSampled) -> Totals {
   claim result.bench == bench and result.adds_up(all)
+  claim result.by_grade == grade_totals.of_stone(all)
   claim (result.average is not none)
     == (result.tonnes > 0 and 100 * result.sampled >= min_sampled * result.tonnes)
   claim if result.average is some(average) { stone.is_blend(average, all) }
 
   // Every tonne is counted exactly once.
   claim result.saleable + result.waste + result.ungraded == result.tonnes
+  claim result.by_grade.sum(total => total.old_tonnes) == result.tonnes
+  claim result.by_grade.sum(total => total.new_tonnes) == result.tonnes
 
   // However good its graded blocks look, a bench isn't graded if they're too small a share of it.
   claim if result.average is not none {
@@ -63,7 +68,8 @@ fn totals_of(bench: Str, all: [Stone], min_sampled: MinSampled) -> Totals {
   tonnes = stone.total_tonnes(all)
   sampled = all.sum(part => part.sampled)
   average = if sampled * 100 >= tonnes * min_sampled { stone.blend(all) } else { none }
-  Totals { bench, tonnes, saleable, waste, ungraded, sampled, average }
+  by_grade = grade_totals.of_stone(all)
+  Totals { bench, tonnes, saleable, waste, ungraded, sampled, average, by_grade }
 }
 
 // Returns the totals of each bench, from the top.

@@ -1,0 +1,24 @@
+import ./fixtures { graded, limestone, shale }
+import ./legacy { Grade, Graded }
+
+fn named(name: Str) -> Graded {
+  Graded { average: limestone, grade: Grade { name, is_saleable: true } }
+}
+
+test "the grades are in order of name, and ungraded is last" {
+  all = [Stone { tonnes: 1 }]
+    + ["waste", "lime", "Top", "waste"].map(name => Stone { tonnes: 1, by_length: named(name) })
+  expect of_stone(all).map(total => total.grade) == ["Top", "lime", "waste", none]
+}
+
+test "a grade that's only old has no blend, and one with no tonnes has no row" {
+  all = [
+    Stone { tonnes: 7, by_midpoint: graded(limestone), by_length: graded(shale) },
+    Stone { tonnes: 0, by_midpoint: named("cement"), by_length: graded(limestone) },
+    Stone { tonnes: 0 },
+  ]
+  expect of_stone(all) == [
+    GradeTotal { grade: "lime", old_tonnes: 7, new_tonnes: 0, blend: none },
+    GradeTotal { grade: "waste", old_tonnes: 0, new_tonnes: 7, blend: shale },
+  ]
+}
