@@ -1,8 +1,9 @@
 #!/usr/bin/env python3
-"""Runs the built program on two random quarries, and checks every cell of all three of its outputs.
+"""Runs the built program on three random quarries, and checks every cell of all of its outputs.
 
-One quarry is large. The other is a few centimetres deep, so that its samples and holes keep ending
-on a boundary or a millimetre from one, and it's graded with several values of --min-sampled.
+One quarry is large. Another is a few centimetres deep, so that its samples and holes keep ending
+on a boundary or a millimetre from one, and it's graded with several values of --min-sampled. The
+third has the heaviest stone that the files allow. Each is run with --density and without.
 
 The expected blocks are worked out here in another way, without cutting any sample, and are graded by
 calling the older module directly. The large one's number of holes may be given as an argument.
@@ -15,17 +16,19 @@ import pathlib
 import random
 import subprocess
 import sys
+from fractions import Fraction
 
 sys.dont_write_bytecode = True
 sys.path.insert(0, str(pathlib.Path(__file__).resolve().parent.parent / "legacy"))
 import quarry_grades
 from quarry_grades import OXIDES, SALEABLE
 
-# Lengths are in millimetres, and oxides in hundredths of a percent.
-Hole = collections.namedtuple("Hole", "name collar dip depth samples")
+# Lengths are in millimetres, and oxides, areas and densities in hundredths.
+Hole = collections.namedtuple("Hole", "name collar dip depth samples area")
 Sample = collections.namedtuple("Sample", "start end assay")
 Bench = collections.namedtuple("Bench", "name crest floor")
 Block = collections.namedtuple("Block", "names change grades lengths")
+Stone = collections.namedtuple("Stone", "tonnes sampled was now average")
 
 DEFAULT_SHARE = 75
 HEADINGS = {
@@ -52,7 +55,7 @@ def random_hole(rng, name):
         assay = (5500 - dirt, rng.randint(0, 250), dirt + rng.randint(0, 100))
         samples.append(Sample(start, depth, assay if rng.random() > 0.1 else None))
     dip = rng.choice([90, 30, rng.randint(2000, 9000) / 100])
-    return Hole(name, rng.randint(270_000, 310_000), dip, depth, samples)
+    return Hole(name, rng.randint(270_000, 310_000), dip, depth, samples, rng.randint(1, 250_000))
 
 
 def tiny_hole(rng, name):
@@ -63,7 +66,16 @@ def tiny_hole(rng, name):
         depth = start + rng.randint(1, 6)
         samples.append(Sample(start, depth, rng.choices(assays, [9, 4, 2, 1, 1, 1, 2])[0]))
     dip = rng.choice([90, 90, 30, rng.randint(1, 9000) / 100])
-    return Hole(name, rng.randint(-5, 15), dip, depth + rng.randint(0, 2), samples)
+    return Hole(name, rng.randint(-5, 15), dip, depth + rng.randint(0, 2), samples, rng.randint(1, 200) * 2500)
+
+
+def huge_hole(rng, name):
+    """Returns a hole from one of the others, stretched to 100 km."""
+    hole = rng.choice([random_hole, tiny_hole])(rng, name)
+    scale = 100_000_000 // max(hole.depth, 1)
+    samples = [Sample(s.start * scale, s.end * scale, s.assay) for s in hole.samples]
+    collar = rng.choice([100_000_000, rng.randint(-100_000_000, 100_000_000)])
+    return Hole(name, collar, hole.dip, hole.depth * scale, samples, 100_000_000)
 
 
 def oxides(assay):
@@ -85,7 +97,8 @@ def write_inputs(rng, holes, benches):
     levels = [[b.name, b.crest / 1000, b.floor / 1000] for b in benches]
     rng.shuffle(levels)
     write("benches.csv", "bench,crest,floor", levels)
-    write("holes.csv", "hole,collar,dip,depth", [[h.name, h.collar / 1000, h.dip, h.depth / 1000] for h in holes])
+    drilled = [[h.name, h.collar / 1000, h.dip, h.depth / 1000, h.area / 100] for h in holes]
+    write("holes.csv", "hole,collar,dip,depth,area", drilled)
     write("samples.csv", "hole,from,to,cao,mgo,sio2", samples)
 
 
@@ -157,17 +170,83 @@ def expected_blocks(holes, benches, share):
                 yield Block([hole.name, bench.name], change_between(was[0], now[0]), was + now, lengths)
 
 
-def expected_report(blocks, in_no_bench, share):
+def nearest(fraction):
+    return math.floor(fraction + Fraction(1, 2))
+
+
+def expected_stone(holes, benches, blocks, density):
+    """Returns the stone in each bench at each hole, by their names."""
+    by_names = {tuple(block.names): block for block in blocks}
+    quarry = {bench.name: {} for bench in benches}
+    for bench in benches:
+        for hole in holes:
+            height = len(range(bench.floor, min(bench.crest, hole.collar)))
+            tonnes = nearest(Fraction(hole.area, 100) * Fraction(height, 1000) * Fraction(density, 100))
+            stone = Stone(tonnes, 0, "ungraded", "ungraded", None)
+            if block := by_names.get((hole.name, bench.name)):
+                stone = stone._replace(was=block.grades[0], now=block.grades[4])
+            if stone.now != "ungraded":
+                whole, sampled, *_ = block.lengths
+                average = [int(cell.replace(".", "")) for cell in block.grades[5:]]
+                stone = stone._replace(sampled=math.ceil(Fraction(tonnes * sampled, whole)), average=average)
+            quarry[bench.name][hole.name] = stone
+    return quarry
+
+
+def tonnes_of(block, quarry):
+    hole, bench = block.names
+    return quarry[bench][hole].tonnes
+
+
+def blend(graded):
+    tonnes = sum(s.tonnes for s in graded)
+    return oxides([nearest(Fraction(sum(s.tonnes * s.average[i] for s in graded), tonnes)) for i in range(3)])
+
+
+def expected_benches(quarry, share):
+    yield from ["", f"Whole benches: {len(quarry):,}", "Bench Tonnes Saleable Waste Ungraded Grade CaO MgO SiO2 Sampled"]
+    for name, by_hole in quarry.items():
+        stone = by_hole.values()
+        graded = [s for s in stone if s.now != "ungraded"]
+        saleable = [s for s in graded if s.now in SALEABLE]
+        waste = [s for s in graded if s.now not in SALEABLE]
+        ungraded = [s for s in stone if s.now == "ungraded"]
+        totals = [sum(s.tonnes for s in part) for part in (stone, saleable, waste, ungraded)]
+        percent = Fraction(100 * sum(s.sampled for s in stone), totals[0]) if totals[0] else 0
+        grade = grade_cells(blend(graded) if percent >= share else None)
+        yield " ".join([name, *(f"{tonnes:,}" for tonnes in totals), *grade, f"{math.floor(percent)}%"])
+
+
+def expected_tonnes(quarry):
+    for name, by_hole in quarry.items():
+        stone = by_hole.values()
+        for grade in [*sorted({grade for s in stone for grade in (s.was, s.now)} - {"ungraded"}), "ungraded"]:
+            now = [s for s in stone if s.now == grade]
+            old, new = sum(s.tonnes for s in stone if s.was == grade), sum(s.tonnes for s in now)
+            if old or new:
+                average = blend(now) if new and grade != "ungraded" else oxides(None)
+                yield [name, grade, str(old), str(new), *oxide_cells(average)]
+
+
+def expected_report(blocks, in_no_bench, share, quarry=None):
     yield f"Compared {len(blocks):,} blocks. A block needs {share}% of its length sampled to be graded."
+    if quarry:
+        stone = [s for by_hole in quarry.values() for s in by_hole.values()]
+        old, new = sum(s.tonnes for s in stone if s.was in SALEABLE), sum(s.tonnes for s in stone if s.now in SALEABLE)
+        yield f"Saleable stone: {old:,} t by the old average, {new:,} t by the new."
     for change, heading in HEADINGS.items():
         listed = [block for block in blocks if block.change == change]
         assert listed, f"no block is {change}, so that isn't checked"
-        yield from ["", f"{heading}: {len(listed):,}"]
+        weight = f" ({sum(tonnes_of(block, quarry) for block in listed):,} t)" if quarry else ""
+        yield from ["", f"{heading}: {len(listed):,}{weight}"]
         if change != "unchanged":
-            yield "Hole Bench Old grade CaO MgO SiO2 New grade CaO MgO SiO2 Sampled"
+            yield "Hole Bench Old grade CaO MgO SiO2 New grade CaO MgO SiO2 Sampled" + (" Tonnes" if quarry else "")
             for block in listed:
                 whole, sampled, *_ = block.lengths
-                yield " ".join([*block.names, *block.grades, f"{sampled * 100 // whole}%"])
+                tonnes = [f"{tonnes_of(block, quarry):,}"] if quarry else []
+                yield " ".join([*block.names, *block.grades, f"{sampled * 100 // whole}%", *tonnes])
+    if quarry:
+        yield from expected_benches(quarry, share)
     if in_no_bench:
         yield from ["", f"Holes in no bench: {len(in_no_bench):,}", *in_no_bench]
 
@@ -189,7 +268,7 @@ def check_rows(found, expected):
         assert row == wanted, (row, wanted)
 
 
-def check_quarry(rng, holes, benches, shares):
+def check_quarry(rng, holes, benches, shares, density):
     write_inputs(rng, holes, benches)
     check_rows(csv.reader(run("--list", "pieces")[1:]), expected_pieces(holes, benches))
     for share in shares:
@@ -204,14 +283,26 @@ def check_quarry(rng, holes, benches, shares):
         )
         check_rows(map(str.split, run(*options)), map(str.split, expected_report(blocks, in_no_bench, share)))
 
+        options += ["--density", str(density / 100)]
+        quarry = expected_stone(holes, benches, blocks, density)
+        check_rows(
+            csv.reader(run("--list", "blocks", *options, warnings=warnings)[1:]),
+            ([*b.names, b.change, *b.grades, *length_cells(b.lengths), str(tonnes_of(b, quarry))] for b in blocks),
+        )
+        check_rows(csv.reader(run("--list", "tonnes", *options, warnings=warnings)[1:]), expected_tonnes(quarry))
+        check_rows(map(str.split, run(*options)), map(str.split, expected_report(blocks, in_no_bench, share, quarry)))
+
 
 def main():
     rng = random.Random(1)
     holes = [random_hole(rng, f"DH{i}") for i in range(int(sys.argv[1]) if sys.argv[1:] else 2000)]
-    check_quarry(rng, holes, benches_between(range(300_000, 179_999, -12_000)), [DEFAULT_SHARE])
+    check_quarry(rng, holes, benches_between(range(300_000, 179_999, -12_000)), [DEFAULT_SHARE], 265)
 
     holes = [tiny_hole(rng, f"DH{i}") for i in range(1000)]
-    check_quarry(rng, holes, benches_between([10, 2, 1, -3, -13]), [1, 50, DEFAULT_SHARE, 76, 100])
+    check_quarry(rng, holes, benches_between([10, 2, 1, -3, -13]), [1, 50, DEFAULT_SHARE, 76, 100], 200)
+
+    holes = [huge_hole(rng, f"DH{i}") for i in range(2000)]
+    check_quarry(rng, holes, benches_between([100_000_000, 90_000_000, -100_000_000]), [10], 500)
 
 
 main()
