@@ -40,16 +40,39 @@ fn total_of(all: [Stone], take grade: Text?) -> GradeTotal {
   }
 }
 
+spec fn is_before(a: Text?, b: Text?) -> Bool {
+  a is some(first) and if b is some(second) { first < second }
+}
+
 // Returns each grade that the stone has either way, in order of name, and then none.
 fn grades_in(all: [Stone]) -> List<Text?> {
+  claim every part in all {
+    result.has(part.by_midpoint?.grade.name) and result.has(part.by_length?.grade.name)
+  }
+
+  claim every i, grade in result {
+    every j in 0..i { is_before(result[j], grade) }
+  }
+
   var names = Set<Text>()
-  for part in all {
+  for at, part in all {
+    invariant every done in all[..at] {
+      (if done.by_midpoint is some(was) { names.has(was.grade.name) })
+        and if done.by_length is some(now) { names.has(now.grade.name) }
+    }
+
     if part.by_midpoint is some(was) { names.add(was.grade.name) }
     if part.by_length is some(now) { names.add(now.grade.name) }
   }
 
   var grades = List<Text?>()
-  for name in names.keys().sorted() { grades.push(name) }
+  sorted = names.keys().sorted()
+  for at, name in sorted {
+    invariant grades.size == at and every i, grade in grades { grade == sorted[i] }
+
+    grades.push(name)
+  }
+
   grades.push(none)
   grades
 }
@@ -60,11 +83,44 @@ pub fn of_stone(all: [Stone]) -> List<GradeTotal> {
     total.adds_up(all) and total.old_tonnes + total.new_tonnes > 0
   }
 
+  claim every i, total in result {
+    every j in 0..i { is_before(result[j].grade, total.grade) }
+  }
+
   // Every tonne is counted exactly once each way.
   claim result.sum(total => total.old_tonnes) == all.sum(part => part.tonnes)
   claim result.sum(total => total.new_tonnes) == all.sum(part => part.tonnes)
 
-  grades_in(all)
-    .map(grade => total_of(all, grade))
-    .filter(total => total.old_tonnes > 0 or total.new_tonnes > 0)
+  grades = grades_in(all)
+  totals = grades.map(grade => total_of(all, grade))
+  proof none_counts_twice(all, totals)
+  prove every grade in grades { totals.any(total => total.grade == grade) }
+  prove every part in all {
+    totals.any(total => total.grade == part.by_midpoint?.grade.name)
+  }
+
+  prove every part in all {
+    totals.any(total => total.grade == part.by_length?.grade.name)
+  }
+
+  prove totals.sum(total => total.old_tonnes) == all.sum(part => part.tonnes)
+  prove totals.sum(total => total.new_tonnes) == all.sum(part => part.tonnes)
+  prove every total in totals { total.old_tonnes >= 0 and total.new_tonnes >= 0 }
+  totals.filter(total => total.old_tonnes > 0 or total.new_tonnes > 0)
+}
+
+// The totals of different grades add up to the stone that has one of those grades.
+proof fn none_counts_twice(all: [Stone], totals: [GradeTotal]) {
+  require totals.all_distinct(total => total.grade)
+  require every total in totals { total.adds_up(all) }
+
+  claim totals.sum(total => total.old_tonnes) == all.sum(part => {
+    if totals.any(total => total.grade == part.by_midpoint?.grade.name) { part.tonnes } else { 0 }
+  })
+
+  claim totals.sum(total => total.new_tonnes) == all.sum(part => {
+    if totals.any(total => total.grade == part.by_length?.grade.name) { part.tonnes } else { 0 }
+  })
+
+  if totals.size > 0 { none_counts_twice(all, totals[..totals.size - 1]) }
 }

@@ -24,13 +24,15 @@ spec fn Stone.has_grades_of(self, block: Block) -> Bool {
 }
 
 fn of_block(block: Block, tonnes: Tonnes) -> Stone {
+  require block.composite.length > 0
+
   claim result.tonnes == tonnes and result.has_grades_of(block)
 
   core = block.composite
   if block.by_length is none { return Stone { tonnes, by_midpoint: block.by_midpoint } }
 
   sampled = tonnes.mul_div(core.sampled.units, core.length.units, :ceiling)
-    else panic("a block has some length, and no more is sampled")
+    else panic("no more of a block is sampled than its length")
   Stone { tonnes, sampled, by_midpoint: block.by_midpoint, by_length: block.by_length }
 }
 
