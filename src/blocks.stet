@@ -48,6 +48,8 @@ pub fn Block.change(self) -> Change {
 pub fn total_tonnes(all: [Block]) -> Tonnes {
   require every block in all { block.tonnes is not none }
 
+  claim result == all.sum(block => block.tonnes else 0)
+
   all.filter_map(block => block.tonnes).sum()
 }
 

@@ -64,7 +64,13 @@ fn tonnes_row(bench: Str, total: GradeTotal) -> List<Text> {
     + report.oxide_cells(total.blend)
 }
 
+// Returns a row for each grade of each bench in turn.
 fn tonnes_rows(all: [Totals]) -> List<List<Text>> {
+  claim result.size == all.sum(totals => totals.by_grade.size)
+  claim every totals in all {
+    every total in totals.by_grade { result.has(tonnes_row(totals.bench, total)) }
+  }
+
   all.flat_map(totals => totals.by_grade.map(total => tonnes_row(totals.bench, total)))
 }
 

@@ -59,6 +59,11 @@ spec fn is_given_density(density: Density?) -> Bool {
 claim before blocks_of(_, _, _, density) { is_given_density(density) }
 claim before whole_bench.totals(_, _, _, _, density) { is_given_density(density) }
 
+// Without a density, no area is read, so none can be refused.
+claim before sheets.read_holes_with_areas(_) {
+  any cli.read<Options>(_, _, _, _, _) returned options { options.density is not none }
+}
+
 // The limits that these two put on calls to Python cover the whole program.
 claim never uses Legacy except [blocks_of, graded_benches]
 

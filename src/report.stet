@@ -94,6 +94,10 @@ fn table_of(listed: [Block], has_tonnes: Bool) -> Text {
 }
 
 fn title(change: Change, found: [Block], has_tonnes: Bool) -> Text {
+  claim result
+    == "\n{heading(change)}: {found.size.with_commas()}"
+      + (if has_tonnes { " ({with_commas(blocks.total_tonnes(found))} t)\n" } else { "\n" })
+
   counted = "\n{heading(change)}: {found.size.with_commas()}"
   if has_tonnes {
     "{counted} ({with_commas(blocks.total_tonnes(found))} t)\n"
@@ -183,6 +187,13 @@ fn no_bench_section(holes: [Text]) -> Text {
 }
 
 fn saleable_line(all: [Block]) -> Text {
+  // A block counts by an average only if that gave it a grade, and the grade is saleable.
+  spec by_old = all.filter(block => block.by_midpoint is some(stone) and stone.grade.is_saleable)
+  spec by_new = all.filter(block => block.by_length is some(stone) and stone.grade.is_saleable)
+  claim result
+    == "Saleable stone: {with_commas(blocks.total_tonnes(by_old))} t by the old average, "
+      + "{with_commas(blocks.total_tonnes(by_new))} t by the new.\n"
+
   was = blocks.total_tonnes(all.filter(block => legacy.is_saleable(block.by_midpoint)))
   now = blocks.total_tonnes(all.filter(block => legacy.is_saleable(block.by_length)))
   "Saleable stone: {with_commas(was)} t by the old average, {with_commas(now)} t by the new.\n"

@@ -58,7 +58,7 @@ pub fn in_bench(holes: [Hole], bench: Bench, own_blocks: [Block], density: Densi
 
 pub fn total_tonnes(all: [Stone]) -> Tonnes { all.sum(stone => stone.tonnes) }
 
-type Oxide = cao | mgo | sio2
+pub type Oxide = cao | mgo | sio2
 
 spec fn content(assay: Assay, oxide: Oxide) -> Content {
   match oxide {
@@ -69,7 +69,7 @@ spec fn content(assay: Assay, oxide: Oxide) -> Content {
 }
 
 // Ungraded stone adds to neither of these.
-pub spec fn graded_tonnes(all: [Stone]) -> Int {
+spec fn graded_tonnes(all: [Stone]) -> Int {
   all.sum(stone => if stone.by_length is none { 0 } else { stone.tonnes })
 }
 
@@ -109,4 +109,32 @@ pub fn blend(all: [Stone]) -> Assay? {
 
   if tonnes == 0 { return none }
   Assay { cao: mean(cao, tonnes), mgo: mean(mgo, tonnes), sio2: mean(sio2, tonnes) }
+}
+
+// However much stone is ungraded, no oxide of a blend is outside the range of its own blocks.
+pub proof fn blend_is_within_its_blocks(
+  assay: Assay,
+  all: [Stone],
+  oxide: Oxide,
+  low: Content,
+  high: Content,
+) {
+  require is_blend(assay, all)
+  require every stone in all {
+    if stone.by_length is some(now) { low <= content(now.average, oxide) <= high }
+  }
+
+  claim low <= content(assay, oxide) <= high
+
+  amount_is_between(all, oxide, low, high)
+}
+
+proof fn amount_is_between(all: [Stone], oxide: Oxide, low: Content, high: Content) {
+  require every stone in all {
+    if stone.by_length is some(now) { low <= content(now.average, oxide) <= high }
+  }
+
+  claim low.units * graded_tonnes(all) <= amount_of(all, oxide) <= high.units * graded_tonnes(all)
+
+  if all.size > 0 { amount_is_between(all[..all.size - 1], oxide, low, high) }
 }

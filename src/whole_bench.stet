@@ -23,6 +23,9 @@ pub data Totals {
 
 // This rounds down, so that a bench that falls just short never seems to have enough.
 pub fn Totals.percent_sampled(self) -> i128 {
+  claim if @tonnes > 0 and @sampled >= 0 { 0 <= 100 * @sampled - result * @tonnes < @tonnes }
+  claim if @tonnes == 0 { result == 0 }
+
   if @tonnes == 0 { 0 } else { @sampled * 100 / @tonnes }
 }
 
