@@ -93,6 +93,8 @@ pub fn of_stone(all: [Stone]) -> List<GradeTotal> {
 
   grades = grades_in(all)
   totals = grades.map(grade => total_of(all, grade))
+
+  // No stone is in two of the totals, all of it is in one, and those that are left out are 0.
   proof none_counts_twice(all, totals)
   prove every grade in grades { totals.any(total => total.grade == grade) }
   prove every part in all {

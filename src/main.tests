@@ -386,9 +386,10 @@ test "damaged benches or holes are reported on or refused, and never panic" (
   new_byte: u8?,
 ) with scenarios {
   (name, text) = each(("benches", benches_csv), ("holes", holes_csv))
+  options = each("", " --density 2.65")
   with_example(() => {
     write_file(name, damaged(text, position, new_byte))
-    ran = run_command("benches holes samples")
+    ran = run_command("benches holes samples{options}")
 
     // A hole that's lost, renamed or shortened only shows as a mistake in its samples.
     is_named = ran.stderr.starts_with("benches: {name}: ")
