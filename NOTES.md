@@ -1,7 +1,11 @@
 # Notes
 
 ## Open questions
-None.
+- With `--round`, must the report and `--list tonnes` agree on more than a bench's own tonnes? The
+  ticket asks for figures as near as they can be, so each is rounded from its own true tonnes, and they
+  can differ. A bench of 400 t of lime, 400 t of cement and 600 t ungraded reads 1,000 t in both, but
+  that's under `Saleable` in the report and `ungraded` in the listing. Making them agree would put
+  some figures further from their true values.
 
 ## Rules that must always hold
 1. The pieces of a sample add up exactly to its original length.
@@ -18,9 +22,12 @@ None.
    hole from the bench's crest to its floor. Where the collar is strictly between those, it runs from
    the collar to the floor, but is never less than a quarter of the whole, rounded up to a millimetre.
 10. Every tonne is counted exactly once. A bench's saleable, waste and ungraded tonnes add up to its
-    tonnes, and so do its old tonnes and its new tonnes in `--list tonnes`.
+    tonnes, and so do its old tonnes and its new tonnes in `--list tonnes`. That holds for the figures
+    that `--round` shows too.
 11. Ungraded stone is never counted as saleable or waste, and has no part in a blend.
 12. A whole bench with too little sampled is left ungraded, however good its graded blocks look.
+13. A rounded figure is a multiple of the step, and is less than one step from its true value.
+14. Rounding never changes a grade, an oxide or a sampled share.
 
 ## Other rules
 - A hole is straight. A dip of 0 or less is refused, even where a survey means -60 as downward.
@@ -53,3 +60,7 @@ None.
 - Sampled tonnes are rounded up block by block, so a bench whose stone is all in graded blocks is
   graded too, if it has any tonnes. Blocks of only a few tonnes can make it look better sampled.
 - `--list tonnes` orders the grades by their characters' codes, so capitals come first.
+- With `--round`, a bench's own tonnes go to the nearest multiple of the step, halves up. Its other
+  figures go down to a multiple, and then those that lost the most go up a step, until they add up.
+- Of two figures that lost the same, the one that's printed later goes up first. So in the report,
+  ungraded goes up before waste, and waste before saleable.
