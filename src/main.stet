@@ -10,6 +10,7 @@ import ./composite { MinSampled }
 import ./legacy { Legacy }
 import ./listings
 import ./report
+import ./rounding { Step }
 import ./sheets
 import ./survey { Benches, Density, Hole }
 import ./whole_bench { Totals, WholeBench }
@@ -21,8 +22,11 @@ data Options {
   samples: cli.File,             // CSV with the columns hole, from, to, cao, mgo and sio2
   min_sampled: MinSampled = 75,  // leave a block ungraded if less of it than this was sampled
   density: Density?,             // tonnes per cubic metre; HOLES then needs the column area
+  round: Step?,                  // show each bench's tonnes in multiples of this; needs --density
   list: Listing?,                // print them all as CSV, in place of the report
-} where list != :tonnes or density is not none, "--list tonnes needs --density"
+}
+  where list != :tonnes or density is not none, "--list tonnes needs --density",
+    round is none or density is not none, "--round needs --density"
 
 type Listing = blocks | pieces | tonnes
 
@@ -32,6 +36,7 @@ Options is cli.Cli {
   samples as "SAMPLES"
   min_sampled as "--min-sampled PERCENT"
   density as "--density DENSITY"
+  round as "--round STEP"
   list as "--list"
 }
 
@@ -49,7 +54,7 @@ spec fn was_asked_for(share: MinSampled) -> Bool {
 
 claim before composite.by_bench(_, _, share) { was_asked_for(share) }
 claim before whole_bench.totals(_, _, _, share, _) { was_asked_for(share) }
-claim before report.changes(_, _, share, _) { was_asked_for(share) }
+claim before report.changes(_, _, share, _, _) { was_asked_for(share) }
 
 // All stone is weighed at the density on the command line, if there is one.
 spec fn is_given_density(density: Density?) -> Bool {
@@ -58,6 +63,13 @@ spec fn is_given_density(density: Density?) -> Bool {
 
 claim before blocks_of(_, _, _, density) { is_given_density(density) }
 claim before whole_bench.totals(_, _, _, _, density) { is_given_density(density) }
+
+// The benches' tonnes are shown to the step on the command line, if there is one.
+spec fn is_given_step(step: Step?) -> Bool {
+  any cli.read<Options>(_, _, _, _, _) returned options { step == options.round }
+}
+
+claim before report.changes(_, _, _, _, step) { is_given_step(step) }
 
 // Without a density, no area is read, so none can be refused.
 claim before sheets.read_holes_with_areas(_) {
@@ -170,7 +182,7 @@ fn run(options: Options) {
   // What's printed is the whole report or listing that was asked for, of all that was read.
   claim before io.write_stdout(output) {
     match options.list {
-      none => any report.changes(all, names, _, whole_benches) returned text {
+      none => any report.changes(all, names, _, whole_benches, _) returned text {
         output == text
           and are_all_blocks(all)
           and are_in_no_bench(names)
@@ -223,7 +235,8 @@ fn run(options: Options) {
         graded_benches(whole_bench.totals(holes, benches, all, options.min_sampled, density))
       })
 
-      report.changes(all, blocks.holes_in_no_bench(holes, all), options.min_sampled, whole_benches)
+      in_no_bench = blocks.holes_in_no_bench(holes, all)
+      report.changes(all, in_no_bench, options.min_sampled, whole_benches, options.round)
     }
     some(:blocks) => {
       all = blocks_of(holes, benches, options.min_sampled, options.density)

@@ -3,6 +3,7 @@ import unicode { Align }
 import ./blocks { Block, Change }
 import ./composite { MinSampled }
 import ./legacy { Graded }
+import ./rounding { Step }
 import ./survey { Assay }
 import ./weight { Tonnes }
 import ./whole_bench { WholeBench }
@@ -122,40 +123,52 @@ fn section(all: [Block], change: Change, has_tonnes: Bool) -> Text {
   text
 }
 
-spec fn shows_bench(cells: [Text], bench: WholeBench) -> Bool {
+// Only the four figures in tonnes depend on the step.
+spec fn shows_bench(cells: [Text], bench: WholeBench, step: Step) -> Bool {
+  totals = bench.totals
+  parts = rounding.parts([totals.saleable, totals.waste, totals.ungraded], step)
   cells.size == 10
-    and cells[0] == bench.totals.bench
-    and cells[1] == with_commas(bench.totals.tonnes)
-    and cells[2] == with_commas(bench.totals.saleable)
-    and cells[3] == with_commas(bench.totals.waste)
-    and cells[4] == with_commas(bench.totals.ungraded)
+    and cells[0] == totals.bench
+    and cells[1] == with_commas(rounding.whole(totals.tonnes, step))
+    and cells[2] == with_commas(parts[0])
+    and cells[3] == with_commas(parts[1])
+    and cells[4] == with_commas(parts[2])
     and shows_grade(cells[5..9], bench.graded)
-    and cells[9] == "{bench.totals.percent_sampled()}%"
+    and cells[9] == "{totals.percent_sampled()}%"
 }
 
-fn bench_row(bench: WholeBench) -> List<Text> {
-  claim shows_bench(result, bench)
+fn bench_row(bench: WholeBench, step: Step) -> List<Text> {
+  claim shows_bench(result, bench, step)
 
   totals = bench.totals
-  [totals.bench]
-    + [totals.tonnes, totals.saleable, totals.waste, totals.ungraded].map(with_commas)
+  [totals.bench, with_commas(rounding.whole(totals.tonnes, step))]
+    + rounding.parts([totals.saleable, totals.waste, totals.ungraded], step).map(with_commas)
     + grade_cells(bench.graded)
     + ["{totals.percent_sampled()}%"]
 }
 
-fn benches_section(benches: [WholeBench]) -> Text {
-  // It counts the benches, and has a row for each below the headings.
+fn benches_title(count: Size, step: Step?) -> Text {
+  rounded = if step is some(tonnes) { ", rounded to {tonnes.with_commas()} t" } else { "" }
+  "\nWhole benches: {count.with_commas()}{rounded}\n"
+}
+
+fn benches_section(benches: [WholeBench], step: Step?) -> Text {
+  // It counts the benches, and has a row for each below the headings. With no step, they're shown
+  // to the tonne.
   claim any unicode.format_table(rows, _) returned text {
-    result == "\nWhole benches: {benches.size.with_commas()}\n" + text
+    result
+        == "\nWhole benches: {benches.size.with_commas()}"
+          + (if step is some(tonnes) { ", rounded to {tonnes.with_commas()} t\n" } else { "\n" })
+          + text
       and rows.size == benches.size + 1
-      and every i, bench in benches { shows_bench(rows[i + 1], bench) }
+      and every i, bench in benches { shows_bench(rows[i + 1], bench, step else 1) }
   }
 
   headings: List<Text> = [
     "Bench", "Tonnes", "Saleable", "Waste", "Ungraded", "Grade", "CaO", "MgO", "SiO2", "Sampled",
   ]
-  "\nWhole benches: {benches.size.with_commas()}\n"
-    + unicode.format_table([headings] + benches.map(bench_row), [
+  benches_title(benches.size, step)
+    + unicode.format_table([headings] + benches.map(bench => bench_row(bench, step else 1)), [
       :left,
       :right,
       :right,
@@ -199,12 +212,13 @@ fn saleable_line(all: [Block]) -> Text {
   "Saleable stone: {with_commas(was)} t by the old average, {with_commas(now)} t by the new.\n"
 }
 
-// There are whole benches just when the stone was weighed.
+// There are whole benches just when the stone was weighed. The step applies to those alone.
 pub fn changes(
   all: [Block],
   holes_in_no_bench: [Text],
   min_sampled: MinSampled,
   whole_benches: List<WholeBench>?,
+  step: Step?,
 ) -> Text {
   // It names the share that it was given, and has every section once, with the moves first.
   spec is_weighed = whole_benches is not none
@@ -219,7 +233,7 @@ pub fn changes(
       + section(all, :newly_graded, is_weighed)
       + section(all, :never_graded, is_weighed)
       + section(all, :unchanged, is_weighed)
-      + (if whole_benches is some(benches) { benches_section(benches) } else { "" })
+      + (if whole_benches is some(benches) { benches_section(benches, step) } else { "" })
       + no_bench_section(holes_in_no_bench)
 
   has_tonnes = whole_benches is not none
@@ -227,6 +241,6 @@ pub fn changes(
   text += "A block needs {min_sampled}% of its length sampled to be graded.\n"
   if has_tonnes { text += saleable_line(all) }
   for change in Change.all { text += section(all, change, has_tonnes) }
-  if whole_benches is some(benches) { text += benches_section(benches) }
+  if whole_benches is some(benches) { text += benches_section(benches, step) }
   text + no_bench_section(holes_in_no_bench)
 }
