@@ -1,4 +1,5 @@
 // Adds up a bench's stone grade by grade, by the old average and by the new.
+import ./rounding { Step }
 import ./stone { Stone }
 import ./survey { Assay }
 import ./weight { Tonnes }
@@ -109,6 +110,27 @@ pub fn of_stone(all: [Stone]) -> List<GradeTotal> {
   prove totals.sum(total => total.new_tonnes) == all.sum(part => part.tonnes)
   prove every total in totals { total.old_tonnes >= 0 and total.new_tonnes >= 0 }
   totals.filter(total => total.old_tonnes > 0 or total.new_tonnes > 0)
+}
+
+// Returns a bench's totals as they're shown, with the old tonnes and the new each rounded as a set.
+pub fn rounded(totals: [GradeTotal], step: Step) -> List<GradeTotal> {
+  // Every row stays, even if it now reads 0 both ways, and keeps its grade and its blend.
+  claim result.size == totals.size and every i, total in totals {
+    result[i].grade == total.grade and result[i].blend == total.blend
+  }
+
+  claim result.map(total => total.old_tonnes)
+    == rounding.parts(totals.map(total => total.old_tonnes), step)
+  claim result.map(total => total.new_tonnes)
+    == rounding.parts(totals.map(total => total.new_tonnes), step)
+
+  was = rounding.parts(totals.map(total => total.old_tonnes), step)
+  now = rounding.parts(totals.map(total => total.new_tonnes), step)
+  List.filled_by(totals.size, i => GradeTotal {
+    ..totals[i],
+    old_tonnes: was[i],
+    new_tonnes: now[i],
+  })
 }
 
 // The totals of different grades add up to the stone that has one of those grades.

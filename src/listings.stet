@@ -4,6 +4,7 @@ import ./blocks { Block }
 import ./cutting
 import ./grade_totals { GradeTotal }
 import ./report { shows_grade, shows_oxides }
+import ./rounding { Step }
 import ./slant
 import ./survey { Assay, Benches, Hole }
 import ./whole_bench { Totals }
@@ -65,18 +66,23 @@ fn tonnes_row(bench: Str, total: GradeTotal) -> List<Text> {
 }
 
 // Returns a row for each grade of each bench in turn.
-fn tonnes_rows(all: [Totals]) -> List<List<Text>> {
+fn tonnes_rows(all: [Totals], step: Step) -> List<List<Text>> {
   claim result.size == all.sum(totals => totals.by_grade.size)
   claim every totals in all {
-    every total in totals.by_grade { result.has(tonnes_row(totals.bench, total)) }
+    every total in grade_totals.rounded(totals.by_grade, step) {
+      result.has(tonnes_row(totals.bench, total))
+    }
   }
 
-  all.flat_map(totals => totals.by_grade.map(total => tonnes_row(totals.bench, total)))
+  all.flat_map(totals => {
+    grade_totals.rounded(totals.by_grade, step).map(total => tonnes_row(totals.bench, total))
+  })
 }
 
-pub fn of_tonnes(all: [Totals]) -> Text {
+// With no step, the tonnes are shown to the tonne.
+pub fn of_tonnes(all: [Totals], step: Step?) -> Text {
   // After the headings, each of those rows is written once, in order.
-  spec rows = tonnes_rows(all)
+  spec rows = tonnes_rows(all, step else 1)
   claim csv.Writer.write_row.calls.size == 1 + rows.size
   claim before csv.Writer.write_row(_, cells) {
     written = csv.Writer.write_row.calls.size
@@ -84,7 +90,7 @@ pub fn of_tonnes(all: [Totals]) -> Text {
   }
 
   var sheet = sheet_with("bench,grade,old_tonnes,new_tonnes,cao,mgo,sio2")
-  for row in tonnes_rows(all) { sheet.write_row(row) }
+  for row in tonnes_rows(all, step else 1) { sheet.write_row(row) }
   sheet.take_text()
 }
 

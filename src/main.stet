@@ -70,6 +70,7 @@ spec fn is_given_step(step: Step?) -> Bool {
 }
 
 claim before report.changes(_, _, _, _, step) { is_given_step(step) }
+claim before listings.of_tonnes(_, step) { is_given_step(step) }
 
 // Without a density, no area is read, so none can be refused.
 claim before sheets.read_holes_with_areas(_) {
@@ -198,7 +199,7 @@ fn run(options: Options) {
       some(:pieces) => any listings.of_pieces(holes, benches) returned text {
         output == text and were_read(holes, benches)
       }
-      some(:tonnes) => any listings.of_tonnes(totals) returned text {
+      some(:tonnes) => any listings.of_tonnes(totals, _) returned text {
         output == text
           and are_all_totals(totals)
           and any warn_of_no_bench(names) returned _ { are_in_no_bench(names) }
@@ -248,7 +249,8 @@ fn run(options: Options) {
       density = options.density else panic("Options has a density with --list tonnes")
       all = blocks_of(holes, benches, options.min_sampled, density)
       warn_of_no_bench(blocks.holes_in_no_bench(holes, all))
-      listings.of_tonnes(whole_bench.totals(holes, benches, all, options.min_sampled, density))
+      totals = whole_bench.totals(holes, benches, all, options.min_sampled, density)
+      listings.of_tonnes(totals, options.round)
     }
   }
 

@@ -833,6 +833,58 @@ test "--round 1 changes only the heading" with scenarios {
   })
 }
 
+test "--round rounds the old and new tonnes in --list tonnes" with scenarios {
+  listing = tonnes_listing([
+    "Top,cement,6000,6000,50.00,2.00,5.00",
+    "Top,lime,2000,13000,54.00,1.00,1.00",
+    "Top,waste,11000,0,,,",
+    "Low,cement,11000,11000,50.00,2.00,5.00",
+    "Low,waste,6000,6000,30.00,2.00,35.00",
+    "Low,ungraded,2000,2000,,,",
+  ])
+  with_mixed_benches(() => {
+    expect run_command("benches holes samples --density 2.65 --round 1000 --list tonnes") == listing
+  })
+}
+
+test "a row that reads 0 both ways is still listed, with its oxides" with scenarios {
+  listing = tonnes_listing([
+    "Top,lime,3000,3000,54.00,1.00,1.00",
+    "Mid,cement,2000,2000,50.00,2.00,5.00",
+    "Low,lime,0,0,54.00,1.00,1.00",
+  ])
+  with_small_benches(() => {
+    expect run_command("benches holes samples --density 2.5 --round 1000 --list tonnes") == listing
+  })
+}
+
+test "the rounded old tonnes and new tonnes each add up to the bench's" with scenarios {
+  // Lost core is waste by the old average, so each column has 1,450 t and 1,400 t.
+  listing = tonnes_listing([
+    "Top,lime,2000,2000,54.00,1.00,1.00",
+    "Top,waste,1000,0,,,",
+    "Top,ungraded,0,1000,,,",
+  ])
+  with_lime_and_lost(58, 56, () => {
+    expect run_command("benches holes samples --density 2.5 --round 1000 --list tonnes") == listing
+  })
+}
+
+test "the report and --list tonnes each round from their own true tonnes" with scenarios {
+  // There are 400 t of lime, 400 t of cement and 600 t ungraded.
+  listing = tonnes_listing([
+    "Top,cement,0,0,50.00,2.00,5.00",
+    "Top,lime,0,0,54.00,1.00,1.00",
+    "Top,ungraded,1000,1000,,,",
+  ])
+  holes = "A,120,90,10,20\nB,120,90,10,20\nC,120,90,10,30\n"
+  with_areas(top, holes, "A,0,10,54,1,1\nB,0,10,50,2,5\n", () => {
+    expect run_command("benches holes samples --density 2 --round 1000 --list tonnes") == listing
+    expect run_command("benches holes samples --density 2 --round 1000").stdout
+      .ends_with("\nTop     1,000     1,000      0         0  ungraded                      57%\n")
+  })
+}
+
 test "--list blocks and --list pieces are the same with --round" with scenarios {
   expected = """
     hole,bench,change,old_grade,old_cao,old_mgo,old_sio2,new_grade,new_cao,new_mgo,new_sio2,length,sampled,lost,unlogged,undrilled,tonnes
