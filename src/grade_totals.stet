@@ -119,10 +119,19 @@ pub fn rounded(totals: [GradeTotal], step: Step) -> List<GradeTotal> {
     result[i].grade == total.grade and result[i].blend == total.blend
   }
 
-  claim result.map(total => total.old_tonnes)
-    == rounding.parts(totals.map(total => total.old_tonnes), step)
-  claim result.map(total => total.new_tonnes)
-    == rounding.parts(totals.map(total => total.new_tonnes), step)
+  claim rounding.are_rounded(
+    result.map(total => total.old_tonnes),
+    totals.map(total => total.old_tonnes),
+    step,
+  )
+  claim rounding.are_rounded(
+    result.map(total => total.new_tonnes),
+    totals.map(total => total.new_tonnes),
+    step,
+  )
+
+  // With no step, they're shown as they are.
+  claim if step == 1 { result == totals }
 
   was = rounding.parts(totals.map(total => total.old_tonnes), step)
   now = rounding.parts(totals.map(total => total.new_tonnes), step)

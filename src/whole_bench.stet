@@ -3,6 +3,7 @@ import ./blocks { Block }
 import ./composite { MinSampled }
 import ./grade_totals { GradeTotal }
 import ./legacy { Graded, Legacy }
+import ./rounding { Step, is_nearest }
 import ./stone { Stone }
 import ./survey { Assay, Benches, Density, Hole }
 import ./weight { Tonnes }
@@ -73,6 +74,23 @@ fn totals_of(bench: Str, all: [Stone], min_sampled: MinSampled) -> Totals {
   average = if sampled * 100 >= tonnes * min_sampled { stone.blend(all) } else { none }
   by_grade = grade_totals.of_stone(all)
   Totals { bench, tonnes, saleable, waste, ungraded, sampled, average, by_grade }
+}
+
+// Whatever the step, every tonne that's shown is counted exactly once, in the report and each way
+// in the listing.
+pub proof fn rounded_figures_add_up(bench: Str, all: [Stone], min_sampled: MinSampled, step: Step) {
+  claim if totals_of(bench, all, min_sampled) returns found {
+    if rounding.parts([found.saleable, found.waste, found.ungraded], step) returns parts {
+      is_nearest(parts.sum(), found.tonnes, step)
+    }
+  }
+
+  claim if totals_of(bench, all, min_sampled) returns found {
+    if grade_totals.rounded(found.by_grade, step) returns rows {
+      is_nearest(rows.sum(total => total.old_tonnes), found.tonnes, step)
+        and is_nearest(rows.sum(total => total.new_tonnes), found.tonnes, step)
+    }
+  }
 }
 
 // Returns the totals of each bench, from the top.
