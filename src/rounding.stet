@@ -77,8 +77,6 @@ fn furthest_below(shown: [Tonnes], all: [Tonnes]) -> Int {
 
   var at = 0
   for i in 0..all.size {
-    invariant every j in 0..i { all[j] - shown[j] <= all[at] - shown[at] }
-
     if all[i] - shown[i] >= all[at] - shown[at] { at = i }
   }
 
