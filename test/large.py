@@ -3,13 +3,15 @@
 
 One quarry is large. Another is a few centimetres deep, so that its samples and holes keep ending
 on a boundary or a millimetre from one, and it's graded with several values of --min-sampled. The
-third has the heaviest stone that the files allow. Each is run with --density and without.
+third has the heaviest stone that the files allow. Each is run with --density and without, and
+with several values of --round.
 
 The expected blocks are worked out here in another way, without cutting any sample, and are graded by
 calling the older module directly. The large one's number of holes may be given as an argument.
 """
 import collections
 import csv
+import itertools
 import math
 import os
 import pathlib
@@ -203,8 +205,19 @@ def blend(graded):
     return oxides([nearest(Fraction(sum(s.tonnes * s.average[i] for s in graded), tonnes)) for i in range(3)])
 
 
-def expected_benches(quarry, share):
-    yield from ["", f"Whole benches: {len(quarry):,}", "Bench Tonnes Saleable Waste Ungraded Grade CaO MgO SiO2 Sampled"]
+def rounded(parts, step):
+    """Tries every choice of multiples, and returns the nearest that adds up, with ties to the later part."""
+    if step is None:
+        return parts
+    whole = nearest(Fraction(sum(parts), step)) * step
+    choices = itertools.product(*({part // step * step, -(-part // step) * step} for part in parts))
+    adding_up = [shown for shown in choices if sum(shown) == whole]
+    return min(adding_up, key=lambda shown: (sum(abs(a - b) for a, b in zip(shown, parts)), shown))
+
+
+def expected_benches(quarry, share, step):
+    title = f"Whole benches: {len(quarry):,}" + (f", rounded to {step:,} t" if step else "")
+    yield from ["", title, "Bench Tonnes Saleable Waste Ungraded Grade CaO MgO SiO2 Sampled"]
     for name, by_hole in quarry.items():
         stone = by_hole.values()
         graded = [s for s in stone if s.now != "ungraded"]
@@ -214,21 +227,25 @@ def expected_benches(quarry, share):
         totals = [sum(s.tonnes for s in part) for part in (stone, saleable, waste, ungraded)]
         percent = Fraction(100 * sum(s.sampled for s in stone), totals[0]) if totals[0] else 0
         grade = grade_cells(blend(graded) if percent >= share else None)
-        yield " ".join([name, *(f"{tonnes:,}" for tonnes in totals), *grade, f"{math.floor(percent)}%"])
+        shown = [*rounded(totals[:1], step), *rounded(totals[1:], step)]
+        yield " ".join([name, *(f"{tonnes:,}" for tonnes in shown), *grade, f"{math.floor(percent)}%"])
 
 
-def expected_tonnes(quarry):
+def expected_tonnes(quarry, step=None):
     for name, by_hole in quarry.items():
-        stone = by_hole.values()
+        stone, rows = by_hole.values(), []
         for grade in [*sorted({grade for s in stone for grade in (s.was, s.now)} - {"ungraded"}), "ungraded"]:
             now = [s for s in stone if s.now == grade]
             old, new = sum(s.tonnes for s in stone if s.was == grade), sum(s.tonnes for s in now)
             if old or new:
                 average = blend(now) if new and grade != "ungraded" else oxides(None)
-                yield [name, grade, str(old), str(new), *oxide_cells(average)]
+                rows.append((grade, old, new, average))
+        olds, news = rounded([row[1] for row in rows], step), rounded([row[2] for row in rows], step)
+        for (grade, _, _, average), old, new in zip(rows, olds, news):
+            yield [name, grade, str(old), str(new), *oxide_cells(average)]
 
 
-def expected_report(blocks, in_no_bench, share, quarry=None):
+def expected_report(blocks, in_no_bench, share, quarry=None, step=None):
     yield f"Compared {len(blocks):,} blocks. A block needs {share}% of its length sampled to be graded."
     if quarry:
         stone = [s for by_hole in quarry.values() for s in by_hole.values()]
@@ -246,7 +263,7 @@ def expected_report(blocks, in_no_bench, share, quarry=None):
                 tonnes = [f"{tonnes_of(block, quarry):,}"] if quarry else []
                 yield " ".join([*block.names, *block.grades, f"{sampled * 100 // whole}%", *tonnes])
     if quarry:
-        yield from expected_benches(quarry, share)
+        yield from expected_benches(quarry, share, step)
     if in_no_bench:
         yield from ["", f"Holes in no bench: {len(in_no_bench):,}", *in_no_bench]
 
@@ -268,7 +285,7 @@ def check_rows(found, expected):
         assert row == wanted, (row, wanted)
 
 
-def check_quarry(rng, holes, benches, shares, density):
+def check_quarry(rng, holes, benches, shares, density, steps):
     write_inputs(rng, holes, benches)
     check_rows(csv.reader(run("--list", "pieces")[1:]), expected_pieces(holes, benches))
     for share in shares:
@@ -292,17 +309,22 @@ def check_quarry(rng, holes, benches, shares, density):
         check_rows(csv.reader(run("--list", "tonnes", *options, warnings=warnings)[1:]), expected_tonnes(quarry))
         check_rows(map(str.split, run(*options)), map(str.split, expected_report(blocks, in_no_bench, share, quarry)))
 
+        for step in steps:
+            stepped = [*options, "--round", str(step)]
+            check_rows(csv.reader(run("--list", "tonnes", *stepped, warnings=warnings)[1:]), expected_tonnes(quarry, step))
+            check_rows(map(str.split, run(*stepped)), map(str.split, expected_report(blocks, in_no_bench, share, quarry, step)))
+
 
 def main():
     rng = random.Random(1)
     holes = [random_hole(rng, f"DH{i}") for i in range(int(sys.argv[1]) if sys.argv[1:] else 2000)]
-    check_quarry(rng, holes, benches_between(range(300_000, 179_999, -12_000)), [DEFAULT_SHARE], 265)
+    check_quarry(rng, holes, benches_between(range(300_000, 179_999, -12_000)), [DEFAULT_SHARE], 265, [1000, 1_000_000])
 
     holes = [tiny_hole(rng, f"DH{i}") for i in range(1000)]
-    check_quarry(rng, holes, benches_between([10, 2, 1, -3, -13]), [1, 50, DEFAULT_SHARE, 76, 100], 200)
+    check_quarry(rng, holes, benches_between([10, 2, 1, -3, -13]), [1, 50, DEFAULT_SHARE, 76, 100], 200, [2, 2500])
 
     holes = [huge_hole(rng, f"DH{i}") for i in range(2000)]
-    check_quarry(rng, holes, benches_between([100_000_000, 90_000_000, -100_000_000]), [10], 500)
+    check_quarry(rng, holes, benches_between([100_000_000, 90_000_000, -100_000_000]), [10], 500, [7, 1_000_000])
 
 
 main()
