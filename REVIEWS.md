@@ -41,3 +41,49 @@ These are already settled or warned of, and behave as README.md says:
   below it if both are given that ground's area.
 - The Python module is still the stand-in with made-up cut-offs, and the program's output doesn't say so.
 - A bench below sea level that's named -10 is listed as `'-10`, though one named 110 is left alone.
+
+## 2027-01-09, at 3734bcd
+**No bug found.** This looked where the review above didn't.
+
+### What I tried, on the built program
+- 6,000 copies of the example with a few bytes damaged. None panicked, and in the 1,091 that were
+  accepted, the listed samples matched what Python's own CSV reader finds.
+- Exponents, decimal commas, `NA` and `-99` for lost core, invisible characters, and files joined end to end.
+- The old averages of 12,000 blocks near a cut-off, against the module called directly. With the rows
+  in order of depth, all agreed. For shuffled rows, see 3 below.
+- The program moved, linked, and run with no environment, with closed streams, and beside another
+  quarry_grades.py. It and its Python process were each killed mid-run, and printed no partial report.
+- In a copy, rebuilding with a module that's slow, has other cut-offs or odd grades, or tries to read a file.
+- 200 and 2,000 benches, a million samples with 60 other columns, and 16,384 columns. None took over 10 s.
+
+### For the owner to decide
+These follow from the rules as they stand, but each could mislead. All have one bench from 100 to 90,
+and upright holes with collars at 100, 10 m deep unless it says otherwise. Tonnes are at `--density 2.5`.
+
+1. **Losing a little more core can turn a whole bench from waste into lime.** Hole A, of 300 m², is
+   `A,0,10,54,1,1`. Hole B, of 100 m², is shale: `B,0,7.5,5,2,60`, with the rest lost. The bench is
+   `waste`, with a CaO of 41.75. End B's sample at 7.4, and the bench is `lime`, 54.00, and 75% sampled.
+   B's block is then ungraded, so its measured shale has no part in the blend. Its 2,500 t do show as
+   ungraded. Should a bench be graded when the samples that were left out would change its grade?
+2. **A block can move though its two averages are equal.** With `A,0,5,45,1,15` and `A,5,10,45,1,15.01`,
+   SiO2 averages exactly 15.005 both ways. The module rounds that to 15.00 and the program to 15.01, so
+   the block is listed under `Saleable to waste`. A CaO of 41.98 and 42.01 moves it the other way.
+   Should a move that comes only from rounding be marked?
+3. **The old grade is for the samples in order of depth, whatever their order in the file.** The module
+   adds floats, so order matters on an exact half. Take four 2.5 m samples with CaO 41.90, 41.90, 42.08
+   and 42.10 from the top, MgO 1 and SiO2 5, and list the deepest first. Given them in that order, the
+   module says 42.00, which is `aggregate`. The program shows 41.99 and `waste`, and so lists a move.
+   Of those 12,000 blocks, all within 0.1% of the cut-off, 75 differed so when shuffled. Did her old
+   runs take the rows in order of depth?
+4. **Samples below or above all the benches are left out with no warning,** if their hole has any block.
+   A 20 m hole with `A,0,10,54,1,1` and `A,10,20,5,2,60` gives a report with no sign of its lower half.
+   So a benches file that has lost its first or last row isn't noticed, though `--list pieces` shows
+   those samples with no bench. Should the report say how many metres are in no bench?
+5. **With `--round`, a waste bench can read as all saleable.** Take `A,0,10,54,1,1` for 38 m² and
+   `B,0,10,5,2,60` for 21.6 m², which is 950 t of lime and 540 t of waste. With `--round 1000` the row
+   has 1,000 t, with 1,000 saleable and 0 waste, beside the grade `waste`. It takes a bench that's
+   little more than one step.
+
+When the real module goes in, it needs a `SALEABLE` set, which README.md doesn't say. Without one the
+run fails plainly. But if it returns its averages under other names than the benches', as in capitals,
+all the stone is ungraded by the old average, so nothing moves, and the exit code is 0.
