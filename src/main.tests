@@ -1006,3 +1006,59 @@ test "a bench isn't in doubt once the block that would change it is graded" with
       == CommandResult { stdout: expected }
   })
 }
+
+table Rock  | oxides: Str {
+  lime      | "54,1,1"
+  cement    | "50,2,5"
+  aggregate | "44,2,10"
+  shale     | "5,2,60"
+}
+
+type SmallArea = Int where 1 <= it <= 500
+type CoreMetres = Int where 0 <= it <= 10
+
+// A hole through one 10 m bench. What isn't core is logged as lost, or has no row.
+data Column { area: SmallArea, rock: Rock, core: CoreMetres, is_loss_logged: Bool }
+
+fn with_columns(columns: [Column], scene: fn()) {
+  var holes = "", samples = ""
+  for i, Column { area, rock, core, is_loss_logged } in columns {
+    holes += "H{i},120,90,10,{area}\n"
+    if core > 0 { samples += "H{i},0,{core},{rock.oxides}\n" }
+    if core < 10 and is_loss_logged { samples += "H{i},{core},10,,,\n" }
+  }
+
+  with_areas(top, holes, samples, scene)
+}
+
+// Returns the cells of the top bench's row among the report's whole benches.
+fn top_bench_cells(options: Str) -> List<Text> {
+  lines = run_command("benches holes samples --density 2.5 {options}").stdout.lines()
+  title = lines.find_where(line => line.starts_with("Whole benches")) else panic("it's reported")
+  lines[title + 2].words().map(cell => cell.replace(",", ""))
+}
+
+test "--min-sampled never changes a bench's grade to another" (columns: List<Column>)
+    with scenarios {
+  with_columns(columns, () => {
+    grades = [1, 25, 50, 75, 100].map(share => top_bench_cells("--min-sampled {share}")[5])
+    expect Set.of(grades.filter(grade => grade != "ungraded")).size <= 1
+  })
+}
+
+test "losing some of a hole's core never changes a bench's grade to another" (
+  columns: List<Column>,
+  share: MinSampled,
+) with scenarios {
+  with_columns(columns, () => {
+    grade = top_bench_cells("--min-sampled {share}")[5]
+
+    // Every hole that has any core now has all of it.
+    rows = List.filled_by(columns.size, i => {
+      if columns[i].core > 0 { "H{i},0,10,{columns[i].rock.oxides}\n" } else { "" }
+    })
+
+    write_file("samples", "hole,from,to,cao,mgo,sio2\n{rows.join("")}")
+    expect grade == "ungraded" or grade == top_bench_cells("--min-sampled {share}")[5]
+  })
+}
