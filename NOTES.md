@@ -24,10 +24,12 @@
 10. Every tonne is counted exactly once. A bench's saleable, waste and ungraded tonnes add up to its
     tonnes, and so do its old tonnes and its new tonnes in `--list tonnes`. That holds for the figures
     that `--round` shows too.
-11. Ungraded stone is never counted as saleable or waste, and has no part in a blend.
+11. Ungraded stone is never counted as saleable or waste, and has no part in a blend that's shown.
+    What was measured of it can take a whole bench's grade away, but never give it one.
 12. A whole bench with too little sampled is left ungraded, however good its graded blocks look.
 13. A rounded figure is a multiple of the step, and is less than one step from its true value.
 14. Rounding never changes a grade, an oxide or a sampled share.
+15. `--min-sampled` can give a bench its grade or take it away, but never change it to another.
 
 ## Other rules
 - A hole is straight. A dip of 0 or less is refused, even where a survey means -60 as downward.
@@ -59,6 +61,8 @@
 - A block that weighs under half a tonne has 0 tonnes. It's still counted and listed as a block.
 - Sampled tonnes are rounded up block by block, so a bench whose stone is all in graded blocks is
   graded too, if it has any tonnes. Blocks of only a few tonnes can make it look better sampled.
+- A bench is in doubt whenever its two blends' grades differ, even if the second is the better one or
+  both are saleable. A millimetre of core is enough to bring a block into the second.
 - `--list tonnes` orders the grades by their characters' codes, so capitals come first.
 - With `--round`, a bench's own tonnes go to the nearest multiple of the step, halves up. Its other
   figures go down to a multiple, and then those that lost the most go up a step, until they add up.

@@ -13,7 +13,8 @@ pub data Composite {
   drilled: Metres,  // The part of that between the collar and the end of the hole.
   sampled: Metres,
   lost: Metres,
-  average: Assay?,  // This is none if too little was sampled.
+  average: Assay?,   // This is none if too little was sampled.
+  measured: Assay?,  // The average however little was sampled, which is never shown.
 }
 
 // The length that was drilled, but has no row among the samples.
@@ -80,7 +81,9 @@ pub spec fn Composite.is_right(
     and @sampled.units == sampled
     and @lost.units == true_total(hole.samples, start, end, :lost)
     and (@average is not none) == (sampled > 0 and 100 * sampled >= min_sampled * @length.units)
-    and if @average is some(average) {
+    and (@average is none or @average == @measured)
+    and (@measured is not none) == (sampled > 0)
+    and if @measured is some(average) {
       is_nearest(average.cao, true_total(hole.samples, start, end, :cao), sampled)
         and is_nearest(average.mgo, true_total(hole.samples, start, end, :mgo), sampled)
         and is_nearest(average.sio2, true_total(hole.samples, start, end, :sio2), sampled)
@@ -101,12 +104,14 @@ fn from_tally(
   claim result.is_right(hole, start, end, min_sampled)
 
   length = block_length(start, end)
+  measured = if totals.sampled > 0 { average_of(totals) } else { none }
   Composite {
     length,
     drilled: max(min(end, hole.depth) - max(start, 0), 0),
     sampled: totals.sampled,
     lost: totals.lost,
-    average: if is_enough(totals.sampled, length, min_sampled) { average_of(totals) } else { none },
+    average: if is_enough(totals.sampled, length, min_sampled) { measured } else { none },
+    measured,
   }
 }
 

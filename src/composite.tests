@@ -18,8 +18,15 @@ test "a slanted hole has more of its length in each bench" {
 test "lost core and gaps don't dilute the average" {
   composite =
     upper(hole_of([sample(0, 4, limestone), sample(4, 5.5, none), sample(6, 10, limestone)]))
-  expect composite
-    == Composite { length: 10, drilled: 10, sampled: 8, lost: 1.5, average: limestone }
+  expect composite == Composite {
+    length: 10,
+    drilled: 10,
+    sampled: 8,
+    lost: 1.5,
+    average: limestone,
+    measured: limestone,
+  }
+
   expect composite.unlogged() == 0.5
 }
 
@@ -33,6 +40,11 @@ test "a millimetre too little leaves a bench ungraded" {
 
   short = upper(hole_of([sample(0, 7.499, limestone)]))
   expect short.average is none and short.percent_sampled() == 74
+}
+
+test "a block with too little sampled still knows what was measured, if anything was" {
+  expect upper(hole_of([sample(0, 0.001, shale), sample(1, 10, none)])).measured == shale
+  expect upper(hole_of([sample(0, 10, none)])).measured is none
 }
 
 test "a hole that stops partway is judged against the whole bench" {

@@ -24,7 +24,7 @@ spec fn GradeTotal.adds_up(self, all: [Stone]) -> Bool {
     and @new_tonnes == new_tonnes_of(all, @grade)
     and (@blend is none) == (@grade is none or @new_tonnes == 0)
     and if @blend is some(assay) {
-      stone.is_blend(assay, all.filter(part => part.by_length?.grade.name == @grade))
+      stone.is_blend(assay, all.filter(part => part.by_length?.grade.name == @grade), :graded)
     }
 }
 

@@ -1062,3 +1062,30 @@ test "losing some of a hole's core never changes a bench's grade to another" (
     expect grade == "ungraded" or grade == top_bench_cells("--min-sampled {share}")[5]
   })
 }
+
+test "benches in doubt are named from the top, and can't control the terminal" with scenarios {
+  expected = """
+
+    Benches in doubt: 2
+    T\u{fffd}[2J: lime, or waste with its ungraded blocks
+    Low: waste, or aggregate with its ungraded blocks
+
+    """
+  samples = "A,0,10,54,1,1\nA,10,20,41,2,10\nB,0,0.001,5,2,60\nB,10,11,54,1,1\n"
+  with_areas("Low,110,100\nT\u{1b}[2J,120,110\n", "A,120,90,20,3\nB,120,90,20,1\n", samples, () => {
+    expect run_command("benches holes samples --density 2").stdout.ends_with(expected)
+  })
+}
+
+test "a bench in doubt is listed as any other is" with scenarios {
+  listing = tonnes_listing([
+    "Top,lime,7500,7500,54.00,1.00,1.00",
+    "Top,waste,2500,0,,,",
+    "Top,ungraded,0,2500,,,",
+    "Low,cement,10000,7500,50.00,2.00,5.00",
+    "Low,ungraded,0,2500,,,",
+  ])
+  with_shale_hole(() => {
+    expect run_command("benches holes samples --density 2.5 --list tonnes") == listing
+  })
+}

@@ -6,7 +6,7 @@ import ./legacy { Graded }
 import ./rounding { Step }
 import ./survey { Assay }
 import ./weight { Tonnes }
-import ./whole_bench { WholeBench }
+import ./whole_bench { Doubt, WholeBench }
 
 table heading(change: Change) -> Str {
   :saleable_to_waste => "Saleable to waste"
@@ -182,21 +182,34 @@ fn benches_section(benches: [WholeBench], step: Step?) -> Text {
     ])
 }
 
-fn no_bench_section(holes: [Text]) -> Text {
-  // It's left out if there are no such holes. Otherwise it counts them, and has a row for each.
-  claim if holes.is_empty() {
+fn doubt_line(bench: Str, doubt: Doubt) -> Text {
+  "{bench}: {doubt.grade.name}, or {doubt.with_ungraded.name} with its ungraded blocks"
+}
+
+fn doubt_lines(benches: [WholeBench]) -> List<Text> {
+  // There's one for each bench that's in doubt, and no more.
+  claim result.size == benches.count(bench => bench.doubt is not none)
+  claim every bench in benches {
+    if bench.doubt is some(doubt) { result.has(doubt_line(bench.totals.bench, doubt)) }
+  }
+
+  benches.filter_map(bench => doubt_line(bench.totals.bench, try bench.doubt))
+}
+
+fn section_of_lines(name: Str, lines: [Text]) -> Text {
+  // It's left out if there are no lines. Otherwise it counts them, and has a row for each.
+  claim if lines.is_empty() {
     result == ""
   } else {
     any unicode.format_table(rows, _) returned text {
-      result == "\nHoles in no bench: {holes.size.with_commas()}\n" + text
-        and rows.size == holes.size
-        and every i, name in holes { rows[i] == [name] }
+      result == "\n{name}: {lines.size.with_commas()}\n" + text
+        and rows.size == lines.size
+        and every i, line in lines { rows[i] == [line] }
     }
   }
 
-  if holes.is_empty() { return "" }
-  "\nHoles in no bench: {holes.size.with_commas()}\n"
-    + unicode.format_table(holes.map(name => [name]), [])
+  if lines.is_empty() { return "" }
+  "\n{name}: {lines.size.with_commas()}\n" + unicode.format_table(lines.map(line => [line]), [])
 }
 
 fn saleable_line(all: [Block]) -> Text {
@@ -233,14 +246,22 @@ pub fn changes(
       + section(all, :newly_graded, is_weighed)
       + section(all, :never_graded, is_weighed)
       + section(all, :unchanged, is_weighed)
-      + (if whole_benches is some(benches) { benches_section(benches, step) } else { "" })
-      + no_bench_section(holes_in_no_bench)
+      + (if whole_benches is some(benches) {
+        benches_section(benches, step) + section_of_lines("Benches in doubt", doubt_lines(benches))
+      } else {
+        ""
+      })
+      + section_of_lines("Holes in no bench", holes_in_no_bench)
 
   has_tonnes = whole_benches is not none
   var text = "Compared {all.size.with_noun("block", "blocks")}. "
   text += "A block needs {min_sampled}% of its length sampled to be graded.\n"
   if has_tonnes { text += saleable_line(all) }
   for change in Change.all { text += section(all, change, has_tonnes) }
-  if whole_benches is some(benches) { text += benches_section(benches, step) }
-  text + no_bench_section(holes_in_no_bench)
+  if whole_benches is some(benches) {
+    text += benches_section(benches, step)
+    text += section_of_lines("Benches in doubt", doubt_lines(benches))
+  }
+
+  text + section_of_lines("Holes in no bench", holes_in_no_bench)
 }

@@ -10,6 +10,7 @@ pub data Stone {
   sampled: Tonnes = 0,
   by_midpoint: Graded? = none,
   by_length: Graded? = none,
+  measured: Assay? = none,  // Its block's average by length, even if that's too little to grade.
 } where 0 <= sampled <= tonnes, by_length is not none or sampled == 0
 
 // It has the block's grades. If that has a new one, its sampled tonnes are its tonnes × sampled
@@ -18,6 +19,7 @@ spec fn Stone.has_grades_of(self, block: Block) -> Bool {
   core = block.composite
   @by_midpoint == block.by_midpoint
     and @by_length == block.by_length
+    and @measured == core.measured
     and if block.by_length is not none {
       0 <= @sampled * core.length.units - @tonnes * core.sampled.units < core.length.units
     }
@@ -29,11 +31,12 @@ fn of_block(block: Block, tonnes: Tonnes) -> Stone {
   claim result.tonnes == tonnes and result.has_grades_of(block)
 
   core = block.composite
-  if block.by_length is none { return Stone { tonnes, by_midpoint: block.by_midpoint } }
+  ungraded = Stone { tonnes, by_midpoint: block.by_midpoint, measured: core.measured }
+  if block.by_length is none { return ungraded }
 
   sampled = tonnes.mul_div(core.sampled.units, core.length.units, :ceiling)
     else panic("no more of a block is sampled than its length")
-  Stone { tonnes, sampled, by_midpoint: block.by_midpoint, by_length: block.by_length }
+  Stone { ..ungraded, sampled, by_length: block.by_length }
 }
 
 // Returns each hole's stone, given the bench's own blocks.
@@ -45,7 +48,7 @@ pub fn in_bench(holes: [Hole], bench: Bench, own_blocks: [Block], density: Densi
     if own_blocks.any(block => block.hole == holes[i].name) {
       any block in own_blocks { block.hole == holes[i].name and stone.has_grades_of(block) }
     } else {
-      stone.by_midpoint is none and stone.by_length is none
+      stone.by_midpoint is none and stone.by_length is none and stone.measured is none
     }
   }
 
@@ -68,39 +71,54 @@ spec fn content(assay: Assay, oxide: Oxide) -> Content {
   }
 }
 
-// Ungraded stone adds to neither of these.
-spec fn graded_tonnes(all: [Stone]) -> Int {
-  all.sum(stone => if stone.by_length is none { 0 } else { stone.tonnes })
+// Which stone a blend takes in. Only a blend of graded stone is ever shown.
+pub type Scope = graded | measured
+
+// Returns what the stone brings to a blend, or none if it has no part in it.
+fn Stone.average_in(self, scope: Scope) -> Assay? {
+  claim if @by_length is some(now) { result == now.average }
+  claim if @by_length is none {
+    result == if scope == :graded { none } else { @measured }
+  }
+
+  match scope {
+    :graded => @by_length?.average
+    :measured => @by_length?.average else @measured
+  }
 }
 
-spec fn amount_of(all: [Stone], oxide: Oxide) -> Int {
-  all.sum(stone => if stone.by_length is some(now) {
-    stone.tonnes * content(now.average, oxide).units
+spec fn blended_tonnes(all: [Stone], scope: Scope) -> Int {
+  all.sum(stone => if stone.average_in(scope) is none { 0 } else { stone.tonnes })
+}
+
+spec fn amount_of(all: [Stone], scope: Scope, oxide: Oxide) -> Int {
+  all.sum(stone => if stone.average_in(scope) is some(average) {
+    stone.tonnes * content(average, oxide).units
   } else {
     0
   })
 }
 
 // Whether each oxide is the mean of the new averages by tonnes, to 0.01%, with halves up.
-pub spec fn is_blend(assay: Assay, all: [Stone]) -> Bool {
-  tonnes = graded_tonnes(all)
-  -tonnes < 2 * (assay.cao.units * tonnes - amount_of(all, :cao)) <= tonnes
-    and -tonnes < 2 * (assay.mgo.units * tonnes - amount_of(all, :mgo)) <= tonnes
-    and -tonnes < 2 * (assay.sio2.units * tonnes - amount_of(all, :sio2)) <= tonnes
+pub spec fn is_blend(assay: Assay, all: [Stone], scope: Scope) -> Bool {
+  tonnes = blended_tonnes(all, scope)
+  -tonnes < 2 * (assay.cao.units * tonnes - amount_of(all, scope, :cao)) <= tonnes
+    and -tonnes < 2 * (assay.mgo.units * tonnes - amount_of(all, scope, :mgo)) <= tonnes
+    and -tonnes < 2 * (assay.sio2.units * tonnes - amount_of(all, scope, :sio2)) <= tonnes
 }
 
 fn mean(amount: i128, tonnes: Tonnes) -> Content {
   Percent.units(Int((2 * amount + tonnes) / (2 * tonnes)))
 }
 
-// Returns the blend of the stone that has a new grade, or none if that has no tonnes.
-pub fn blend(all: [Stone]) -> Assay? {
-  claim (result is none) == (graded_tonnes(all) == 0)
-  claim if result is some(assay) { is_blend(assay, all) }
+// Returns the blend of the stone that's in scope, or none if that has no tonnes.
+pub fn blend(all: [Stone], scope: Scope = :graded) -> Assay? {
+  claim (result is none) == (blended_tonnes(all, scope) == 0)
+  claim if result is some(assay) { is_blend(assay, all, scope) }
 
   var tonnes = Tonnes(0), cao = i128(0), mgo = i128(0), sio2 = i128(0)
   for stone in all {
-    Graded { average, .. } = stone.by_length else continue
+    average = stone.average_in(scope) else continue
     tonnes += stone.tonnes
     cao += stone.tonnes * average.cao.units
     mgo += stone.tonnes * average.mgo.units
@@ -119,7 +137,7 @@ pub proof fn blend_is_within_its_blocks(
   low: Content,
   high: Content,
 ) {
-  require is_blend(assay, all)
+  require is_blend(assay, all, :graded)
   require every stone in all {
     if stone.by_length is some(now) { low <= content(now.average, oxide) <= high }
   }
@@ -134,7 +152,8 @@ proof fn amount_is_between(all: [Stone], oxide: Oxide, low: Content, high: Conte
     if stone.by_length is some(now) { low <= content(now.average, oxide) <= high }
   }
 
-  claim low.units * graded_tonnes(all) <= amount_of(all, oxide) <= high.units * graded_tonnes(all)
+  spec tonnes = blended_tonnes(all, :graded)
+  claim low.units * tonnes <= amount_of(all, :graded, oxide) <= high.units * tonnes
 
   if all.size > 0 { amount_is_between(all[..all.size - 1], oxide, low, high) }
 }

@@ -15,7 +15,7 @@ test "stone that a hole stops short of still counts, as ungraded both ways" {
   lime = graded(limestone)
   expect stone_in(two_benches[1], [hole_to("A", 10), hole_to("B", 20)]) == [
     Stone { tonnes: 1000 },
-    Stone { tonnes: 1000, sampled: 1000, by_midpoint: lime, by_length: lime },
+    Stone { tonnes: 1000, sampled: 1000, by_midpoint: lime, by_length: lime, measured: limestone },
   ]
 }
 
@@ -42,6 +42,12 @@ test "ungraded stone has no part in a blend, even if it had an old grade" {
   expect blend([ungraded, stone_of(1, limestone)]) == limestone
   expect blend([ungraded, stone_of(0, limestone)]) is none
   expect blend([]) is none
+}
+
+test "a blend of measured stone takes in an ungraded block at its full tonnes" {
+  all = [stone_of(3, limestone), Stone { tonnes: 1, measured: shale }, Stone { tonnes: 1000 }]
+  expect blend(all) == limestone
+  expect blend(all, :measured) == Assay { cao: 45.5, mgo: 1.5, sio2: 12 }
 }
 
 test "thousands of the largest blocks can be blended" {

@@ -2,7 +2,7 @@
 import ./blocks { Block }
 import ./composite { MinSampled }
 import ./grade_totals { GradeTotal }
-import ./legacy { Graded, Legacy }
+import ./legacy { Grade, Graded, Legacy }
 import ./rounding { Step, is_nearest }
 import ./stone { Stone }
 import ./survey { Assay, Benches, Density, Hole }
@@ -18,7 +18,8 @@ pub data Totals {
   ungraded: Tonnes,
 
   sampled: Tonnes,
-  average: Assay?,  // This is none if too little was sampled.
+  average: Assay?,       // This is none if too little was sampled.
+  second_blend: Assay?,  // Of all the measured stone, graded or not, to check the average against.
   by_grade: List<GradeTotal>,
 }
 
@@ -45,7 +46,9 @@ fn totals_of(bench: Str, all: [Stone], min_sampled: MinSampled) -> Totals {
   claim result.by_grade == grade_totals.of_stone(all)
   claim (result.average is not none)
     == (result.tonnes > 0 and 100 * result.sampled >= min_sampled * result.tonnes)
-  claim if result.average is some(average) { stone.is_blend(average, all) }
+  claim if result.average is some(average) { stone.is_blend(average, all, :graded) }
+  claim (result.second_blend is none) == (result.average is none)
+  claim if result.second_blend is some(blend) { stone.is_blend(blend, all, :measured) }
 
   // Every tonne is counted exactly once.
   claim result.saleable + result.waste + result.ungraded == result.tonnes
@@ -72,8 +75,9 @@ fn totals_of(bench: Str, all: [Stone], min_sampled: MinSampled) -> Totals {
   tonnes = stone.total_tonnes(all)
   sampled = all.sum(part => part.sampled)
   average = if sampled * 100 >= tonnes * min_sampled { stone.blend(all) } else { none }
+  second_blend = if average is none { none } else { stone.blend(all, :measured) }
   by_grade = grade_totals.of_stone(all)
-  Totals { bench, tonnes, saleable, waste, ungraded, sampled, average, by_grade }
+  Totals { bench, tonnes, saleable, waste, ungraded, sampled, average, second_blend, by_grade }
 }
 
 // Whatever the step, every tonne that's shown is counted exactly once, in the report and each way
@@ -114,24 +118,67 @@ pub fn totals(
   })
 }
 
-pub data WholeBench { totals: Totals, graded: Graded? }
+// The two grades of a bench whose ungraded blocks would change it.
+pub data Doubt { grade: Grade, with_ungraded: Grade }
 
-// All the benches go to Python at once.
+// A bench that's in doubt isn't graded.
+pub data WholeBench { totals: Totals, graded: Graded?, doubt: Doubt? }
+
+// The second blend can only take the first one's grade away.
+fn judged(totals: Totals, first: Graded?, second: Graded?) -> WholeBench {
+  if first is some(own) and second is some(other) and own.grade != other.grade {
+    WholeBench {
+      totals,
+      graded: none,
+      doubt: Doubt { grade: own.grade, with_ungraded: other.grade },
+    }
+  } else {
+    WholeBench { totals, graded: first, doubt: none }
+  }
+}
+
+// Both blends of all the benches go to Python at once.
 pub fn with_grades(all: [Totals]) -> List<WholeBench> {
-  // What's graded is the bench's own average, so one that has none gets no grade.
+  // What's graded is the bench's own average, so one that has none gets no grade. Nor does one
+  // that's in doubt.
   claim if succeeds {
     result.size == all.size and every i, bench in result {
-      bench.totals == all[i] and bench.graded?.average == all[i].average
+      bench.totals == all[i]
+        and bench.graded?.average == if bench.doubt is none { all[i].average } else { none }
     }
   }
 
   claim if succeeds {
-    every bench in result { blocks.is_graded_by_legacy(bench.graded) }
+    every bench in result {
+      if bench.doubt is none { blocks.is_graded_by_legacy(bench.graded) }
+    }
+  }
+
+  // A bench keeps its grade only if Python gave its second blend the same one.
+  claim if succeeds {
+    every bench in result {
+      if bench.graded is some(own) and bench.totals.second_blend is some(average) {
+        blocks.is_graded_by_legacy(Graded { average, grade: own.grade })
+      }
+    }
+  }
+
+  // It's in doubt only if Python gave its two blends different grades, which are the ones named.
+  claim if succeeds {
+    every bench in result {
+      if bench.doubt is some(doubt) {
+        doubt.grade != doubt.with_ungraded
+          and bench.totals.average is some(first)
+          and bench.totals.second_blend is some(second)
+          and blocks.is_graded_by_legacy(Graded { average: first, grade: doubt.grade })
+          and blocks.is_graded_by_legacy(Graded { average: second, grade: doubt.with_ungraded })
+      }
+    }
   }
 
   claim fails == (Legacy.grades failed _)
   claim Legacy.averages.calls.size + Legacy.grades.calls.size <= 1
 
-  graded = blocks.graded(all.map(bench => bench.average))
-  List.filled_by(all.size, i => WholeBench { totals: all[i], graded: graded[i] })
+  graded = blocks.graded(all.map(bench => bench.average) + all.map(bench => bench.second_blend))
+  List.filled_by(all.size, i => judged(all[i], graded[i], graded[all.size + i]))
 }

@@ -18,6 +18,7 @@ test "a bench's tonnes go by the new grades, and its average takes in the waste"
     ungraded: 100,
     sampled: 750,
     average: Assay { cao: 45.5, mgo: 1.5, sio2: 12 },
+    second_blend: Assay { cao: 45.5, mgo: 1.5, sio2: 12 },
     by_grade: [
       GradeTotal { grade: "lime", old_tonnes: 300, new_tonnes: 600, blend: limestone },
       GradeTotal { grade: "waste", old_tonnes: 0, new_tonnes: 200, blend: shale },

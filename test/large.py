@@ -1,10 +1,11 @@
 #!/usr/bin/env python3
-"""Runs the built program on three random quarries, and checks every cell of all of its outputs.
+"""Runs the built program on four random quarries, and checks every cell of all of its outputs.
 
 One quarry is large. Another is a few centimetres deep, so that its samples and holes keep ending
 on a boundary or a millimetre from one, and it's graded with several values of --min-sampled. The
-third has the heaviest stone that the files allow. Each is run with --density and without, and
-with several values of --round.
+third has the heaviest stone that the files allow. The fourth has many benches and few holes, so that
+some of its benches are in doubt. Each is run with --density and without, and with several values
+of --round.
 
 The expected blocks are worked out here in another way, without cutting any sample, and are graded by
 calling the older module directly. The large one's number of holes may be given as an argument.
@@ -29,7 +30,7 @@ from quarry_grades import OXIDES, SALEABLE
 Hole = collections.namedtuple("Hole", "name collar dip depth samples area")
 Sample = collections.namedtuple("Sample", "start end assay")
 Bench = collections.namedtuple("Bench", "name crest floor")
-Block = collections.namedtuple("Block", "names change grades lengths")
+Block = collections.namedtuple("Block", "names change grades lengths measured")
 Stone = collections.namedtuple("Stone", "tonnes sampled was now average")
 
 DEFAULT_SHARE = 75
@@ -118,8 +119,8 @@ def span(hole, bench):
     return [math.floor((hole.collar - level) / sine + 0.5) for level in (bench.crest, bench.floor)]
 
 
-def composite(hole, bench, share):
-    """Returns the average, or None, and the whole, sampled, lost, unlogged and undrilled lengths."""
+def composite(hole, bench):
+    """Returns the average of any core, or None, and the whole, sampled, lost, unlogged and undrilled lengths."""
     top, floor = span(hole, bench)
     parts = [(max(min(s.end, floor) - max(s.start, top), 0), s.assay) for s in hole.samples]
     sampled = sum(length for length, assay in parts if assay)
@@ -129,10 +130,10 @@ def composite(hole, bench, share):
     if bench.floor < hole.collar < bench.crest:
         whole = max(floor, math.ceil(whole / 4))
     lengths = [whole, sampled, lost, drilled - sampled - lost, whole - drilled]
-    if sampled * 100 < share * whole:
+    if not sampled:
         return None, lengths
     amounts = [sum(length * assay[i] for length, assay in parts if assay) for i in range(3)]
-    return oxides([math.floor(amount / sampled + 0.5) for amount in amounts]), lengths
+    return [math.floor(amount / sampled + 0.5) for amount in amounts], lengths
 
 
 def oxide_cells(contents):
@@ -165,11 +166,12 @@ def expected_blocks(holes, benches, share):
         samples = [{"from": s.start / 1000, "to": s.end / 1000, **oxides(s.assay)} for s in hole.samples]
         old = quarry_grades.bench_averages(hole.collar / 1000, samples, levels)
         for bench in benches:
-            new, lengths = composite(hole, bench, share)
-            whole, *_, undrilled = lengths
+            measured, lengths = composite(hole, bench)
+            whole, sampled, *_, undrilled = lengths
+            new = oxides(measured) if sampled * 100 >= share * whole else None
             if undrilled < whole or bench.name in old:
                 was, now = grade_cells(old.get(bench.name)), grade_cells(new)
-                yield Block([hole.name, bench.name], change_between(was[0], now[0]), was + now, lengths)
+                yield Block([hole.name, bench.name], change_between(was[0], now[0]), was + now, lengths, measured)
 
 
 def nearest(fraction):
@@ -186,11 +188,10 @@ def expected_stone(holes, benches, blocks, density):
             tonnes = nearest(Fraction(hole.area, 100) * Fraction(height, 1000) * Fraction(density, 100))
             stone = Stone(tonnes, 0, "ungraded", "ungraded", None)
             if block := by_names.get((hole.name, bench.name)):
-                stone = stone._replace(was=block.grades[0], now=block.grades[4])
+                stone = stone._replace(was=block.grades[0], now=block.grades[4], average=block.measured)
             if stone.now != "ungraded":
                 whole, sampled, *_ = block.lengths
-                average = [int(cell.replace(".", "")) for cell in block.grades[5:]]
-                stone = stone._replace(sampled=math.ceil(Fraction(tonnes * sampled, whole)), average=average)
+                stone = stone._replace(sampled=math.ceil(Fraction(tonnes * sampled, whole)))
             quarry[bench.name][hole.name] = stone
     return quarry
 
@@ -200,9 +201,9 @@ def tonnes_of(block, quarry):
     return quarry[bench][hole].tonnes
 
 
-def blend(graded):
-    tonnes = sum(s.tonnes for s in graded)
-    return oxides([nearest(Fraction(sum(s.tonnes * s.average[i] for s in graded), tonnes)) for i in range(3)])
+def blend(stone):
+    tonnes = sum(s.tonnes for s in stone)
+    return oxides([nearest(Fraction(sum(s.tonnes * s.average[i] for s in stone), tonnes)) for i in range(3)])
 
 
 def rounded(parts, step):
@@ -218,6 +219,7 @@ def rounded(parts, step):
 def expected_benches(quarry, share, step):
     title = f"Whole benches: {len(quarry):,}" + (f", rounded to {step:,} t" if step else "")
     yield from ["", title, "Bench Tonnes Saleable Waste Ungraded Grade CaO MgO SiO2 Sampled"]
+    doubts = []
     for name, by_hole in quarry.items():
         stone = by_hole.values()
         graded = [s for s in stone if s.now != "ungraded"]
@@ -227,8 +229,15 @@ def expected_benches(quarry, share, step):
         totals = [sum(s.tonnes for s in part) for part in (stone, saleable, waste, ungraded)]
         percent = Fraction(100 * sum(s.sampled for s in stone), totals[0]) if totals[0] else 0
         grade = grade_cells(blend(graded) if percent >= share else None)
+        if percent >= share:
+            second = quarry_grades.grade(**blend([s for s in stone if s.average]))
+            if second != grade[0]:
+                doubts.append(f"{name}: {grade[0]}, or {second} with its ungraded blocks")
+                grade = grade_cells(None)
         shown = [*rounded(totals[:1], step), *rounded(totals[1:], step)]
         yield " ".join([name, *(f"{tonnes:,}" for tonnes in shown), *grade, f"{math.floor(percent)}%"])
+    if doubts:
+        yield from ["", f"Benches in doubt: {len(doubts):,}", *doubts]
 
 
 def expected_tonnes(quarry, step=None):
@@ -325,6 +334,10 @@ def main():
 
     holes = [huge_hole(rng, f"DH{i}") for i in range(2000)]
     check_quarry(rng, holes, benches_between([100_000_000, 90_000_000, -100_000_000]), [10], 500, [7, 1_000_000])
+
+    holes = [random_hole(rng, f"DH{i}") for i in range(12)]
+    check_quarry(rng, holes, benches_between(range(300_000, 179_999, -500)), [50, DEFAULT_SHARE], 250, [1000, 5000])
+    assert any(line.startswith("Benches in doubt") for line in run("--density", "2.5", "--min-sampled", "50"))
 
 
 main()
