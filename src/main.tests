@@ -1089,3 +1089,24 @@ test "a bench in doubt is listed as any other is" with scenarios {
     expect run_command("benches holes samples --density 2.5 --list tonnes") == listing
   })
 }
+
+// There are 10,600 t each of lime, cement and aggregate, and 10,575 t each of waste and ungraded.
+fn with_five_grades(scene: fn()) {
+  holes = "A,100,90,10,424\nB,100,90,10,424\nC,100,90,10,424\nD,100,90,10,423\nE,100,90,10,423\n"
+  samples = "A,0,10,54,1,1\nB,0,10,50,2,5\nC,0,10,44,2,10\nD,0,10,5,2,60\n"
+  with_areas("Top,100,90\n", holes, samples, scene)
+}
+
+// Returns the rows of --list tonnes below its headings.
+fn listed_tonnes(options: Str) -> List<List<Text>> {
+  listing = run_command("benches holes samples --density 2.5 --list tonnes {options}").stdout
+  csv.rows(listing, ',')[1..]
+}
+
+test "the listing's saleable grades share out the report's saleable stone" with scenarios {
+  with_five_grades(() => {
+    expect top_bench_cells("--round 1000")[1..5] == ["53000", "32000", "10000", "11000"]
+    expect listed_tonnes("--round 1000").map(row => "{row[1]} {row[3]}")
+      == ["aggregate 10000", "cement 11000", "lime 11000", "waste 10000", "ungraded 11000"]
+  })
+}
