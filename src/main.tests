@@ -1110,3 +1110,21 @@ test "the listing's saleable grades share out the report's saleable stone" with 
       == ["aggregate 10000", "cement 11000", "lime 11000", "waste 10000", "ungraded 11000"]
   })
 }
+
+fn tonnes_in(cell: Str) -> Int { cell.to_int() else panic("the cell holds tonnes") }
+
+test "the report and --list tonnes agree on saleable, waste and ungraded, rounded or not" (
+  columns: List<Column>,
+  step: Step,
+) with scenarios {
+  with_columns(columns, () => {
+    for options in ["", "--round 100", "--round 1000", "--round {step}"] {
+      rows = listed_tonnes(options)
+      listed = [["lime", "cement", "aggregate"][..], ["waste"], ["ungraded"]].map(grades => {
+        rows.filter(row => grades.has(row[1])).sum(row => tonnes_in(row[3]))
+      })
+
+      expect listed == top_bench_cells(options)[2..5].map(cell => tonnes_in(cell))
+    }
+  })
+}
