@@ -1,11 +1,7 @@
 # Notes
 
 ## Open questions
-- With `--round`, must the report and `--list tonnes` agree on more than a bench's own tonnes? The
-  ticket asks for figures as near as they can be, so each is rounded from its own true tonnes, and they
-  can differ. A bench of 400 t of lime, 400 t of cement and 600 t ungraded reads 1,000 t in both, but
-  that's under `Saleable` in the report and `ungraded` in the listing. Making them agree would put
-  some figures further from their true values.
+None.
 
 ## Rules that must always hold
 1. The pieces of a sample add up exactly to its original length.
@@ -30,6 +26,8 @@
 13. A rounded figure is a multiple of the step, and is less than one step from its true value.
 14. Rounding never changes a grade, an oxide or a sampled share.
 15. `--min-sampled` can give a bench its grade or take it away, but never change it to another.
+16. The report and `--list tonnes` agree on each bench's new saleable, waste and ungraded tonnes,
+    rounded or not.
 
 ## Other rules
 - A hole is straight. A dip of 0 or less is refused, even where a survey means -60 as downward.
@@ -64,7 +62,5 @@
 - A bench is in doubt whenever its two blends' grades differ, even if the second is the better one or
   both are saleable. A millimetre of core is enough to bring a block into the second.
 - `--list tonnes` orders the grades by their characters' codes, so capitals come first.
-- With `--round`, a bench's own tonnes go to the nearest multiple of the step, halves up. Its other
-  figures go down to a multiple, and then those that lost the most go up a step, until they add up.
-- Of two figures that lost the same, the one that's printed later goes up first. So in the report,
-  ungraded goes up before waste, and waste before saleable.
+- With `--round`, of two figures that lost the same, the one that's printed later goes up first. So
+  in the report, ungraded goes up before waste, and waste before saleable.

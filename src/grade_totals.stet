@@ -1,22 +1,36 @@
 // Adds up a bench's stone grade by grade, by the old average and by the new.
+import ./legacy { Grade }
 import ./rounding { Step }
 import ./stone { Stone }
 import ./survey { Assay }
 import ./weight { Tonnes }
 
 pub data GradeTotal {
-  grade: Text?,  // This is none for ungraded stone.
+  grade: Grade?,  // This is none for ungraded stone.
   old_tonnes: Tonnes,
   new_tonnes: Tonnes,
   blend: Assay?,  // Of the stone with this new grade.
 }
 
-spec fn old_tonnes_of(all: [Stone], grade: Text?) -> Int {
-  all.sum(part => if part.by_midpoint?.grade.name == grade { part.tonnes } else { 0 })
+spec fn old_tonnes_of(all: [Stone], grade: Grade?) -> Int {
+  all.sum(part => if part.by_midpoint?.grade == grade { part.tonnes } else { 0 })
 }
 
-spec fn new_tonnes_of(all: [Stone], grade: Text?) -> Int {
-  all.sum(part => if part.by_length?.grade.name == grade { part.tonnes } else { 0 })
+spec fn new_tonnes_of(all: [Stone], grade: Grade?) -> Int {
+  all.sum(part => if part.by_length?.grade == grade { part.tonnes } else { 0 })
+}
+
+// The new tonnes of the saleable grades, of the others, or for none, of the ungraded stone.
+pub spec fn new_total(totals: [GradeTotal], is_saleable: Bool?) -> Int {
+  totals.sum(total => if total.grade?.is_saleable == is_saleable { total.new_tonnes } else { 0 })
+}
+
+// Whether the rows' new tonnes add up to these saleable, waste and ungraded tonnes.
+pub spec fn add_up_to(totals: [GradeTotal], figures: [Tonnes]) -> Bool {
+  figures.size == 3
+    and new_total(totals, true) == figures[0]
+    and new_total(totals, false) == figures[1]
+    and new_total(totals, none) == figures[2]
 }
 
 spec fn GradeTotal.adds_up(self, all: [Stone]) -> Bool {
@@ -24,15 +38,15 @@ spec fn GradeTotal.adds_up(self, all: [Stone]) -> Bool {
     and @new_tonnes == new_tonnes_of(all, @grade)
     and (@blend is none) == (@grade is none or @new_tonnes == 0)
     and if @blend is some(assay) {
-      stone.is_blend(assay, all.filter(part => part.by_length?.grade.name == @grade), :graded)
+      stone.is_blend(assay, all.filter(part => part.by_length?.grade == @grade), :graded)
     }
 }
 
-fn total_of(all: [Stone], take grade: Text?) -> GradeTotal {
+fn total_of(all: [Stone], take grade: Grade?) -> GradeTotal {
   claim result.grade == old grade and result.adds_up(all)
 
-  was = all.filter(part => part.by_midpoint?.grade.name == grade)
-  now = all.filter(part => part.by_length?.grade.name == grade)
+  was = all.filter(part => part.by_midpoint?.grade == grade)
+  now = all.filter(part => part.by_length?.grade == grade)
   GradeTotal {
     grade,
     old_tonnes: stone.total_tonnes(was),
@@ -41,37 +55,37 @@ fn total_of(all: [Stone], take grade: Text?) -> GradeTotal {
   }
 }
 
-spec fn is_before(a: Text?, b: Text?) -> Bool {
+spec fn is_before(a: Grade?, b: Grade?) -> Bool {
   a is some(first) and if b is some(second) { first < second }
 }
 
 // Returns each grade that the stone has either way, in order of name, and then none.
-fn grades_in(all: [Stone]) -> List<Text?> {
+fn grades_in(all: [Stone]) -> List<Grade?> {
   claim every part in all {
-    result.has(part.by_midpoint?.grade.name) and result.has(part.by_length?.grade.name)
+    result.has(part.by_midpoint?.grade) and result.has(part.by_length?.grade)
   }
 
   claim every i, grade in result {
     every j in 0..i { is_before(result[j], grade) }
   }
 
-  var names = Set<Text>()
+  var found = Set<Grade>()
   for at, part in all {
     invariant every done in all[..at] {
-      (if done.by_midpoint is some(was) { names.has(was.grade.name) })
-        and if done.by_length is some(now) { names.has(now.grade.name) }
+      (if done.by_midpoint is some(was) { found.has(was.grade) })
+        and if done.by_length is some(now) { found.has(now.grade) }
     }
 
-    if part.by_midpoint is some(was) { names.add(was.grade.name) }
-    if part.by_length is some(now) { names.add(now.grade.name) }
+    if part.by_midpoint is some(was) { found.add(was.grade) }
+    if part.by_length is some(now) { found.add(now.grade) }
   }
 
-  var grades = List<Text?>()
-  sorted = names.keys().sorted()
-  for at, name in sorted {
+  var grades = List<Grade?>()
+  sorted = found.keys().sorted()
+  for at, next in sorted {
     invariant grades.size == at and every i, grade in grades { grade == sorted[i] }
 
-    grades.push(name)
+    grades.push(next)
   }
 
   grades.push(none)
@@ -91,6 +105,14 @@ pub fn of_stone(all: [Stone]) -> List<GradeTotal> {
   // Every tonne is counted exactly once each way.
   claim result.sum(total => total.old_tonnes) == all.sum(part => part.tonnes)
   claim result.sum(total => total.new_tonnes) == all.sum(part => part.tonnes)
+  claim every is_saleable: Bool? {
+    new_total(result, is_saleable)
+      == all.sum(part => if part.by_length?.grade.is_saleable == is_saleable {
+        part.tonnes
+      } else {
+        0
+      })
+  }
 
   grades = grades_in(all)
   totals = grades.map(grade => total_of(all, grade))
@@ -98,13 +120,9 @@ pub fn of_stone(all: [Stone]) -> List<GradeTotal> {
   // No stone is in two of the totals, all of it is in one, and those that are left out are 0.
   proof none_counts_twice(all, totals)
   prove every grade in grades { totals.any(total => total.grade == grade) }
-  prove every part in all {
-    totals.any(total => total.grade == part.by_midpoint?.grade.name)
-  }
+  prove every part in all { totals.any(total => total.grade == part.by_midpoint?.grade) }
 
-  prove every part in all {
-    totals.any(total => total.grade == part.by_length?.grade.name)
-  }
+  prove every part in all { totals.any(total => total.grade == part.by_length?.grade) }
 
   prove totals.sum(total => total.old_tonnes) == all.sum(part => part.tonnes)
   prove totals.sum(total => total.new_tonnes) == all.sum(part => part.tonnes)
@@ -112,7 +130,40 @@ pub fn of_stone(all: [Stone]) -> List<GradeTotal> {
   totals.filter(total => total.old_tonnes > 0 or total.new_tonnes > 0)
 }
 
-// Returns a bench's totals as they're shown, with the old tonnes and the new each rounded as a set.
+// Returns each row's part of the saleable stone, of the waste, or for none, of the ungraded stone.
+fn new_parts(totals: [GradeTotal], is_saleable: Bool?) -> List<Tonnes> {
+  totals.map(total => if total.grade?.is_saleable == is_saleable { total.new_tonnes } else { 0 })
+}
+
+// Returns each row's share of the report's figure for that stone.
+fn new_shares(
+  totals: [GradeTotal],
+  is_saleable: Bool?,
+  figure: Tonnes,
+  step: Step,
+) -> List<Tonnes> {
+  proved require figure % step == 0 and -step < figure - new_total(totals, is_saleable) < step
+
+  claim result.size == totals.size and result.sum() == figure
+  claim rounding.are_near(result, new_parts(totals, is_saleable), step)
+  claim every i, total in totals {
+    if total.grade?.is_saleable != is_saleable { result[i] == 0 }
+  }
+
+  parts = new_parts(totals, is_saleable)
+  proof rounding.rounded_sum_is_within_reach(parts, figure, step)
+  rounding.share_out(parts, figure, step)
+}
+
+// Returns the saleable, waste and ungraded tonnes that these rows add up to by their new grades.
+pub fn report_figures(totals: [GradeTotal]) -> List<Tonnes> {
+  claim add_up_to(totals, result)
+  claim result.sum() == totals.sum(total => total.new_tonnes)
+
+  [new_parts(totals, true).sum(), new_parts(totals, false).sum(), new_parts(totals, none).sum()]
+}
+
+// Returns a bench's totals as they're shown. The new tonnes share out the report's rounded figures.
 pub fn rounded(totals: [GradeTotal], step: Step) -> List<GradeTotal> {
   // Every row stays, even if it now reads 0 both ways, and keeps its grade and its blend.
   claim result.size == totals.size and every i, total in totals {
@@ -124,22 +175,52 @@ pub fn rounded(totals: [GradeTotal], step: Step) -> List<GradeTotal> {
     totals.map(total => total.old_tonnes),
     step,
   )
-  claim rounding.are_rounded(
+  claim rounding.are_within_a_step(
     result.map(total => total.new_tonnes),
     totals.map(total => total.new_tonnes),
     step,
   )
+  claim rounding.is_nearest(
+    result.sum(total => total.new_tonnes),
+    totals.sum(total => total.new_tonnes),
+    step,
+  )
+  claim add_up_to(result, rounding.parts(report_figures(totals), step))
+
+  // Moving a step between two rows of one of those figures wouldn't bring them nearer.
+  claim every is_saleable: Bool? {
+    rounding.are_near(new_parts(result, is_saleable), new_parts(totals, is_saleable), step)
+  }
 
   // With no step, they're shown as they are.
   claim if step == 1 { result == totals }
 
+  figures = rounding.parts(report_figures(totals), step)
+  saleable = new_shares(totals, true, figures[0], step)
+  waste = new_shares(totals, false, figures[1], step)
+  ungraded = new_shares(totals, none, figures[2], step)
   was = rounding.parts(totals.map(total => total.old_tonnes), step)
-  now = rounding.parts(totals.map(total => total.new_tonnes), step)
-  List.filled_by(totals.size, i => GradeTotal {
+  shown = List.filled_by(totals.size, i => GradeTotal {
     ..totals[i],
     old_tonnes: was[i],
-    new_tonnes: now[i],
+    new_tonnes: saleable[i] + waste[i] + ungraded[i],
   })
+
+  prove new_parts(shown, true) == saleable
+  prove new_parts(shown, false) == waste
+  prove new_parts(shown, none) == ungraded
+  prove new_total(shown, true) == saleable.sum()
+  prove new_total(shown, false) == waste.sum()
+  prove new_total(shown, none) == ungraded.sum()
+  prove add_up_to(shown, figures)
+  prove figures.sum() == figures[0] + figures[1] + figures[2]
+  proof figures_add_up(shown)
+  shown
+}
+
+proof fn figures_add_up(totals: [GradeTotal]) {
+  claim new_total(totals, true) + new_total(totals, false) + new_total(totals, none)
+    == totals.sum(total => total.new_tonnes)
 }
 
 // The totals of different grades add up to the stone that has one of those grades.
@@ -148,12 +229,19 @@ proof fn none_counts_twice(all: [Stone], totals: [GradeTotal]) {
   require every total in totals { total.adds_up(all) }
 
   claim totals.sum(total => total.old_tonnes) == all.sum(part => {
-    if totals.any(total => total.grade == part.by_midpoint?.grade.name) { part.tonnes } else { 0 }
+    if totals.any(total => total.grade == part.by_midpoint?.grade) { part.tonnes } else { 0 }
   })
 
   claim totals.sum(total => total.new_tonnes) == all.sum(part => {
-    if totals.any(total => total.grade == part.by_length?.grade.name) { part.tonnes } else { 0 }
+    if totals.any(total => total.grade == part.by_length?.grade) { part.tonnes } else { 0 }
   })
+
+  claim every is_saleable: Bool? {
+    new_total(totals, is_saleable) == all.sum(part => {
+      is_listed = totals.any(total => total.grade == part.by_length?.grade)
+      if is_listed and part.by_length?.grade.is_saleable == is_saleable { part.tonnes } else { 0 }
+    })
+  }
 
   if totals.size > 0 { none_counts_twice(all, totals[..totals.size - 1]) }
 }

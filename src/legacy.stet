@@ -5,6 +5,8 @@ import ./survey { Assay, Bench, Hole }
 // The older module alone knows the grades, and which of them can be sold.
 pub data Grade { name: Text, is_saleable: Bool }
 
+Grade is Ordered
+
 pub data Graded { average: Assay, grade: Grade }
 
 // Ungraded stone is neither saleable nor waste.

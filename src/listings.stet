@@ -55,12 +55,12 @@ pub fn of_blocks(all: [Block], has_tonnes: Bool) -> Text {
 fn tonnes_row(bench: Str, total: GradeTotal) -> List<Text> {
   claim result.size == 7
     and result[0] == bench
-    and result[1] == (total.grade else "ungraded")
+    and result[1] == (total.grade?.name else "ungraded")
     and result[2] == total.old_tonnes.text()
     and result[3] == total.new_tonnes.text()
     and shows_oxides(result[4..], total.blend)
 
-  grade: Text = total.grade else "ungraded"
+  grade: Text = total.grade?.name else "ungraded"
   [Text(bench), grade, total.old_tonnes.text(), total.new_tonnes.text()]
     + report.oxide_cells(total.blend)
 }

@@ -16,22 +16,24 @@ pub fn whole(tonnes: Tonnes, step: Step) -> Tonnes {
 
 fn multiple_below(tonnes: Tonnes, step: Step) -> Tonnes { tonnes - tonnes.floor_mod(step) }
 
-// Whether these are multiples of the step, each less than a step from its true tonnes, and moving a
-// step from one to another wouldn't bring them nearer.
-spec fn are_near(shown: [Tonnes], all: [Tonnes], step: Step) -> Bool {
+// Whether these are multiples of the step, each less than a step from its true tonnes.
+pub spec fn are_within_a_step(shown: [Tonnes], all: [Tonnes], step: Step) -> Bool {
   shown.size == all.size
-    and (every i, part in shown { part % step == 0 and -step < part - all[i] < step })
-    and every i in 0..all.size {
-      every j in 0..all.size { (shown[i] - all[i]) - (shown[j] - all[j]) <= step }
-    }
+    and every i, part in shown { part % step == 0 and -step < part - all[i] < step }
+}
+
+// Whether, as well, moving a step from one to another wouldn't bring them nearer.
+pub spec fn are_near(shown: [Tonnes], all: [Tonnes], step: Step) -> Bool {
+  are_within_a_step(shown, all, step) and every i in 0..all.size {
+    every j in 0..all.size { (shown[i] - all[i]) - (shown[j] - all[j]) <= step }
+  }
 }
 
 pub spec fn are_rounded(shown: [Tonnes], all: [Tonnes], step: Step) -> Bool {
   are_near(shown, all, step) and is_nearest(shown.sum(), all.sum(), step)
 }
 
-// Each part is rounded down, and then those that lost the most go up a step, until they add up to
-// the rounded whole. A tie goes to the later part.
+// Shares out the rounded whole.
 pub fn parts(all: [Tonnes], step: Step) -> List<Tonnes> {
   claim are_rounded(result, all, step)
   claim result.sum() == whole(all.sum(), step)
@@ -49,6 +51,28 @@ pub fn parts(all: [Tonnes], step: Step) -> List<Tonnes> {
   claim if step == 1 { result == all }
 
   total = whole(all.sum(), step)
+  proof rounded_sum_is_within_reach(all, total, step)
+  share_out(all, total, step)
+}
+
+spec fn rounded_down(tonnes: Int, step: Step) -> Int { tonnes - tonnes.floor_mod(step) }
+
+spec fn rounded_up(tonnes: Int, step: Step) -> Int { -rounded_down(-tonnes, step) }
+
+// Whether the total can be made by rounding each part either down or up.
+pub spec fn is_within_reach(all: [Tonnes], total: Int, step: Step) -> Bool {
+  total % step == 0
+    and all.sum(part => rounded_down(part, step)) <= total
+    and total <= all.sum(part => rounded_up(part, step))
+}
+
+// Each part is rounded down, and then those that lost the most go up a step, until they add up to
+// the total. A tie goes to the later part.
+pub fn share_out(all: [Tonnes], total: Tonnes, step: Step) -> List<Tonnes> {
+  proved require is_within_reach(all, total, step)
+
+  claim are_near(result, all, step) and result.sum() == total
+
   var shown = all.map(part => multiple_below(part, step))
   proof multiples_add_up(shown, step)
   while shown.sum() < total {
@@ -59,7 +83,7 @@ pub fn parts(all: [Tonnes], step: Step) -> List<Tonnes> {
     proof multiples_add_up(shown, step)
     prove shown.sum() + step <= total
     at = furthest_below(shown, all)
-    proof adds_up_to_no_less(shown, all)
+    proof adds_up_to_no_less(shown, all, step)
     prove shown[at] < all[at]
     prove (shown[at] + step) % step == 0
     shown[at] += step
@@ -83,6 +107,23 @@ fn furthest_below(shown: [Tonnes], all: [Tonnes]) -> Int {
   at
 }
 
+// Whichever way a sum is rounded, its parts can share that out.
+pub proof fn rounded_sum_is_within_reach(all: [Tonnes], total: Tonnes, step: Step) {
+  require total % step == 0 and -step < total - all.sum() < step
+
+  claim is_within_reach(all, total, step)
+
+  sum_is_between_multiples(all, step)
+}
+
+proof fn sum_is_between_multiples(all: [Tonnes], step: Step) {
+  spec least = all.sum(part => rounded_down(part, step))
+  spec most = all.sum(part => rounded_up(part, step))
+  claim least <= all.sum() <= most and least % step == 0 and most % step == 0
+
+  if all.size > 0 { sum_is_between_multiples(all[..all.size - 1], step) }
+}
+
 proof fn multiples_add_up(shown: [Tonnes], step: Step) {
   require every part in shown { part % step == 0 }
 
@@ -91,12 +132,14 @@ proof fn multiples_add_up(shown: [Tonnes], step: Step) {
   if shown.size > 0 { multiples_add_up(shown[..shown.size - 1], step) }
 }
 
-proof fn adds_up_to_no_less(shown: [Tonnes], all: [Tonnes]) {
-  require shown.size == all.size
+proof fn adds_up_to_no_less(shown: [Tonnes], all: [Tonnes], step: Step) {
+  require shown.size == all.size and every part in shown { part % step == 0 }
 
-  claim if (every i in 0..all.size { shown[i] >= all[i] }) { shown.sum() >= all.sum() }
+  claim if (every i in 0..all.size { shown[i] >= all[i] }) {
+    shown.sum() >= all.sum(part => rounded_up(part, step))
+  }
 
   if all.size > 0 {
-    adds_up_to_no_less(shown[..all.size - 1], all[..all.size - 1])
+    adds_up_to_no_less(shown[..all.size - 1], all[..all.size - 1], step)
   }
 }

@@ -21,6 +21,12 @@ test "parts may be missing, empty or beyond 64 bits" {
   expect parts([huge + 499_999, 1], 1_000_000) == [huge + 1_000_000, 0]
 }
 
+test "parts share out a total that isn't their own nearest, and a multiple never moves" {
+  expect share_out([1400, 2000, 1400], 4000, 1000) == [1000, 2000, 1000]
+  expect share_out([1400, 2000, 1400], 5000, 1000) == [1000, 2000, 2000]
+  expect share_out([1400, 2000, 1400], 6000, 1000) == [2000, 2000, 2000]
+}
+
 type SmallStep = Int where 1 <= it <= 12
 type SmallPart = Int where 0 <= it <= 40
 

@@ -54,6 +54,7 @@ fn totals_of(bench: Str, all: [Stone], min_sampled: MinSampled) -> Totals {
   claim result.saleable + result.waste + result.ungraded == result.tonnes
   claim result.by_grade.sum(total => total.old_tonnes) == result.tonnes
   claim result.by_grade.sum(total => total.new_tonnes) == result.tonnes
+  claim grade_totals.add_up_to(result.by_grade, [result.saleable, result.waste, result.ungraded])
 
   // However good its graded blocks look, a bench isn't graded if they're too small a share of it.
   claim if result.average is not none {
@@ -93,6 +94,28 @@ pub proof fn rounded_figures_add_up(bench: Str, all: [Stone], min_sampled: MinSa
     if grade_totals.rounded(found.by_grade, step) returns rows {
       is_nearest(rows.sum(total => total.old_tonnes), found.tonnes, step)
         and is_nearest(rows.sum(total => total.new_tonnes), found.tonnes, step)
+    }
+  }
+}
+
+// The report and the listing agree on a bench's saleable, waste and ungraded tonnes at every step.
+// A step of 1 leaves them unrounded.
+pub proof fn listing_agrees_with_report(
+  bench: Str,
+  all: [Stone],
+  min_sampled: MinSampled,
+  step: Step,
+) {
+  claim if totals_of(bench, all, min_sampled) returns found {
+    grade_totals.add_up_to(
+      grade_totals.rounded(found.by_grade, step),
+      rounding.parts([found.saleable, found.waste, found.ungraded], step),
+    )
+  }
+
+  prove if totals_of(bench, all, min_sampled) returns found {
+    if grade_totals.report_figures(found.by_grade) returns figures {
+      figures == [found.saleable, found.waste, found.ungraded]
     }
   }
 }

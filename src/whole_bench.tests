@@ -1,4 +1,4 @@
-import ./fixtures { graded, limestone, shale }
+import ./fixtures { grade_of, graded, limestone, shale }
 
 fn sampled_stone(tonnes: Tonnes, sampled: Tonnes, average: Assay) -> Stone {
   Stone { tonnes, sampled, by_length: graded(average) }
@@ -20,8 +20,8 @@ test "a bench's tonnes go by the new grades, and its average takes in the waste"
     average: Assay { cao: 45.5, mgo: 1.5, sio2: 12 },
     second_blend: Assay { cao: 45.5, mgo: 1.5, sio2: 12 },
     by_grade: [
-      GradeTotal { grade: "lime", old_tonnes: 300, new_tonnes: 600, blend: limestone },
-      GradeTotal { grade: "waste", old_tonnes: 0, new_tonnes: 200, blend: shale },
+      GradeTotal { grade: grade_of(limestone), old_tonnes: 300, new_tonnes: 600, blend: limestone },
+      GradeTotal { grade: grade_of(shale), old_tonnes: 0, new_tonnes: 200, blend: shale },
       GradeTotal { grade: none, old_tonnes: 600, new_tonnes: 100, blend: none },
     ],
   }

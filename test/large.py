@@ -206,14 +206,26 @@ def blend(stone):
     return oxides([nearest(Fraction(sum(s.tonnes * s.average[i] for s in stone), tonnes)) for i in range(3)])
 
 
-def rounded(parts, step):
+def shared_out(parts, whole, step):
     """Tries every choice of multiples, and returns the nearest that adds up, with ties to the later part."""
-    if step is None:
-        return parts
-    whole = nearest(Fraction(sum(parts), step)) * step
     choices = itertools.product(*({part // step * step, -(-part // step) * step} for part in parts))
     adding_up = [shown for shown in choices if sum(shown) == whole]
     return min(adding_up, key=lambda shown: (sum(abs(a - b) for a, b in zip(shown, parts)), shown))
+
+
+def rounded(parts, step):
+    return shared_out(parts, nearest(Fraction(sum(parts), step)) * step, step) if step else parts
+
+
+def rounded_new(rows, step):
+    """Returns each grade's share of the report's saleable, waste or ungraded tonnes."""
+    columns = [{}, {}, {}]
+    for grade, _, new, _ in rows:
+        columns[2 if grade == "ungraded" else 0 if grade in SALEABLE else 1][grade] = new
+    shown = {}
+    for column, figure in zip(columns, rounded([sum(column.values()) for column in columns], step)):
+        shown.update(zip(column, shared_out(column.values(), figure, step)))
+    return [shown[grade] for grade, *_ in rows]
 
 
 def expected_benches(quarry, share, step):
@@ -240,7 +252,7 @@ def expected_benches(quarry, share, step):
         yield from ["", f"Benches in doubt: {len(doubts):,}", *doubts]
 
 
-def expected_tonnes(quarry, step=None):
+def expected_tonnes(quarry, step=1):
     for name, by_hole in quarry.items():
         stone, rows = by_hole.values(), []
         for grade in [*sorted({grade for s in stone for grade in (s.was, s.now)} - {"ungraded"}), "ungraded"]:
@@ -249,7 +261,7 @@ def expected_tonnes(quarry, step=None):
             if old or new:
                 average = blend(now) if new and grade != "ungraded" else oxides(None)
                 rows.append((grade, old, new, average))
-        olds, news = rounded([row[1] for row in rows], step), rounded([row[2] for row in rows], step)
+        olds, news = rounded([row[1] for row in rows], step), rounded_new(rows, step)
         for (grade, _, _, average), old, new in zip(rows, olds, news):
             yield [name, grade, str(old), str(new), *oxide_cells(average)]
 
