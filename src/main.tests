@@ -1128,3 +1128,54 @@ test "the report and --list tonnes agree on saleable, waste and ungraded, rounde
     }
   })
 }
+
+test "a grade whose tonnes didn't change reads the same both ways" with scenarios {
+  listing = tonnes_listing([
+    "Top,cement,10000,16000,50.00,2.00,5.00",
+    "Top,lime,10000,10000,54.00,1.00,1.00",
+    "Top,waste,16000,10000,5.00,2.00,60.00",
+  ])
+  holes = "A,100,90,10,416\nB,100,90,10,404\nC,100,90,10,412\nD,100,90,10,208\n"
+  samples = "A,0,10,54,1,1\nB,0,10,5,2,60\nC,0,10,50,2,5\nD,0,8,50,2,5\nD,8,10,,,\n"
+  with_areas("Top,100,90\n", holes, samples, () => {
+    expect run_command("benches holes samples --density 2.5 --round 1000 --list tonnes") == listing
+  })
+}
+
+test "a bench where nothing moved has the same old tonnes as new" with scenarios {
+  listing = tonnes_listing([
+    "Top,aggregate,10000,10000,44.00,2.00,10.00",
+    "Top,cement,11000,11000,50.00,2.00,5.00",
+    "Top,lime,11000,11000,54.00,1.00,1.00",
+    "Top,waste,10000,10000,5.00,2.00,60.00",
+    "Top,ungraded,11000,11000,,,",
+  ])
+  with_five_grades(() => {
+    expect run_command("benches holes samples --density 2.5 --round 1000 --list tonnes") == listing
+  })
+}
+
+test "of two rows that lost the same, the later goes up both ways" with scenarios {
+  listing = tonnes_listing([
+    "Top,cement,1000,1000,50.00,2.00,5.00",
+    "Top,lime,2000,2000,54.00,1.00,1.00",
+    "Top,waste,1000,1000,5.00,2.00,60.00",
+  ])
+  holes = "A,100,90,10,56\nB,100,90,10,56\nC,100,90,10,57.6\n"
+  with_areas("Top,100,90\n", holes, "A,0,10,54,1,1\nB,0,10,50,2,5\nC,0,10,5,2,60\n", () => {
+    expect run_command("benches holes samples --density 2.5 --round 1000 --list tonnes") == listing
+  })
+}
+
+test "the old tonnes share out the whole bench if they can't share out the rest" with scenarios {
+  // Cement is 500 t both ways. If it read 0, the old 2,000 t of ungraded would have to read 3,000.
+  listing = tonnes_listing([
+    "Top,cement,1000,0,50.00,2.00,5.00",
+    "Top,lime,0,2000,54.00,1.00,1.00",
+    "Top,ungraded,2000,1000,,,",
+  ])
+  holes = "A,100,90,30,64\nB,100,90,10,20\nC,100,90,10,16\n"
+  with_areas("Top,100,90\n", holes, "A,0,30,54,1,1\nB,0,10,50,2,5\n", () => {
+    expect run_command("benches holes samples --density 2.5 --round 1000 --list tonnes") == listing
+  })
+}
