@@ -218,6 +218,23 @@ pub fn rounded(totals: [GradeTotal], step: Step) -> List<GradeTotal> {
   shown
 }
 
+// Whether, with these old tonnes, each row that's truly the same both ways also reads the same.
+spec fn shows_no_false_move(was: [Tonnes], shown: [GradeTotal], totals: [GradeTotal]) -> Bool {
+  was.size == totals.size and shown.size == totals.size and every i, total in totals {
+    if total.old_tonnes == total.new_tonnes { was[i] == shown[i].new_tonnes }
+  }
+}
+
+// The listing shows no move that didn't happen, if any other rounding of the old tonnes avoids one.
+pub proof fn false_move_is_a_last_resort(totals: [GradeTotal], step: Step, other: [Tonnes]) {
+  require rounding.are_within_a_step(other, totals.map(total => total.old_tonnes), step)
+  require rounding.is_nearest(other.sum(), totals.sum(total => total.old_tonnes), step)
+
+  claim if rounded(totals, step) returns shown and shows_no_false_move(other, shown, totals) {
+    shows_no_false_move(shown.map(total => total.old_tonnes), shown, totals)
+  }
+}
+
 proof fn figures_add_up(totals: [GradeTotal]) {
   claim new_total(totals, true) + new_total(totals, false) + new_total(totals, none)
     == totals.sum(total => total.new_tonnes)
