@@ -28,6 +28,8 @@ None.
 15. `--min-sampled` can give a bench its grade or take it away, but never change it to another.
 16. The report and `--list tonnes` agree on each bench's new saleable, waste and ungraded tonnes,
     rounded or not.
+17. A row of `--list tonnes` whose true tonnes are the same both ways reads the same both ways, unless
+    that would break rule 10 or 13.
 
 ## Other rules
 - A hole is straight. A dip of 0 or less is refused, even where a survey means -60 as downward.

@@ -163,6 +163,44 @@ pub fn report_figures(totals: [GradeTotal]) -> List<Tonnes> {
   [new_parts(totals, true).sum(), new_parts(totals, false).sum(), new_parts(totals, none).sum()]
 }
 
+// Returns the true old tonnes, but with its new figure for each row that's the same both ways.
+// That's a multiple of the step already, so sharing out leaves it alone.
+fn pinned_old(totals: [GradeTotal], now: [Tonnes]) -> List<Tonnes> {
+  require now.size == totals.size
+
+  claim result.size == totals.size and every i, total in totals {
+    result[i] == if total.old_tonnes == total.new_tonnes { now[i] } else { total.old_tonnes }
+  }
+
+  List.filled_by(totals.size, i => {
+    if totals[i].old_tonnes == totals[i].new_tonnes { now[i] } else { totals[i].old_tonnes }
+  })
+}
+
+// A row that's the same both ways keeps its new figure, and the others share out the rest of the
+// bench. If they can't, all the rows share out the whole of it.
+fn rounded_old(totals: [GradeTotal], now: [Tonnes], step: Step) -> List<Tonnes> {
+  proved require rounding.are_within_a_step(now, totals.map(total => total.new_tonnes), step)
+
+  spec exact = totals.map(total => total.old_tonnes)
+  claim rounding.are_within_a_step(result, exact, step)
+    and rounding.is_nearest(result.sum(), exact.sum(), step)
+  claim if rounding.is_within_reach(pinned_old(totals, now), result.sum(), step) {
+    rounding.are_near(result, pinned_old(totals, now), step)
+  } else {
+    rounding.are_near(result, exact, step)
+  }
+
+  all = totals.map(total => total.old_tonnes)
+  whole = rounding.whole(all.sum(), step)
+  pinned = pinned_old(totals, now)
+  if rounding.can_share_out(pinned, whole, step) {
+    rounding.share_out(pinned, whole, step)
+  } else {
+    rounding.parts(all, step)
+  }
+}
+
 // Returns a bench's totals as they're shown. The new tonnes share out the report's rounded figures.
 pub fn rounded(totals: [GradeTotal], step: Step) -> List<GradeTotal> {
   // Every row stays, even if it now reads 0 both ways, and keeps its grade and its blend.
@@ -170,11 +208,8 @@ pub fn rounded(totals: [GradeTotal], step: Step) -> List<GradeTotal> {
     result[i].grade == total.grade and result[i].blend == total.blend
   }
 
-  claim rounding.are_rounded(
-    result.map(total => total.old_tonnes),
-    totals.map(total => total.old_tonnes),
-    step,
-  )
+  claim result.map(total => total.old_tonnes)
+    == rounded_old(totals, result.map(total => total.new_tonnes), step)
   claim rounding.are_within_a_step(
     result.map(total => total.new_tonnes),
     totals.map(total => total.new_tonnes),
@@ -199,13 +234,16 @@ pub fn rounded(totals: [GradeTotal], step: Step) -> List<GradeTotal> {
   saleable = new_shares(totals, true, figures[0], step)
   waste = new_shares(totals, false, figures[1], step)
   ungraded = new_shares(totals, none, figures[2], step)
-  was = rounding.parts(totals.map(total => total.old_tonnes), step)
+  now = List.filled_by(totals.size, i => saleable[i] + waste[i] + ungraded[i])
+  was = rounded_old(totals, now, step)
   shown = List.filled_by(totals.size, i => GradeTotal {
     ..totals[i],
     old_tonnes: was[i],
-    new_tonnes: saleable[i] + waste[i] + ungraded[i],
+    new_tonnes: now[i],
   })
 
+  prove shown.map(total => total.new_tonnes) == now
+  prove shown.map(total => total.old_tonnes) == was
   prove new_parts(shown, true) == saleable
   prove new_parts(shown, false) == waste
   prove new_parts(shown, none) == ungraded
@@ -232,6 +270,21 @@ pub proof fn false_move_is_a_last_resort(totals: [GradeTotal], step: Step, other
 
   claim if rounded(totals, step) returns shown and shows_no_false_move(other, shown, totals) {
     shows_no_false_move(shown.map(total => total.old_tonnes), shown, totals)
+  }
+
+  if rounded(totals, step) returns shown and shows_no_false_move(other, shown, totals) {
+    now = shown.map(total => total.new_tonnes)
+    if rounded_old(totals, now, step) returns was and pinned_old(totals, now) returns pinned {
+      rounding.any_rounding_is_within_reach(other, pinned, step)
+      rounding.nearest_is_unique(
+        was.sum(),
+        other.sum(),
+        totals.sum(total => total.old_tonnes),
+        step,
+      )
+      prove rounding.are_within_a_step(was, pinned, step)
+      prove shows_no_false_move(was, shown, totals)
+    }
   }
 }
 

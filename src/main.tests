@@ -874,8 +874,8 @@ test "the listing follows the report, even where its own nearest figures wouldn'
   // There are 400 t of lime, 400 t of cement and 600 t ungraded.
   listing = tonnes_listing([
     "Top,cement,0,0,50.00,2.00,5.00",
-    "Top,lime,0,1000,54.00,1.00,1.00",
-    "Top,ungraded,1000,0,,,",
+    "Top,lime,1000,1000,54.00,1.00,1.00",
+    "Top,ungraded,0,0,,,",
   ])
   holes = "A,120,90,10,20\nB,120,90,10,20\nC,120,90,10,30\n"
   with_areas(top, holes, "A,0,10,54,1,1\nB,0,10,50,2,5\n", () => {

@@ -66,6 +66,16 @@ pub spec fn is_within_reach(all: [Tonnes], total: Int, step: Step) -> Bool {
     and total <= all.sum(part => rounded_up(part, step))
 }
 
+pub fn can_share_out(all: [Tonnes], total: Tonnes, step: Step) -> Bool {
+  claim result == is_within_reach(all, total, step)
+
+  least = all.sum(part => multiple_below(part, step))
+  most = all.sum(part => -multiple_below(-part, step))
+  prove least == all.sum(part => rounded_down(part, step))
+  prove most == all.sum(part => rounded_up(part, step))
+  total % step == 0 and least <= total <= most
+}
+
 // Each part is rounded down, and then those that lost the most go up a step, until they add up to
 // the total. A tie goes to the later part.
 pub fn share_out(all: [Tonnes], total: Tonnes, step: Step) -> List<Tonnes> {
@@ -107,6 +117,13 @@ fn furthest_below(shown: [Tonnes], all: [Tonnes]) -> Int {
   at
 }
 
+// A sum has only one nearest multiple.
+pub proof fn nearest_is_unique(a: Int, b: Int, tonnes: Int, step: Step) {
+  require is_nearest(a, tonnes, step) and is_nearest(b, tonnes, step)
+
+  claim a == b
+}
+
 // Whichever way a sum is rounded, its parts can share that out.
 pub proof fn rounded_sum_is_within_reach(all: [Tonnes], total: Tonnes, step: Step) {
   require total % step == 0 and -step < total - all.sum() < step
@@ -114,6 +131,17 @@ pub proof fn rounded_sum_is_within_reach(all: [Tonnes], total: Tonnes, step: Ste
   claim is_within_reach(all, total, step)
 
   sum_is_between_multiples(all, step)
+}
+
+// No way of rounding the parts reaches a total that they can't share out.
+pub proof fn any_rounding_is_within_reach(shown: [Tonnes], all: [Tonnes], step: Step) {
+  require are_within_a_step(shown, all, step)
+
+  claim is_within_reach(all, shown.sum(), step)
+
+  if all.size > 0 {
+    any_rounding_is_within_reach(shown[..all.size - 1], all[..all.size - 1], step)
+  }
 }
 
 proof fn sum_is_between_multiples(all: [Tonnes], step: Step) {

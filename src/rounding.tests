@@ -27,6 +27,13 @@ test "parts share out a total that isn't their own nearest, and a multiple never
   expect share_out([1400, 2000, 1400], 6000, 1000) == [2000, 2000, 2000]
 }
 
+test "parts can share out only what's between all going down and all going up" {
+  reached =
+    [3000, 4000, 4500, 6000, 7000].filter(total => can_share_out([1400, 2000, 1400], total, 1000))
+  expect reached == [4000, 6000]
+  expect can_share_out([], 0, 1000) and not can_share_out([0], 1000, 1000)
+}
+
 type SmallStep = Int where 1 <= it <= 12
 type SmallPart = Int where 0 <= it <= 40
 

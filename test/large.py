@@ -207,10 +207,13 @@ def blend(stone):
 
 
 def shared_out(parts, whole, step):
-    """Tries every choice of multiples, and returns the nearest that adds up, with ties to the later part."""
+    """Tries every choice of multiples, and returns the nearest that adds up, with ties to the later part.
+
+    Returns None if no choice adds up.
+    """
     choices = itertools.product(*({part // step * step, -(-part // step) * step} for part in parts))
     adding_up = [shown for shown in choices if sum(shown) == whole]
-    return min(adding_up, key=lambda shown: (sum(abs(a - b) for a, b in zip(shown, parts)), shown))
+    return min(adding_up, key=lambda shown: (sum(abs(a - b) for a, b in zip(shown, parts)), shown), default=None)
 
 
 def rounded(parts, step):
@@ -226,6 +229,16 @@ def rounded_new(rows, step):
     for column, figure in zip(columns, rounded([sum(column.values()) for column in columns], step)):
         shown.update(zip(column, shared_out(column.values(), figure, step)))
     return [shown[grade] for grade, *_ in rows]
+
+
+def rounded_old(rows, news, step):
+    olds = [old for _, old, _, _ in rows]
+    kept = {i: news[i] for i, (_, old, new, _) in enumerate(rows) if old == new}
+    moved = [i for i in range(len(rows)) if i not in kept]
+    rest = shared_out([olds[i] for i in moved], sum(news) - sum(kept.values()), step)
+    if rest is None:
+        return rounded(olds, step)
+    return [tonnes for _, tonnes in sorted([*kept.items(), *zip(moved, rest)])]
 
 
 def expected_benches(quarry, share, step):
@@ -261,7 +274,8 @@ def expected_tonnes(quarry, step=1):
             if old or new:
                 average = blend(now) if new and grade != "ungraded" else oxides(None)
                 rows.append((grade, old, new, average))
-        olds, news = rounded([row[1] for row in rows], step), rounded_new(rows, step)
+        news = rounded_new(rows, step)
+        olds = rounded_old(rows, news, step)
         for (grade, _, _, average), old, new in zip(rows, olds, news):
             yield [name, grade, str(old), str(new), *oxide_cells(average)]
 
