@@ -1,0 +1,58 @@
+#!/usr/bin/env python3
+"""Runs a copy of the built program whose Python module returns its averages under the wrong names."""
+import os
+import pathlib
+import shutil
+import subprocess
+
+PROGRAM = pathlib.Path(os.environ["PROGRAM"])
+FOLDER = pathlib.Path("misnamed")
+BENCHES = ["Top", "110", "Low É"]
+HOLES = 250
+OUTPUTS = [[], ["--density", "2.5"], ["--list", "blocks"], ["--density", "2.5", "--list", "tonnes"]]
+
+RENAMING = """
+
+rightly_named = bench_averages
+
+
+def bench_averages(collar, samples, benches):
+    found = rightly_named(collar, samples, benches)
+    return {%s: average for name, average in found.items()}
+"""
+
+# Hole i has its collar i millimetres above the top bench, and a sample in each bench.
+FILES = {
+    "benches.csv": ["bench,crest,floor", *(f"{name},{120 - 10 * i},{110 - 10 * i}" for i, name in enumerate(BENCHES))],
+    "holes.csv": ["hole,collar,dip,depth,area", *(f"H{i},120.{i:03},90,30,100" for i in range(HOLES))],
+    "samples.csv": [
+        "hole,from,to,cao,mgo,sio2",
+        *(f"H{i},{top},{top + 10},54,1,1" for i in range(HOLES) for top in (0, 10, 20)),
+    ],
+}
+
+shutil.copytree(f"{PROGRAM}.foreign", FOLDER / f"{PROGRAM.name}.foreign", symlinks=True)
+COPY = shutil.copy(PROGRAM, FOLDER)
+[MODULE] = FOLDER.rglob("quarry_grades.py")
+SOURCE = MODULE.read_text(encoding="utf-8")
+for file, rows in FILES.items():
+    pathlib.Path(file).write_text("\n".join(rows), encoding="utf-8")
+
+
+def run(new_name, options):
+    """`new_name` is a Python expression for what the module calls the bench `name` at this `collar`."""
+    shutil.rmtree(MODULE.with_name("__pycache__"), ignore_errors=True)
+    MODULE.write_text(SOURCE + RENAMING % new_name, encoding="utf-8")
+    return subprocess.run([COPY, *FILES, *options], capture_output=True, encoding="utf-8")
+
+
+def check_refused(new_name, named, options):
+    ran = run(new_name, options)
+    assert (ran.returncode, ran.stdout) == (1, ""), (new_name, options, ran.returncode, ran.stdout[:200])
+    assert named in ran.stderr, (new_name, ran.stderr)
+
+
+for options in OUTPUTS:
+    rightly_named = run("name", options)
+    assert (rightly_named.returncode, rightly_named.stderr) == (0, ""), rightly_named.stderr
+    check_refused("name.upper()", "TOP", options)
