@@ -2,6 +2,7 @@
 """Runs a copy of the built program whose Python module returns its averages under the wrong names."""
 import os
 import pathlib
+import random
 import shutil
 import subprocess
 
@@ -56,3 +57,12 @@ for options in OUTPUTS:
     rightly_named = run("name", options)
     assert (rightly_named.returncode, rightly_named.stderr) == (0, ""), rightly_named.stderr
     check_refused("name.upper()", "TOP", options)
+
+# Just one average of the whole quarry is misnamed, at any hole and bench, and in any way.
+rng = random.Random(1)
+for hole in [0, HOLES - 1, *rng.choices(range(HOLES), k=38)]:
+    bench = rng.choice(BENCHES)
+    near_misses = [bench.lower(), bench.upper(), f"{bench} ", bench[:-1], f"Bench {bench}"]
+    wrong = rng.choice([name for name in [*near_misses, 110, None, (bench,)] if name not in BENCHES])
+    new_name = f"({wrong!r} if (collar, name) == (120.{hole:03}, {bench!r}) else name)"
+    check_refused(new_name, str(wrong), rng.choice(OUTPUTS))
