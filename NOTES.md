@@ -30,6 +30,7 @@ None.
     rounded or not.
 17. A row of `--list tonnes` whose true tonnes are the same both ways reads the same both ways, unless
     that would break rule 10 or 13.
+18. Every average that the older module returns goes to the bench that it names, or the run is refused.
 
 ## Other rules
 - A hole is straight. A dip of 0 or less is refused, even where a survey means -60 as downward.

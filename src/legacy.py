@@ -13,7 +13,16 @@ def averages(holes, benches):
     levels = [{"name": b.name, "crest": float(b.crest), "floor": float(b.floor)} for b in benches]
     names = [b.name for b in benches]
     found = [quarry_grades.bench_averages(float(h.collar), _samples(h), levels) for h in holes]
-    return [[_graded(by_name[n]) if n in by_name else None for n in names] for by_name in found]
+    return [_by_bench(by_name, names) for by_name in found]
+
+
+def _by_bench(by_name, names):
+    """An average that's left over is an error, since its block would pass for an ungraded one."""
+    left = dict(by_name.items())
+    by_bench = [_graded(left.pop(n)) if n in left else None for n in names]
+    if left:
+        raise ValueError(f"it returned an average for {next(iter(left))!r}, which is no bench's name")
+    return by_bench
 
 
 def _graded(average):

@@ -23,7 +23,8 @@ pub port Legacy {
 
   // Returns each hole's average by midpoints for each bench, or none where no midpoint falls.
   // Its grade is the module's for that average as the module returned it, before it's rounded to be
-  // shown, so `grades` may give the rounded one another.
+  // shown, so `grades` may give the rounded one another. It fails if the module returns an average
+  // under a name that's no bench's.
   averages(holes: [Hole], benches: [Bench]) readonly -> List<List<Graded?>> fails glue.LibraryError
     guarded claim if succeeds {
       result.size == holes.size and every by_bench in result { by_bench.size == benches.size }
