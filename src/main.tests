@@ -61,6 +61,8 @@ test "the example's report" with scenarios {
 
     Unchanged: 1
 
+    Samples in no bench: 0.232 m above, 0.000 m below
+
     """
   with_example(() => {
     expect run_command("benches holes samples") == CommandResult { stdout: expected }
@@ -169,6 +171,8 @@ test "the report ends with the holes that are in no bench, in their file's order
     Ungraded both ways: 0
 
     Unchanged: 1
+
+    Samples in no bench: 10.000 m above, 0.000 m below
 
     Holes in no bench: 2
     Z
@@ -1177,5 +1181,84 @@ test "the old tonnes share out the whole bench if they can't share out the rest"
   holes = "A,100,90,30,64\nB,100,90,10,20\nC,100,90,10,16\n"
   with_areas("Top,100,90\n", holes, "A,0,30,54,1,1\nB,0,10,50,2,5\n", () => {
     expect run_command("benches holes samples --density 2.5 --round 1000 --list tonnes") == listing
+  })
+}
+
+test "the report gives the length of the samples in no bench, lost core included" with scenarios {
+  expected = """
+    Compared 3 blocks. A block needs 75% of its length sampled to be graded.
+
+    Saleable to waste: 0
+
+    Waste to saleable: 1
+    Hole  Bench  Old grade   CaO   MgO  SiO2  New grade    CaO   MgO  SiO2  Sampled
+    B     Top    waste      0.00  0.00  0.00  cement     50.00  2.00  5.00     100%
+
+    Moved to another grade: 0
+
+    Now ungraded: 0
+
+    Newly graded: 0
+
+    Ungraded both ways: 0
+
+    Unchanged: 2
+
+    Samples in no bench: 3.000 m above, 1,210.500 m below
+
+    """
+  samples = "A,0,10,54,1,1\nA,10,20,5,2,60\nB,1,3,,,\nB,3,24.5,50,2,5\nB,26,28,,,\n"
+    + "C,0,10,54,1,1\nC,10,1208,54,1,1\n"
+  with_rows("A,100,90,20\nB,102,30,30\nC,100,90,1300\n", samples, () => {
+    write_file("benches", "bench,crest,floor\nTop,100,90\n")
+    expect run_command("benches holes samples") == CommandResult { stdout: expected }
+  })
+}
+
+test "the report ends with benches in doubt, then samples and holes in no bench" with scenarios {
+  expected = """
+    Compared 6 blocks. A block needs 75% of its length sampled to be graded.
+    Saleable stone: 45,000 t by the old average, 40,000 t by the new.
+
+    Saleable to waste: 0 (0 t)
+
+    Waste to saleable: 0 (0 t)
+
+    Moved to another grade: 0 (0 t)
+
+    Now ungraded: 3 (6,250 t)
+    Hole  Bench  Old grade    CaO   MgO  SiO2  New grade  CaO  MgO  SiO2  Sampled  Tonnes
+    B     Top    lime       55.00  0.50  0.50  ungraded                       10%   2,500
+    B     Low    cement     49.00  1.50  7.00  ungraded                       40%   2,500
+    C     Low    waste       0.00  0.00  0.00  ungraded                        0%   1,250
+
+    Newly graded: 0 (0 t)
+
+    Ungraded both ways: 1 (1,250 t)
+    Hole  Bench  Old grade  CaO  MgO  SiO2  New grade  CaO  MgO  SiO2  Sampled  Tonnes
+    C     Top    ungraded                   ungraded                        0%   1,250
+
+    Unchanged: 2 (40,000 t)
+
+    Whole benches: 2, rounded to 1,000 t
+    Bench  Tonnes  Saleable  Waste  Ungraded  Grade       CaO   MgO  SiO2  Sampled
+    Top    24,000    20,000      0     4,000  ungraded                         84%
+    Low    24,000    20,000      0     4,000  lime      54.00  1.00  1.00      84%
+
+    Benches in doubt: 1
+    Top: aggregate, or cement with its ungraded blocks
+
+    Samples in no bench: 0.000 m above, 6.000 m below
+
+    Holes in no bench: 1
+    Z
+
+    """
+  holes = "A,100,90,22,800\nB,100,90,20,100\nC,100,90,20,50\nZ,9.5,90,4,100\n"
+  samples = "A,0,10,47.5,2,7\nA,10,22,54,1,1\nB,0,1,55,0.5,0.5\nB,10,11,54,1,1\nB,11,14,44,2,13\n"
+    + "C,0,20,,,\nZ,0,4,54,1,1\n"
+  with_areas("Low,90,80\nTop,100,90\n", holes, samples, () => {
+    expect run_command("benches holes samples --density 2.5 --round 1000")
+      == CommandResult { stdout: expected }
   })
 }
