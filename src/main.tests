@@ -1262,3 +1262,42 @@ test "the report ends with benches in doubt, then samples and holes in no bench"
       == CommandResult { stdout: expected }
   })
 }
+
+fn metres_in(cell: Str) -> survey.Metres {
+  survey.Metres.units(cell.replace(",", "").replace(".", "").to_int() else panic("it's a length"))
+}
+
+test "every millimetre of a sample is in a block, or is reported as above or below the benches" (
+  drillings: List<(Drilling, Bool)>,
+) with scenarios {
+  var holes = "", samples = "", logged = survey.Metres(0)
+  for i, (Drilling { collar, depth, is_slanted, is_sampled }, is_lost) in drillings {
+    holes += "{i},{95 + 5 * collar},{if is_slanted { 30 } else { 90 }},{5 * depth}\n"
+    if is_sampled and depth > 0 {
+      samples += "{i},0,{5 * depth},{if is_lost { ",," } else { "54,1,1" }}\n"
+      logged += survey.Metres(5 * depth)
+    }
+  }
+
+  with_rows(holes, samples, () => {
+    in_blocks = csv.rows(run_command("benches holes samples --list blocks").stdout, ',')[1..]
+      .sum(row => metres_in(row[12]) + metres_in(row[13]))
+
+    // A piece that's in no bench is above them if it starts at a collar that is.
+    var above = survey.Metres(0), below = survey.Metres(0)
+    for row in csv.rows(run_command("benches holes samples --list pieces").stdout, ',')[1..] {
+      if row[1] != "" { continue }
+      (drilling, _) = drillings[row[0].to_int() else panic("a hole is named by its position")]
+      is_above = row[4] == "0.000" and 95 + 5 * drilling.collar > 120
+      if is_above { above += metres_in(row[6]) } else { below += metres_in(row[6]) }
+    }
+
+    expect in_blocks + above + below == logged
+
+    line = "Samples in no bench: {above.text().with_commas()} m above, "
+      + "{below.text().with_commas()} m below"
+    lines = run_command("benches holes samples").stdout.lines()
+    expect lines.filter(found => found.starts_with("Samples")).join("\n")
+      == if in_blocks == logged { "" } else { line }
+  })
+}
