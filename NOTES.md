@@ -31,10 +31,13 @@ None.
 17. A row of `--list tonnes` whose true tonnes are the same both ways reads the same both ways, unless
     that would break rule 10 or 13.
 18. Every average that the older module returns goes to the bench that it names, or the run is refused.
+19. Every length of sample is in a block, or in the report's `Samples in no bench`, and never both.
 
 ## Other rules
 - A hole is straight. A dip of 0 or less is refused, even where a survey means -60 as downward.
-- Benches must meet, with no gap or overlap. Samples above or below them all count in no block.
+- Benches must meet, with no gap or overlap.
+- `Samples in no bench` takes in the samples of holes that are in no bench, but not a length that was
+  drilled and has no row. It's left out when both figures are 0, and no listing warns of it.
 - A block is shown if its hole enters the bench, or if the old average put a midpoint there. The old
   average takes every hole as vertical, so a slanted one may lose a grade for a bench it never reached.
 - A hole of no depth is in no bench. `--list pieces` doesn't name the holes that are in no bench,

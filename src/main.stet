@@ -9,6 +9,7 @@ import ./blocks { Block }
 import ./composite { MinSampled }
 import ./legacy { Legacy }
 import ./listings
+import ./outside { Outside }
 import ./report
 import ./rounding { Step }
 import ./sheets
@@ -54,7 +55,7 @@ spec fn was_asked_for(share: MinSampled) -> Bool {
 
 claim before composite.by_bench(_, _, share) { was_asked_for(share) }
 claim before whole_bench.totals(_, _, _, share, _) { was_asked_for(share) }
-claim before report.changes(_, _, share, _, _) { was_asked_for(share) }
+claim before report.changes(_, _, share, _, _, _) { was_asked_for(share) }
 
 // All stone is weighed at the density on the command line, if there is one.
 spec fn is_given_density(density: Density?) -> Bool {
@@ -69,7 +70,7 @@ spec fn is_given_step(step: Step?) -> Bool {
   any cli.read<Options>(_, _, _, _, _) returned options { step == options.round }
 }
 
-claim before report.changes(_, _, _, _, step) { is_given_step(step) }
+claim before report.changes(_, _, _, _, step, _) { is_given_step(step) }
 claim before listings.of_tonnes(_, step) { is_given_step(step) }
 
 // Without a density, no area is read, so none can be refused.
@@ -159,6 +160,13 @@ spec fn are_in_no_bench(names: [Text]) -> Bool {
   }
 }
 
+// Whether these are the lengths in no bench of all the samples that were read.
+spec fn is_all_outside(lengths: Outside) -> Bool {
+  any outside.of_holes(holes, benches) returned found {
+    found == lengths and were_read(holes, benches)
+  }
+}
+
 // Whether these are the totals of all the blocks, holes and benches.
 spec fn are_all_totals(totals: [Totals]) -> Bool {
   any whole_bench.totals(holes, benches, all, _, _) returned found {
@@ -183,10 +191,11 @@ fn run(options: Options) {
   // What's printed is the whole report or listing that was asked for, of all that was read.
   claim before io.write_stdout(output) {
     match options.list {
-      none => any report.changes(all, names, _, whole_benches, _) returned text {
+      none => any report.changes(all, names, _, whole_benches, _, lengths) returned text {
         output == text
           and are_all_blocks(all)
           and are_in_no_bench(names)
+          and is_all_outside(lengths)
           and (whole_benches is none) == (options.density is none)
           and if whole_benches is some(graded) { are_all_benches(graded) }
       }
@@ -237,7 +246,8 @@ fn run(options: Options) {
       })
 
       in_no_bench = blocks.holes_in_no_bench(holes, all)
-      report.changes(all, in_no_bench, options.min_sampled, whole_benches, options.round)
+      lengths = outside.of_holes(holes, benches)
+      report.changes(all, in_no_bench, options.min_sampled, whole_benches, options.round, lengths)
     }
     some(:blocks) => {
       all = blocks_of(holes, benches, options.min_sampled, options.density)

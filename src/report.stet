@@ -3,6 +3,7 @@ import unicode { Align }
 import ./blocks { Block, Change }
 import ./composite { MinSampled }
 import ./legacy { Graded }
+import ./outside { Outside }
 import ./rounding { Step }
 import ./survey { Assay }
 import ./weight { Tonnes }
@@ -212,6 +213,14 @@ fn section_of_lines(name: Str, lines: [Text]) -> Text {
   "\n{name}: {lines.size.with_commas()}\n" + unicode.format_table(lines.map(line => [line]), [])
 }
 
+fn outside_section(lengths: Outside) -> Text {
+  claim result.is_empty() == (lengths.above == 0 and lengths.below == 0)
+
+  if lengths.above == 0 and lengths.below == 0 { return "" }
+  "\nSamples in no bench: {lengths.above.text().with_commas()} m above, "
+    + "{lengths.below.text().with_commas()} m below\n"
+}
+
 fn saleable_line(all: [Block]) -> Text {
   // A block counts by an average only if that gave it a grade, and the grade is saleable.
   spec by_old = all.filter(block => block.by_midpoint is some(stone) and stone.grade.is_saleable)
@@ -232,6 +241,7 @@ pub fn changes(
   min_sampled: MinSampled,
   whole_benches: List<WholeBench>?,
   step: Step?,
+  samples_in_no_bench: Outside,
 ) -> Text {
   // It names the share that it was given, and has every section once, with the moves first.
   spec is_weighed = whole_benches is not none
@@ -251,6 +261,7 @@ pub fn changes(
       } else {
         ""
       })
+      + outside_section(samples_in_no_bench)
       + section_of_lines("Holes in no bench", holes_in_no_bench)
 
   has_tonnes = whole_benches is not none
@@ -263,5 +274,7 @@ pub fn changes(
     text += section_of_lines("Benches in doubt", doubt_lines(benches))
   }
 
-  text + section_of_lines("Holes in no bench", holes_in_no_bench)
+  text
+    + outside_section(samples_in_no_bench)
+    + section_of_lines("Holes in no bench", holes_in_no_bench)
 }

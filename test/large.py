@@ -280,7 +280,7 @@ def expected_tonnes(quarry, step=1):
             yield [name, grade, str(old), str(new), *oxide_cells(average)]
 
 
-def expected_report(blocks, in_no_bench, share, quarry=None, step=None):
+def expected_report(blocks, outside, in_no_bench, share, quarry=None, step=None):
     yield f"Compared {len(blocks):,} blocks. A block needs {share}% of its length sampled to be graded."
     if quarry:
         stone = [s for by_hole in quarry.values() for s in by_hole.values()]
@@ -299,6 +299,9 @@ def expected_report(blocks, in_no_bench, share, quarry=None, step=None):
                 yield " ".join([*block.names, *block.grades, f"{sampled * 100 // whole}%", *tonnes])
     if quarry:
         yield from expected_benches(quarry, share, step)
+    if any(outside):
+        above, below = (f"{length // 1000:,}.{length % 1000:03}" for length in outside)
+        yield from ["", f"Samples in no bench: {above} m above, {below} m below"]
     if in_no_bench:
         yield from ["", f"Holes in no bench: {len(in_no_bench):,}", *in_no_bench]
 
@@ -315,6 +318,16 @@ def expected_pieces(holes, benches):
                     yield [hole.name, name, *lengths, *oxide_cells(oxides(s.assay))]
 
 
+def expected_outside(holes, benches):
+    """Returns the lengths of the samples above the benches and below them."""
+    above = below = 0
+    for hole in holes:
+        (top, _), (_, floor) = span(hole, benches[0]), span(hole, benches[-1])
+        above += sum(len(range(s.start, min(s.end, top))) for s in hole.samples)
+        below += sum(len(range(max(s.start, floor), s.end)) for s in hole.samples)
+    return above, below
+
+
 def check_rows(found, expected):
     for row, wanted in zip(found, expected, strict=True):
         assert row == wanted, (row, wanted)
@@ -323,6 +336,7 @@ def check_rows(found, expected):
 def check_quarry(rng, holes, benches, shares, density, steps):
     write_inputs(rng, holes, benches)
     check_rows(csv.reader(run("--list", "pieces")[1:]), expected_pieces(holes, benches))
+    outside = expected_outside(holes, benches)
     for share in shares:
         options = [] if share == DEFAULT_SHARE else ["--min-sampled", str(share)]
         blocks = list(expected_blocks(holes, benches, share))
@@ -333,7 +347,7 @@ def check_quarry(rng, holes, benches, shares, density, steps):
             csv.reader(run("--list", "blocks", *options, warnings=warnings)[1:]),
             ([*b.names, b.change, *b.grades, *length_cells(b.lengths)] for b in blocks),
         )
-        check_rows(map(str.split, run(*options)), map(str.split, expected_report(blocks, in_no_bench, share)))
+        check_rows(map(str.split, run(*options)), map(str.split, expected_report(blocks, outside, in_no_bench, share)))
 
         options += ["--density", str(density / 100)]
         quarry = expected_stone(holes, benches, blocks, density)
@@ -342,12 +356,12 @@ def check_quarry(rng, holes, benches, shares, density, steps):
             ([*b.names, b.change, *b.grades, *length_cells(b.lengths), str(tonnes_of(b, quarry))] for b in blocks),
         )
         check_rows(csv.reader(run("--list", "tonnes", *options, warnings=warnings)[1:]), expected_tonnes(quarry))
-        check_rows(map(str.split, run(*options)), map(str.split, expected_report(blocks, in_no_bench, share, quarry)))
+        check_rows(map(str.split, run(*options)), map(str.split, expected_report(blocks, outside, in_no_bench, share, quarry)))
 
         for step in steps:
             stepped = [*options, "--round", str(step)]
             check_rows(csv.reader(run("--list", "tonnes", *stepped, warnings=warnings)[1:]), expected_tonnes(quarry, step))
-            check_rows(map(str.split, run(*stepped)), map(str.split, expected_report(blocks, in_no_bench, share, quarry, step)))
+            check_rows(map(str.split, run(*stepped)), map(str.split, expected_report(blocks, outside, in_no_bench, share, quarry, step)))
 
 
 def main():
