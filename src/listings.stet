@@ -65,18 +65,23 @@ fn tonnes_row(bench: Str, total: GradeTotal) -> List<Text> {
     + report.oxide_cells(total.blend)
 }
 
+fn bench_rows(totals: Totals, step: Step) -> List<List<Text>> {
+  claim result.size == totals.by_grade.size
+  claim every total in grade_totals.rounded(totals.by_grade, step) {
+    result.has(tonnes_row(totals.bench, total))
+  }
+
+  grade_totals.rounded(totals.by_grade, step).map(total => tonnes_row(totals.bench, total))
+}
+
 // Returns a row for each grade of each bench in turn.
 fn tonnes_rows(all: [Totals], step: Step) -> List<List<Text>> {
   claim result.size == all.sum(totals => totals.by_grade.size)
   claim every totals in all {
-    every total in grade_totals.rounded(totals.by_grade, step) {
-      result.has(tonnes_row(totals.bench, total))
-    }
+    every row in bench_rows(totals, step) { result.has(row) }
   }
 
-  all.flat_map(totals => {
-    grade_totals.rounded(totals.by_grade, step).map(total => tonnes_row(totals.bench, total))
-  })
+  all.flat_map(totals => bench_rows(totals, step))
 }
 
 // With no step, the tonnes are shown to the tonne.
