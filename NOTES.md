@@ -4,34 +4,28 @@
 None.
 
 ## Rules that must always hold
-1. The pieces of a sample add up exactly to its original length.
-2. Each piece counts in the bench that it really lies in, however the hole slants, and no length
-   counts twice.
-3. A block's average weighs each sample by its length within that bench.
-4. Missing core never counts as a measured zero.
-5. A bench with too little sampled length is left ungraded, however good its few samples look.
-6. Both averages are graded by the old grading function, and every block that moves between
-   saleable and waste is listed.
+1. Every line of a file that isn't blank is its heading or one row, or the run is refused.
+2. The pieces of a sample add up exactly to its original length. Each piece counts once, in the bench
+   that it really lies in, however the hole slants, or else in the report's `Samples in no bench`.
+3. A block's average weighs each sample by its length within that bench. Missing core never counts as
+   a measured zero.
+4. A block or a whole bench with less than the required share sampled is left ungraded, however good
+   its few samples or graded blocks look. A block's length runs along the hole from the bench's crest
+   to its floor. Where the collar is strictly between those, it runs from the collar to the floor, but
+   is never less than a quarter of the whole, rounded up to a millimetre.
+5. Both averages are graded by the old grading function, and every block that moves between saleable
+   and waste is listed.
+6. Every average that the older module returns goes to the bench that it names, or the run is refused.
 7. Every hole has a block or is named as being in no bench, and never both.
-8. Every line of a file that isn't blank is its heading or one row, or the run is refused.
-9. A graded block's sampled length is at least the required share of its length. That runs along the
-   hole from the bench's crest to its floor. Where the collar is strictly between those, it runs from
-   the collar to the floor, but is never less than a quarter of the whole, rounded up to a millimetre.
-10. Every tonne is counted exactly once. A bench's saleable, waste and ungraded tonnes add up to its
-    tonnes, and so do its old tonnes and its new tonnes in `--list tonnes`. That holds for the figures
-    that `--round` shows too.
-11. Ungraded stone is never counted as saleable or waste, and has no part in a blend that's shown.
-    What was measured of it can take a whole bench's grade away, but never give it one.
-12. A whole bench with too little sampled is left ungraded, however good its graded blocks look.
-13. A rounded figure is a multiple of the step, and is less than one step from its true value.
-14. Rounding never changes a grade, an oxide or a sampled share.
-15. `--min-sampled` can give a bench its grade or take it away, but never change it to another.
-16. The report and `--list tonnes` agree on each bench's new saleable, waste and ungraded tonnes,
-    rounded or not.
-17. A row of `--list tonnes` whose true tonnes are the same both ways reads the same both ways, unless
-    that would break rule 10 or 13.
-18. Every average that the older module returns goes to the bench that it names, or the run is refused.
-19. Every length of sample is in a block, or in the report's `Samples in no bench`, and never both.
+8. Every tonne is counted exactly once. A bench's saleable, waste and ungraded tonnes add up to its
+   tonnes, and so do its old tonnes and its new tonnes in `--list tonnes`. The report and that listing
+   agree on its new saleable, waste and ungraded tonnes.
+9. Ungraded stone is never counted as saleable or waste, and has no part in a blend that's shown.
+   What was measured of it can take a whole bench's grade away, but never give it one. So
+   `--min-sampled` can give a bench its grade or take it away, but never change it to another.
+10. Rounding never changes a grade, an oxide or a sampled share. Rounded figures keep rule 8, and each
+    is a multiple of the step that's less than one step from its true value. Unless it would break
+    one of those, a row of `--list tonnes` whose true tonnes are the same both ways reads the same.
 
 ## Other rules
 - A hole is straight. A dip of 0 or less is refused, even where a survey means -60 as downward.
@@ -62,7 +56,7 @@ None.
 - With `--density`, a missing or wrong area is refused whatever is printed, even by `--list pieces`.
 - A hole that's in no bench still stands for its column of stone. So a collar that's typed too high
   adds ungraded tonnes to every bench below it.
-- A block that weighs under half a tonne has 0 tonnes. It's still counted and listed as a block.
+- A block that weighs under half a tonne is counted and listed with 0 tonnes.
 - Sampled tonnes are rounded up block by block, so a bench whose stone is all in graded blocks is
   graded too, if it has any tonnes. Blocks of only a few tonnes can make it look better sampled.
 - A bench is in doubt whenever its two blends' grades differ, even if the second is the better one or
