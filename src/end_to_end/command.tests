@@ -41,6 +41,10 @@ pub fn run_on(files: Files, options: Str = "") -> CommandResult {
   run_with_arguments(files, "benches holes samples {options}")
 }
 
+pub fn refused(message: Str) -> CommandResult {
+  CommandResult { exit_code: 1, stderr: "benches: {message}\n" }
+}
+
 pub fn block_listing(rows: [Str]) -> CommandResult {
   headings = "hole,bench,change,old_grade,old_cao,old_mgo,old_sio2,new_grade,new_cao,new_mgo,"
     + "new_sio2,length,sampled,lost,unlogged,undrilled"
