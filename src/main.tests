@@ -115,115 +115,12 @@ fn with_areas(benches: Str, holes: Str, samples: Str, scene: fn()) {
 const top: Str = "Top,120,110\n"
 const top_and_low: Str = "Top,120,110\nLow,110,100\n"
 
-test "--density is from 1 to 5, with up to two places" with scenarios {
-  with_areas(top, "A,120,90,10,400\n", "", () => {
-    for density in ["1", "2.65", "5.00"] {
-      expect run_command("benches holes samples --density {density}").exit_code == 0
-    }
-
-    for density in ["0.99", "5.01", "2.655", "-2", "2,65", "heavy", ""] {
-      ran = run_command("benches holes samples --density {density}")
-      expect ran.exit_code == 2 and ran.stdout == "" and ran.stderr.contains("--density")
-    }
-  })
-}
-
 // Two holes through both benches, one of them slanted, and one that stops at the top one's floor.
 fn with_three_holes(scene: fn()) {
   holes = "A,120,90,20,400\nB,116,30,32,600\nC,120,90,10,100\n"
   samples = "A,0,9,54,1,1\nA,9,10,,,\nA,10,11,54,1,1\nA,11,12,54,1,1\nA,12,20,32,2,30\n"
     + "B,0,4,50,2,5\nB,4,12,50,2,5\nB,12,32,45,3,10\nC,0,10,55,0.5,0.5\n"
   with_areas(top_and_low, holes, samples, scene)
-}
-
-test "the report with tonnes" with scenarios {
-  expected = """
-    Compared 5 blocks. A block needs 75% of its length sampled to be graded.
-    Saleable stone: 36,500 t by the old average, 36,500 t by the new.
-
-    Saleable to waste: 1 (10,000 t)
-    Hole  Bench  Old grade    CaO   MgO   SiO2  New grade    CaO   MgO   SiO2  Sampled  Tonnes
-    A     Low    aggregate  46.67  1.33  10.67  waste      36.40  1.80  24.20     100%  10,000
-
-    Waste to saleable: 1 (10,000 t)
-    Hole  Bench  Old grade    CaO   MgO  SiO2  New grade    CaO   MgO  SiO2  Sampled  Tonnes
-    A     Top    waste      27.00  0.50  0.50  lime       54.00  1.00  1.00      90%  10,000
-
-    Moved to another grade: 1 (15,000 t)
-    Hole  Bench  Old grade    CaO   MgO  SiO2  New grade    CaO   MgO   SiO2  Sampled  Tonnes
-    B     Low    cement     50.00  2.00  5.00  aggregate  45.00  3.00  10.00     100%  15,000
-
-    Now ungraded: 0 (0 t)
-
-    Newly graded: 0 (0 t)
-
-    Ungraded both ways: 0 (0 t)
-
-    Unchanged: 2 (11,500 t)
-
-    Whole benches: 2
-    Bench  Tonnes  Saleable   Waste  Ungraded  Grade     CaO   MgO   SiO2  Sampled
-    Top    21,500    21,500       0         0  cement  52.44  1.36   2.62      95%
-    Low    27,500    15,000  10,000     2,500  waste   41.56  2.52  15.68      90%
-
-    """
-  with_three_holes(() => {
-    expect run_command("benches holes samples --density 2.5") == CommandResult { stdout: expected }
-  })
-}
-
-test "a block that's now ungraded is no longer saleable stone" with scenarios {
-  with_areas(top, "A,120,90,10,300\nB,120,90,10,100\n", "A,0,10,54,1,1\nB,0,5,55,1,1\n", () => {
-    expect run_command("benches holes samples --density 2").stdout.lines()[1]
-      == "Saleable stone: 8,000 t by the old average, 6,000 t by the new."
-  })
-}
-
-test "a bench with no tonnes, or with too little sampled, is ungraded" with scenarios {
-  expected = """
-    Compared 4 blocks. A block needs 75% of its length sampled to be graded.
-    Saleable stone: 16,000 t by the old average, 12,000 t by the new.
-
-    Saleable to waste: 0 (0 t)
-
-    Waste to saleable: 0 (0 t)
-
-    Moved to another grade: 0 (0 t)
-
-    Now ungraded: 2 (4,000 t)
-    Hole  Bench  Old grade    CaO   MgO  SiO2  New grade  CaO  MgO  SiO2  Sampled  Tonnes
-    B     Top    lime       55.00  1.00  1.00  ungraded                       50%   2,000
-    B     Low    lime       55.00  1.00  1.00  ungraded                       50%   2,000
-
-    Newly graded: 0 (0 t)
-
-    Ungraded both ways: 0 (0 t)
-
-    Unchanged: 2 (12,000 t)
-
-    Whole benches: 3
-    Bench  Tonnes  Saleable  Waste  Ungraded  Grade       CaO   MgO  SiO2  Sampled
-    Sky         0         0      0         0  ungraded                          0%
-    Top     8,000     6,000      0     2,000  lime      54.00  1.00  1.00      75%
-    Low     8,000     6,000      0     2,000  ungraded                         74%
-
-    Holes in no bench: 1
-    Z
-
-    """
-  holes = "A,120,90,20,300\nB,120,90,20,100\nZ,95,90,5,900\n"
-  samples = "A,0,10,54,1,1\nA,10,19.9,54,1,1\nB,0,5,55,1,1\nB,10,15,55,1,1\n"
-  with_areas("Sky,130,120\n{top_and_low}", holes, samples, () => {
-    expect run_command("benches holes samples --density 2") == CommandResult { stdout: expected }
-  })
-}
-
-test "--min-sampled decides which whole benches are graded" with scenarios {
-  (share, grade) = each((90, "waste"), (91, "ungraded"))
-  with_three_holes(() => {
-    lines = run_command("benches holes samples --density 2.5 --min-sampled {share}").stdout.lines()
-    expect lines[lines.size - 1].words().get(5) == grade
-  })
 }
 
 // No block of with_three_holes has this average, but its top bench does.
@@ -254,49 +151,6 @@ test "an error in grading a whole bench refuses the run"
 
 fn tonnes_listing(rows: [Str]) -> CommandResult {
   CommandResult { stdout: "bench,grade,old_tonnes,new_tonnes,cao,mgo,sio2\n{rows.join("\n")}\n" }
-}
-
-test "--list tonnes has each bench's tonnes of each grade, both ways" with scenarios {
-  listing = tonnes_listing([
-    "Top,cement,9000,9000,50.00,2.00,5.00",
-    "Top,lime,2500,12500,54.20,0.90,0.90",
-    "Top,waste,10000,0,,,",
-    "Low,aggregate,10000,15000,45.00,3.00,10.00",
-    "Low,cement,15000,0,,,",
-    "Low,waste,0,10000,36.40,1.80,24.20",
-    "Low,ungraded,2500,2500,,,",
-  ])
-  with_three_holes(() => {
-    expect run_command("benches holes samples --density 2.5 --list tonnes") == listing
-  })
-}
-
-test "--list tonnes blends in an ungraded bench, and counts and names a hole in no bench"
-    with scenarios {
-  listing = tonnes_listing(["Top,lime,5300,5300,54.01,0.75,1.25", "Top,ungraded,10600,10600,,,"])
-  holes = "A,120,90,10,100\nB,120,90,10,100\nZ,1200,90,10,400\n"
-  with_areas(top, holes, "A,0,10,54.01,1,1\nB,0,6,54,0.5,1.5\nZ,0,10,54,1,1\n", () => {
-    expect run_command("benches holes samples --density 2.65 --min-sampled 60 --list tonnes")
-      == CommandResult { ..listing, stderr: "benches: hole Z is in no bench\n" }
-  })
-}
-
-test "--list tonnes needs --density" with scenarios {
-  with_areas(top, "A,120,90,10,400\n", "A,0,10,54,1,1\n", () => {
-    ran = run_command("benches holes samples --list tonnes")
-    expect ran.exit_code == 2 and ran.stdout == ""
-    expect ran.stderr.contains("--list tonnes needs --density")
-  })
-}
-
-test "with no holes, every bench has no tonnes" with scenarios {
-  with_areas(top, "", "", () => {
-    expect run_command("benches holes samples --density 2 --list tonnes").stdout.lines().size == 1
-    expect run_command("benches holes samples --density 2 --list blocks").stdout
-      .ends_with(",undrilled,tonnes\n")
-    expect run_command("benches holes samples --density 2").stdout
-      .ends_with("\nTop         0         0      0         0  ungraded                       0%\n")
-  })
 }
 
 // Benches of 19,080 t each, where the low one has saleable, waste and ungraded stone.

@@ -50,3 +50,7 @@ pub fn block_listing(rows: [Str]) -> CommandResult {
     + "new_sio2,length,sampled,lost,unlogged,undrilled"
   CommandResult { stdout: "{headings}\n{rows.join("\n")}\n" }
 }
+
+pub fn tonnes_listing(rows: [Str]) -> CommandResult {
+  CommandResult { stdout: "bench,grade,old_tonnes,new_tonnes,cao,mgo,sio2\n{rows.join("\n")}\n" }
+}
