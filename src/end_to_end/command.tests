@@ -54,3 +54,10 @@ pub fn block_listing(rows: [Str]) -> CommandResult {
 pub fn tonnes_listing(rows: [Str]) -> CommandResult {
   CommandResult { stdout: "bench,grade,old_tonnes,new_tonnes,cao,mgo,sio2\n{rows.join("\n")}\n" }
 }
+
+// Returns the cells of the top bench's row among the report's whole benches.
+pub fn top_bench_cells(files: Files, options: Str) -> List<Text> {
+  lines = run_on(files, "--density 2.5 {options}").stdout.lines()
+  title = lines.find_where(line => line.starts_with("Whole benches")) else panic("it's reported")
+  lines[title + 2].words().map(cell => cell.replace(",", ""))
+}
