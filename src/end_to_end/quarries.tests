@@ -19,6 +19,26 @@ pub const three_holes = files_with_areas(
     + "B,0,4,50,2,5\nB,4,12,50,2,5\nB,12,32,45,3,10\nC,0,10,55,0.5,0.5\n",
 )
 
+// Benches of 19,080 t each, where the low one has saleable, waste and ungraded stone.
+pub const mixed_benches = files_with_areas(
+  "Top,100,90\nLow,90,80\n",
+  "A,100,90,20,410\nB,100,90,20,230\nC,100,90,10,80\n",
+  "A,0,8,54,1,1\nA,8,10,,,\nA,10,20,50,2,5\nB,0,10,50,2,5\nB,10,20,30,2,35\nC,0,10,54,1,1\n",
+)
+
+// Benches of 2,500 t, 2,499 t and 400 t.
+pub const small_benches = files_with_areas(
+  "Top,100,90\nMid,90,80.004\nLow,80.004,78.404\n",
+  "A,100,90,21.596,100\n",
+  "A,0,10,54,1,1\nA,10,19.996,50,2,5\nA,19.996,21.596,54,1,1\n",
+)
+
+// One bench, with a hole of lime and a hole of lost core.
+pub fn lime_and_lost(lime_area: Int, lost_area: Int) -> Files {
+  holes = "A,100,90,10,{lime_area}\nB,100,90,10,{lost_area}\n"
+  files_with_areas("Top,100,90\n", holes, "A,0,10,54,1,1\nB,0,10,,,\n")
+}
+
 pub table Rock | oxides: Str {
   lime         | "54,1,1"
   cement       | "50,2,5"
