@@ -107,3 +107,28 @@ test "--list blocks measures from a low collar, and still down to the floor" wit
   files = files_of(top_and_low, holes, samples)
   expect run_on(files, "--list blocks") == listing
 }
+
+test "on an exact half, the two averages can round apart and show a move" with scenarios {
+  expected = """
+    Compared 1 block. A block needs 75% of its length sampled to be graded.
+
+    Saleable to waste: 1
+    Hole  Bench  Old grade    CaO   MgO   SiO2  New grade    CaO   MgO   SiO2  Sampled
+    A     Top    aggregate  45.00  1.00  15.00  waste      45.00  1.00  15.01     100%
+
+    Waste to saleable: 0
+
+    Moved to another grade: 0
+
+    Now ungraded: 0
+
+    Newly graded: 0
+
+    Ungraded both ways: 0
+
+    Unchanged: 0
+
+    """
+  files = files_of("Top,100,90\n", "A,100,90,10\n", "A,0,5,45,1,15\nA,5,10,45,1,15.01\n")
+  expect run_on(files) == CommandResult { stdout: expected }
+}

@@ -100,6 +100,43 @@ test "benches in doubt are named from the top, and can't control the terminal" w
   expect run_on(files, "--density 2").stdout.ends_with(expected)
 }
 
+test "a better second blend puts a bench in doubt, and no core at all doesn't" with scenarios {
+  expected = """
+    Compared 4 blocks. A block needs 75% of its length sampled to be graded.
+    Saleable stone: 10,613 t by the old average, 7,963 t by the new.
+
+    Saleable to waste: 0 (0 t)
+
+    Waste to saleable: 0 (0 t)
+
+    Moved to another grade: 0 (0 t)
+
+    Now ungraded: 2 (5,300 t)
+    Hole  Bench  Old grade    CaO   MgO  SiO2  New grade  CaO  MgO  SiO2  Sampled  Tonnes
+    B     Top    lime       54.00  1.00  1.00  ungraded                       10%   2,650
+    B     Low    waste       0.00  0.00  0.00  ungraded                        0%   2,650
+
+    Newly graded: 0 (0 t)
+
+    Ungraded both ways: 0 (0 t)
+
+    Unchanged: 2 (15,926 t)
+
+    Whole benches: 2, rounded to 1 t
+    Bench  Tonnes  Saleable  Waste  Ungraded  Grade       CaO   MgO  SiO2  Sampled
+    Top    10,613         0  7,963     2,650  ungraded                         75%
+    Low    10,613     7,963      0     2,650  lime      54.00  1.00  1.00      75%
+
+    Benches in doubt: 1
+    Top: waste, or aggregate with its ungraded blocks
+
+    """
+  samples = "A,0,10,41,2,10\nA,10,20,54,1,1\nB,0,1,54,1,1\nB,1,20,,,\n"
+  files =
+    files_with_areas("Top,100,90\nLow,90,80\n", "A,100,90,20,300.5\nB,100,90,20,100\n", samples)
+  expect run_on(files, "--density 2.65 --round 1") == CommandResult { stdout: expected }
+}
+
 test "--min-sampled never changes a bench's grade to another" (columns: List<Column>)
     with scenarios {
   files = files_of_columns(columns)

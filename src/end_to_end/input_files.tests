@@ -1,9 +1,39 @@
 // What the three files may hold, and how a mistake in one is refused.
-import server/scenarios
+import server/scenarios { CommandResult }
 import ./command {
   Files, block_listing, files_of, files_with_areas, refused, run_on, run_with_arguments,
 }
 import ./quarries { example, top, top_and_low }
+
+test "a spreadsheet's headings, extra columns and blank rows are read" with scenarios {
+  expected = """
+    Compared 2 blocks. A block needs 75% of its length sampled to be graded.
+
+    Saleable to waste: 0
+
+    Waste to saleable: 0
+
+    Moved to another grade: 0
+
+    Now ungraded: 0
+
+    Newly graded: 1
+    Hole  Bench  Old grade  CaO  MgO  SiO2  New grade    CaO   MgO  SiO2  Sampled
+    A     Low    ungraded                   lime       54.00  1.00  1.00      90%
+
+    Ungraded both ways: 0
+
+    Unchanged: 1
+
+    """
+  files = Files {
+    benches: copy "\u{feff}Floor,BENCH,Crest\r\n80,Low,90\r\n,,\r\n90,Top,100\r\n".bytes,
+    holes: copy "Dip, Hole ,Azimuth,COLLAR,Depth\r\n90, A ,270,100.0,20\r\n\r\n".bytes,
+    samples: copy "SiO2,MgO,CaO,To,From,Hole\r\n1,1,54,19,0,A\r\n".bytes,
+  }
+
+  expect run_on(files) == CommandResult { stdout: expected }
+}
 
 test "a mistake names its file, and nothing is reported" with scenarios {
   expect run_with_arguments(example, "benches holes nothing")
@@ -14,6 +44,11 @@ test "a mistake names its file, and nothing is reported" with scenarios {
   samples = concat([example.samples, "DH1,3,5,50,1,1\n"])
   expect run_on(Files { ..example, samples })
     == refused("samples: line 15: the sample overlaps the one on line 2")
+}
+
+test "samples that overlap by a millimetre are refused" with scenarios {
+  files = files_of("Top,100,90\n", "A,100,90,10\n", "A,0,5,54,1,1\nA,4.999,10,50,2,5\n")
+  expect run_on(files) == refused("samples: line 3: the sample overlaps the one on line 2")
 }
 
 // One hole, and a samples file that has headings of its own.
@@ -71,6 +106,12 @@ test "a missing area is refused with --density, and ignored without" with scenar
   expect run_on(files, "--density 2.65 {options}")
     == refused("holes: line 3: area: is empty, but must be a number with at most 2 decimal places")
   expect run_on(files, "--list blocks") == listing
+}
+
+test "an area of 0 is refused even by --list pieces, which doesn't use it" with scenarios {
+  files = files_with_areas("Top,100,90\n", "A,100,90,10,400\nB,100,90,10,0\n", "A,0,10,54,1,1\n")
+  expect run_on(files, "--density 2.5 --list pieces")
+    == refused("holes: line 3: area: must be above 0 and at most 1000000")
 }
 
 // Changes one byte of a file, or cuts it off there.

@@ -29,6 +29,15 @@ test "--list blocks ends each row with its tonnes, by its upright height" with s
   expect run_on(files, "--density 2.5 --list blocks") == CommandResult { stdout: expected }
 }
 
+test "--list blocks has the heading tonnes even if there are no holes" with scenarios {
+  expected = """
+    hole,bench,change,old_grade,old_cao,old_mgo,old_sio2,new_grade,new_cao,new_mgo,new_sio2,length,sampled,lost,unlogged,undrilled,tonnes
+
+    """
+  files = files_with_areas("Top,100,90\n", "", "")
+  expect run_on(files, "--density 2.5 --list blocks") == CommandResult { stdout: expected }
+}
+
 test "--list pieces shows every piece, even lost core and stone outside the benches"
     with scenarios {
   expected = """
@@ -41,6 +50,22 @@ test "--list pieces shows every piece, even lost core and stone outside the benc
 
     """
   files = files_of(three_benches, "A,121,30,63\n", "A,0,25,54,0,1\nA,60,63,,,\n")
+  expect run_on(files, "--list pieces") == CommandResult { stdout: expected }
+}
+
+test "--list pieces goes by hole and depth, and doesn't warn of a hole in no bench" with scenarios {
+  expected = """
+    hole,bench,sample_from,sample_to,from,to,length,cao,mgo,sio2
+    A,,0.000,23.500,0.000,2.000,2.000,54.00,0.00,1.00
+    A,Top,0.000,23.500,2.000,22.000,20.000,54.00,0.00,1.00
+    A,Low,0.000,23.500,22.000,23.500,1.500,54.00,0.00,1.00
+    A,Low,40.000,43.000,40.000,42.000,2.000,,,
+    A,,40.000,43.000,42.000,43.000,1.000,,,
+    Z,,0.000,4.000,0.000,4.000,4.000,50.00,2.00,5.00
+
+    """
+  samples = "Z,0,4,50,2,5\nA,40,43,,,\nA,0,23.5,54,0,1\n"
+  files = files_of("Top,100,90\nLow,90,80\n", "A,101,30,43\nZ,9.5,90,4\n", samples)
   expect run_on(files, "--list pieces") == CommandResult { stdout: expected }
 }
 

@@ -26,6 +26,14 @@ test "a row that reads 0 both ways is still listed, with its oxides" with scenar
   expect run_on(small_benches, "--density 2.5 --round 1000 --list tonnes") == listing
 }
 
+test "a bench of little more than one step can round wholly into one row" with scenarios {
+  // There are 950 t of lime and 540 t of waste.
+  listing = tonnes_listing(["Top,lime,1000,1000,54.00,1.00,1.00", "Top,waste,0,0,5.00,2.00,60.00"])
+  holes = "A,100,90,10,38\nB,100,90,10,21.6\n"
+  files = files_with_areas("Top,100,90\n", holes, "A,0,10,54,1,1\nB,0,10,5,2,60\n")
+  expect run_on(files, "--density 2.5 --round 1000 --list tonnes") == listing
+}
+
 test "the rounded old tonnes and new tonnes each add up to the bench's" with scenarios {
   // Lost core is waste by the old average, so each column has 1,450 t and 1,400 t.
   listing = tonnes_listing([
