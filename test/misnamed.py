@@ -1,19 +1,18 @@
 #!/usr/bin/env python3
 """Runs a copy of the built program whose Python module returns its averages under the wrong names."""
-import os
 import pathlib
 import random
-import shutil
 import subprocess
+import sys
 
-PROGRAM = pathlib.Path(os.environ["PROGRAM"])
-FOLDER = pathlib.Path("misnamed")
+sys.dont_write_bytecode = True
+from program_copy import ProgramCopy
+
 BENCHES = ["Top", "110", "Low É"]
 HOLES = 250
 OUTPUTS = [[], ["--density", "2.5"], ["--list", "blocks"], ["--density", "2.5", "--list", "tonnes"]]
 
 RENAMING = """
-
 rightly_named = bench_averages
 
 
@@ -32,19 +31,15 @@ FILES = {
     ],
 }
 
-shutil.copytree(f"{PROGRAM}.foreign", FOLDER / f"{PROGRAM.name}.foreign", symlinks=True)
-COPY = shutil.copy(PROGRAM, FOLDER)
-[MODULE] = FOLDER.rglob("quarry_grades.py")
-SOURCE = MODULE.read_text(encoding="utf-8")
+COPY = ProgramCopy()
 for file, rows in FILES.items():
     pathlib.Path(file).write_text("\n".join(rows), encoding="utf-8")
 
 
 def run(new_name, options):
     """`new_name` is a Python expression for what the module calls the bench `name` at this `collar`."""
-    shutil.rmtree(MODULE.with_name("__pycache__"), ignore_errors=True)
-    MODULE.write_text(SOURCE + RENAMING % new_name, encoding="utf-8")
-    return subprocess.run([COPY, *FILES, *options], capture_output=True, encoding="utf-8")
+    COPY.end_module_with(RENAMING % new_name)
+    return subprocess.run([COPY.path, *FILES, *options], capture_output=True, encoding="utf-8")
 
 
 def check_refused(new_name, named, options):

@@ -1,25 +1,16 @@
 #!/usr/bin/env python3
 """Runs a copy of the built program whose Python module doesn't round its averages."""
-import os
 import pathlib
 import random
 import runpy
-import shutil
 import subprocess
+import sys
 
-PROGRAM = pathlib.Path(os.environ["PROGRAM"])
+sys.dont_write_bytecode = True
+from program_copy import PROGRAM, ProgramCopy
+
 SPANS = [(0, 1), (1, 2), (2, 10)]
-
-
-def unrounded_copy():
-    """Returns the copy of the program, and the names in its module."""
-    folder = pathlib.Path("unrounded")
-    shutil.copytree(f"{PROGRAM}.foreign", folder / f"{PROGRAM.name}.foreign", symlinks=True)
-    [module] = folder.rglob("quarry_grades.py")
-    shutil.rmtree(module.with_name("__pycache__"), ignore_errors=True)
-    with open(module, "a") as file:
-        file.write("\n\ndef round(number, places=None):\n    return number\n")
-    return shutil.copy(PROGRAM, folder), runpy.run_path(str(module))
+NO_ROUNDING = "def round(number, places=None):\n    return number\n"
 
 
 def listed_blocks(program, holes):
@@ -74,9 +65,10 @@ def check_old_grades_near_every_cut_off(program, module):
 
 
 def main():
-    program, module = unrounded_copy()
-    check_old_grades_near_every_cut_off(program, module)
-    check_move_from_just_under_a_cut_off(program)
+    copy = ProgramCopy()
+    copy.end_module_with(NO_ROUNDING)
+    check_old_grades_near_every_cut_off(copy.path, runpy.run_path(str(copy.module)))
+    check_move_from_just_under_a_cut_off(copy.path)
 
 
 main()
