@@ -19,21 +19,21 @@ test "short good samples no longer hide a long bad one" {
 test "a move between saleable grades is told apart from a move to waste" {
   hole =
     hole_of([sample(0, 0.1, Assay { ..limestone, sio2: 9 }), sample(0.1, 10, limestone)], depth: 10)
-  [block] = of_holes([hole], two_benches, 75) else panic("the hole enters one bench")
+  [block] = of_holes([hole], two_benches, 75) else panic("the hole has one block")
   expect block.by_midpoint?.grade.name == "cement" and block.by_length?.grade.name == "lime"
   expect block.change() == :regraded
 }
 
-test "a few perfect samples don't grade a bench" {
+test "a few perfect samples don't grade a block" {
   expect changes(hole_of([sample(0, 1, limestone), sample(11, 12, limestone)]))
     == [:now_ungraded, :now_ungraded]
 }
 
-test "a bench with no midpoint in it is now graded" {
+test "a block with no midpoint in it is now graded" {
   expect changes(hole_of([sample(0, 19, limestone)])) == [:unchanged, :newly_graded]
 }
 
-test "a bench that a slanted hole never reached loses its grade" {
+test "a block that a slanted hole never reached loses its grade" {
   hole = hole_of([sample(0, 10, limestone), sample(10, 20, limestone)], dip: 30)
   expect changes(hole) == [:unchanged, :now_ungraded]
 }

@@ -1,13 +1,15 @@
-// Averages a hole's samples within each bench, which geologists call a composite.
+// Averages a hole's samples within each of its blocks, which geologists call a composite.
 import ./cutting { overlap }
 import ./slant
 import ./survey { Assay, Benches, Content, Hole, Metres, Percent, Sample }
 import ./tally { Tally, Total, true_total }
 
-// The share of a bench that has to be sampled for it to be graded, in percent.
+// The share of a block, or of a whole bench, that has to be sampled for it to be graded, in
+// percent.
 pub type MinSampled = Int where 1 <= it <= 100, "must be from 1 to 100"
 
-// One bench at one hole. Every length is measured along the hole.
+// What was drilled and sampled in one block, which is one bench at one hole. Every length is
+// measured along the hole.
 pub data Composite {
   length: Metres,   // Down to the bench's floor, whether or not the hole goes that far.
   drilled: Metres,  // The part of that between the collar and the end of the hole.
@@ -22,7 +24,7 @@ pub fn Composite.unlogged(self) -> Metres { @drilled - @sampled - @lost }
 
 pub fn Composite.undrilled(self) -> Metres { @length - @drilled }
 
-// This rounds down, so that a bench that falls just short never seems to have enough.
+// This rounds down, so that a block that falls just short never seems to have enough.
 pub fn Composite.percent_sampled(self) -> Int { @sampled.units * 100 / @length.units }
 
 // Returns the length of the block whose crest is at `start` along its hole, and floor at `end`. The
@@ -115,7 +117,7 @@ fn from_tally(
   }
 }
 
-// Returns the hole's composite for each bench.
+// Returns the composite of the hole's block in each bench.
 pub fn by_bench(hole: Hole, benches: Benches, min_sampled: MinSampled) -> List<Composite> {
   spec levels = slant.boundaries(hole.collar, hole.dip, benches)
   claim result.size == benches.size
@@ -132,7 +134,7 @@ pub fn by_bench(hole: Hole, benches: Benches, min_sampled: MinSampled) -> List<C
   composites
 }
 
-// A bench never shows more core than was drilled in it, nor more drilling than it has room for.
+// A block never shows more core than was drilled in it, nor more drilling than it has room for.
 pub proof fn no_length_counts_twice(
   composite: Composite,
   hole: Hole,
@@ -164,7 +166,7 @@ pub proof fn no_grade_rests_on_too_little(
   claim 400 * sampled >= min_sampled * (end.units - start.units)
 }
 
-// The percentage that's shown beside a bench never contradicts whether it was graded.
+// The percentage that's shown beside a block never contradicts whether it was graded.
 pub proof fn shown_share_agrees_with_grading(
   composite: Composite,
   hole: Hole,
@@ -195,7 +197,7 @@ spec fn is_between(assay: Assay, low: Assay, high: Assay) -> Bool {
     and low.sio2 <= assay.sio2 <= high.sio2
 }
 
-// However much core is missing, no oxide averages less or more than was measured in that bench.
+// However much core is missing, no oxide averages less or more than was measured in that block.
 pub proof fn average_is_within_what_was_measured(
   composite: Composite,
   hole: Hole,

@@ -4,12 +4,12 @@ fn upper(hole: Hole, min_sampled: MinSampled = 75) -> Composite {
   by_bench(hole, two_benches, min_sampled)[0]
 }
 
-test "a sample weighs as much as its length within the bench" {
+test "a sample weighs as much as its length within the block" {
   hole = hole_of([sample(0, 1, shale), sample(1, 15, limestone)])
   expect upper(hole).average == Assay { cao: 50.6, mgo: 1.2, sio2: 5.4 }
 }
 
-test "a slanted hole has more of its length in each bench" {
+test "a slanted hole has more of its length in each block" {
   hole = hole_of([sample(0, 15, limestone), sample(15, 40, shale)], dip: 30, depth: 40)
   expect by_bench(hole, two_benches, 75).map(composite => composite.average)
     == [Assay { cao: 45.5, mgo: 1.5, sio2: 12 }, shale]
@@ -35,7 +35,7 @@ test "a zero that was measured does count" {
   expect upper(hole).average == Assay { ..limestone, mgo: 0.5 }
 }
 
-test "a millimetre too little leaves a bench ungraded" {
+test "a millimetre too little leaves a block ungraded" {
   expect upper(hole_of([sample(0, 7.5, limestone)])).average == limestone
 
   short = upper(hole_of([sample(0, 7.499, limestone)]))
@@ -47,7 +47,7 @@ test "a block with too little sampled still knows what was measured, if anything
   expect upper(hole_of([sample(0, 10, none)])).measured is none
 }
 
-test "a hole that stops partway is judged against the whole bench" {
+test "a hole that stops partway is judged against its block's whole length" {
   short = upper(hole_of([sample(0, 2, limestone)], depth: 2))
   expect short.average is none and short.undrilled() == 8
 }
@@ -79,7 +79,7 @@ test "a quarter of a bench is measured along the hole, and rounded up to a milli
   expect by_bench(Hole { ..hole, dip: 30 }, thick, 75)[0].length == 5.001
 }
 
-test "a bench with no samples has no average, however little is asked" {
+test "a block with no samples has no average, however little is asked" {
   expect upper(hole_of([]), min_sampled: 1).average is none
   expect upper(hole_of([sample(0, 20, none)]), min_sampled: 1).average is none
 }

@@ -67,7 +67,7 @@ test "holes with no samples are listed as ungraded" with scenarios {
   expect run_on(files).stdout.contains("Ungraded both ways: 6")
 }
 
-test "a fully cored bench on a hillside is graded, and a sliver isn't" with scenarios {
+test "a fully cored block on a hillside is graded, and a sliver isn't" with scenarios {
   expected = """
     Compared 4 blocks. A block needs 75% of its length sampled to be graded.
 
