@@ -2,7 +2,7 @@
 import ./cutting { overlap }
 import ./slant
 import ./survey { Assay, Benches, Content, Hole, Metres, Percent, Sample }
-import ./tally { Tally, Total, true_total }
+import ./tally { Tally, Quantity, true_total }
 
 // The share of a block, or of a whole bench, that has to be sampled for it to be graded, in
 // percent.
@@ -44,11 +44,11 @@ fn mean(amount: Int, length: Metres) -> Content {
   Percent.units((2 * amount + length.units) / (2 * length.units))
 }
 
-fn average_of(totals: Tally) -> Assay {
+fn average_of(tallied: Tally) -> Assay {
   Assay {
-    cao: mean(totals.cao, totals.sampled),
-    mgo: mean(totals.mgo, totals.sampled),
-    sio2: mean(totals.sio2, totals.sampled),
+    cao: mean(tallied.cao, tallied.sampled),
+    mgo: mean(tallied.mgo, tallied.sampled),
+    sio2: mean(tallied.sio2, tallied.sampled),
   }
 }
 
@@ -93,26 +93,26 @@ pub spec fn Composite.is_right(
 }
 
 fn from_tally(
-  totals: Tally,
+  tallied: Tally,
   hole: Hole,
   start: Metres,
   end: Metres,
   min_sampled: MinSampled,
 ) -> Composite {
-  proved require every total: Total {
-    totals.total(total) == true_total(hole.samples, start, end, total)
+  proved require every quantity: Quantity {
+    tallied.total(quantity) == true_total(hole.samples, start, end, quantity)
   }
 
   claim result.is_right(hole, start, end, min_sampled)
 
   length = block_length(start, end)
-  measured = if totals.sampled > 0 { average_of(totals) } else { none }
+  measured = if tallied.sampled > 0 { average_of(tallied) } else { none }
   Composite {
     length,
     drilled: max(min(end, hole.depth) - max(start, 0), 0),
-    sampled: totals.sampled,
-    lost: totals.lost,
-    average: if is_enough(totals.sampled, length, min_sampled) { measured } else { none },
+    sampled: tallied.sampled,
+    lost: tallied.lost,
+    average: if is_enough(tallied.sampled, length, min_sampled) { measured } else { none },
     measured,
   }
 }
@@ -127,8 +127,8 @@ pub fn by_bench(hole: Hole, benches: Benches, min_sampled: MinSampled) -> List<C
 
   boundaries = slant.boundaries(hole.collar, hole.dip, benches)
   var composites = List<Composite>()
-  for i, totals in tally.by_bench(hole.samples, boundaries) {
-    composites.push(from_tally(totals, hole, boundaries[i], boundaries[i + 1], min_sampled))
+  for i, tallied in tally.by_bench(hole.samples, boundaries) {
+    composites.push(from_tally(tallied, hole, boundaries[i], boundaries[i + 1], min_sampled))
   }
 
   composites

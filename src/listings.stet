@@ -2,12 +2,12 @@
 import csv
 import ./blocks { Block }
 import ./cutting
-import ./grade_totals { GradeTotal }
+import ./grade_rows { GradeRow }
 import ./report { shows_grade, shows_oxides }
 import ./rounding { Step }
 import ./slant
 import ./survey { Assay, Benches, Hole }
-import ./whole_bench { Totals }
+import ./whole_bench { BenchTotals }
 
 // Each listing begins with two names, which a spreadsheet mustn't take for numbers.
 fn sheet_with(headings: Str) -> csv.Writer {
@@ -52,30 +52,29 @@ pub fn of_blocks(all: [Block], has_tonnes: Bool) -> Text {
   sheet.take_text()
 }
 
-fn tonnes_row(bench: Str, total: GradeTotal) -> List<Text> {
+fn tonnes_row(bench: Str, row: GradeRow) -> List<Text> {
   claim result.size == 7
     and result[0] == bench
-    and result[1] == (total.grade?.name else "ungraded")
-    and result[2] == total.old_tonnes.text()
-    and result[3] == total.new_tonnes.text()
-    and shows_oxides(result[4..], total.blend)
+    and result[1] == (row.grade?.name else "ungraded")
+    and result[2] == row.old_tonnes.text()
+    and result[3] == row.new_tonnes.text()
+    and shows_oxides(result[4..], row.blend)
 
-  grade: Text = total.grade?.name else "ungraded"
-  [Text(bench), grade, total.old_tonnes.text(), total.new_tonnes.text()]
-    + report.oxide_cells(total.blend)
+  grade: Text = row.grade?.name else "ungraded"
+  [Text(bench), grade, row.old_tonnes.text(), row.new_tonnes.text()] + report.oxide_cells(row.blend)
 }
 
-fn bench_rows(totals: Totals, step: Step) -> List<List<Text>> {
+fn bench_rows(totals: BenchTotals, step: Step) -> List<List<Text>> {
   claim result.size == totals.by_grade.size
-  claim every total in grade_totals.rounded(totals.by_grade, step) {
-    result.has(tonnes_row(totals.bench, total))
+  claim every row in grade_rows.rounded(totals.by_grade, step) {
+    result.has(tonnes_row(totals.bench, row))
   }
 
-  grade_totals.rounded(totals.by_grade, step).map(total => tonnes_row(totals.bench, total))
+  grade_rows.rounded(totals.by_grade, step).map(row => tonnes_row(totals.bench, row))
 }
 
 // Returns a row for each grade of each bench in turn.
-fn tonnes_rows(all: [Totals], step: Step) -> List<List<Text>> {
+fn tonnes_rows(all: [BenchTotals], step: Step) -> List<List<Text>> {
   claim result.size == all.sum(totals => totals.by_grade.size)
   claim every totals in all {
     every row in bench_rows(totals, step) { result.has(row) }
@@ -85,7 +84,7 @@ fn tonnes_rows(all: [Totals], step: Step) -> List<List<Text>> {
 }
 
 // With no step, the tonnes are shown to the tonne.
-pub fn of_tonnes(all: [Totals], step: Step?) -> Text {
+pub fn of_tonnes(all: [BenchTotals], step: Step?) -> Text {
   // After the headings, each of those rows is written once, in order.
   spec rows = tonnes_rows(all, step else 1)
   claim csv.Writer.write_row.calls.size == 1 + rows.size

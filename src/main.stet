@@ -14,7 +14,7 @@ import ./report
 import ./rounding { Step }
 import ./sheets
 import ./survey { Benches, Density, Hole }
-import ./whole_bench { Totals, WholeBench }
+import ./whole_bench { BenchTotals, WholeBench }
 
 // Averages drill samples by their length within each bench, and lists the blocks that change grade.
 data Options {
@@ -129,7 +129,7 @@ fn blocks_of(
   all
 }
 
-fn graded_benches(totals: [Totals]) -> List<WholeBench> {
+fn graded_benches(totals: [BenchTotals]) -> List<WholeBench> {
   claim if succeeds {
     any whole_bench.with_grades(asked) returned graded { asked == totals and graded == result }
   }
@@ -168,7 +168,7 @@ spec fn is_all_outside(lengths: Outside) -> Bool {
 }
 
 // Whether these are the totals of all the blocks, holes and benches.
-spec fn are_all_totals(totals: [Totals]) -> Bool {
+spec fn are_all_totals(totals: [BenchTotals]) -> Bool {
   any whole_bench.totals(holes, benches, all, _, _) returned found {
     found == totals and were_read(holes, benches) and are_all_blocks(all)
   }

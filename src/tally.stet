@@ -23,11 +23,11 @@ fn Tally.add(edit self, length: Metres, assay: Assay?) {
   }
 }
 
-// The claims name a tally's totals by these, so that they can speak of all five at once.
-pub type Total = sampled | lost | cao | mgo | sio2
+// What a tally adds up. The claims use these to speak of all five totals at once.
+pub type Quantity = sampled | lost | cao | mgo | sio2
 
-pub spec fn Tally.total(self, total: Total) -> Int {
-  match total {
+pub spec fn Tally.total(self, quantity: Quantity) -> Int {
+  match quantity {
     :sampled => @sampled.units
     :lost => @lost.units
     :cao => @cao
@@ -37,9 +37,9 @@ pub spec fn Tally.total(self, total: Total) -> Int {
 }
 
 // What one millimetre of a sample should add to a total. Lost core adds only to the lost length.
-pub spec fn per_millimetre(sample: Sample, total: Total) -> Int {
-  assay = sample.assay else return if total == :lost { 1 } else { 0 }
-  match total {
+pub spec fn per_millimetre(sample: Sample, quantity: Quantity) -> Int {
+  assay = sample.assay else return if quantity == :lost { 1 } else { 0 }
+  match quantity {
     :sampled => 1
     :lost => 0
     :cao => assay.cao.units
@@ -49,8 +49,8 @@ pub spec fn per_millimetre(sample: Sample, total: Total) -> Int {
 }
 
 // What a total should be for the part of a hole from `start` to `end`.
-pub spec fn true_total(samples: [Sample], start: Metres, end: Metres, total: Total) -> Int {
-  samples.sum(sample => overlap(sample, start, end) * per_millimetre(sample, total))
+pub spec fn true_total(samples: [Sample], start: Metres, end: Metres, quantity: Quantity) -> Int {
+  samples.sum(sample => overlap(sample, start, end) * per_millimetre(sample, quantity))
 }
 
 // Returns a tally for each bench. Bench i lies between boundaries i and i + 1.
@@ -59,16 +59,17 @@ pub fn by_bench(samples: [Sample], boundaries: [Metres]) -> List<Tally> {
 
   claim result.size == boundaries.size - 1
   claim every i, tally in result {
-    every total: Total {
-      tally.total(total) == true_total(samples, boundaries[i], boundaries[i + 1], total)
+    every quantity: Quantity {
+      tally.total(quantity) == true_total(samples, boundaries[i], boundaries[i + 1], quantity)
     }
   }
 
   var tallies = List.filled(boundaries.size - 1, Tally {})
   for at, sample in samples {
     invariant every i, tally in tallies {
-      every total: Total {
-        tally.total(total) == true_total(samples[..at], boundaries[i], boundaries[i + 1], total)
+      every quantity: Quantity {
+        tally.total(quantity)
+          == true_total(samples[..at], boundaries[i], boundaries[i + 1], quantity)
       }
     }
 
@@ -82,20 +83,20 @@ fn add_sample(edit tallies: [Tally], sample: Sample, boundaries: [Metres]) {
   require boundaries.size == tallies.size + 1 and boundaries.is_sorted()
 
   claim every i, tally in tallies {
-    every total: Total {
-      tally.total(total)
-        == (old tallies)[i].total(total)
-          + overlap(sample, boundaries[i], boundaries[i + 1]) * per_millimetre(sample, total)
+    every quantity: Quantity {
+      tally.total(quantity)
+        == (old tallies)[i].total(quantity)
+          + overlap(sample, boundaries[i], boundaries[i + 1]) * per_millimetre(sample, quantity)
     }
   }
 
   pieces = cutting.cut(sample, boundaries)
   for at, piece in pieces {
     invariant every i, tally in tallies {
-      every total: Total {
-        tally.total(total)
-          == (old tallies)[i].total(total)
-            + length_in_zone(pieces[..at], i + 1) * per_millimetre(sample, total)
+      every quantity: Quantity {
+        tally.total(quantity)
+          == (old tallies)[i].total(quantity)
+            + length_in_zone(pieces[..at], i + 1) * per_millimetre(sample, quantity)
       }
     }
 

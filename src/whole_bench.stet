@@ -1,14 +1,14 @@
 // Adds up the stone of all the holes in each bench, and grades the bench as a whole.
 import ./blocks { Block }
 import ./composite { MinSampled }
-import ./grade_totals { GradeTotal }
+import ./grade_rows { GradeRow }
 import ./legacy { Grade, Graded, Legacy }
 import ./rounding { Step, is_nearest }
 import ./stone { Stone }
 import ./survey { Assay, Benches, Density, Hole }
 import ./weight { Tonnes }
 
-pub data Totals {
+pub data BenchTotals {
   bench: Text,
   tonnes: Tonnes,
 
@@ -20,18 +20,18 @@ pub data Totals {
   sampled: Tonnes,
   average: Assay?,       // This is none if too little was sampled.
   second_blend: Assay?,  // Of all the measured stone, graded or not, to check the average against.
-  by_grade: List<GradeTotal>,
+  by_grade: List<GradeRow>,
 }
 
 // This rounds down, so that a bench that falls just short never seems to have enough.
-pub fn Totals.percent_sampled(self) -> i128 {
+pub fn BenchTotals.percent_sampled(self) -> i128 {
   claim if @tonnes > 0 and @sampled >= 0 { 0 <= 100 * @sampled - result * @tonnes < @tonnes }
   claim if @tonnes == 0 { result == 0 }
 
   if @tonnes == 0 { 0 } else { @sampled * 100 / @tonnes }
 }
 
-pub spec fn Totals.adds_up(self, all: [Stone]) -> Bool {
+pub spec fn BenchTotals.adds_up(self, all: [Stone]) -> Bool {
   @tonnes == all.sum(part => part.tonnes)
     and @saleable
       == all.sum(part => if part.by_length?.grade.is_saleable == true { part.tonnes } else { 0 })
@@ -41,9 +41,9 @@ pub spec fn Totals.adds_up(self, all: [Stone]) -> Bool {
     and @sampled == all.sum(part => part.sampled)
 }
 
-fn totals_of(bench: Str, all: [Stone], min_sampled: MinSampled) -> Totals {
+fn totals_of(bench: Str, all: [Stone], min_sampled: MinSampled) -> BenchTotals {
   claim result.bench == bench and result.adds_up(all)
-  claim result.by_grade == grade_totals.of_stone(all)
+  claim result.by_grade == grade_rows.of_stone(all)
   claim (result.average is not none)
     == (result.tonnes > 0 and 100 * result.sampled >= min_sampled * result.tonnes)
   claim if result.average is some(average) { stone.is_blend(average, all, :graded) }
@@ -52,9 +52,9 @@ fn totals_of(bench: Str, all: [Stone], min_sampled: MinSampled) -> Totals {
 
   // Every tonne is counted exactly once.
   claim result.saleable + result.waste + result.ungraded == result.tonnes
-  claim result.by_grade.sum(total => total.old_tonnes) == result.tonnes
-  claim result.by_grade.sum(total => total.new_tonnes) == result.tonnes
-  claim grade_totals.add_up_to(result.by_grade, [result.saleable, result.waste, result.ungraded])
+  claim result.by_grade.sum(row => row.old_tonnes) == result.tonnes
+  claim result.by_grade.sum(row => row.new_tonnes) == result.tonnes
+  claim grade_rows.add_up_to(result.by_grade, [result.saleable, result.waste, result.ungraded])
 
   // However good its graded blocks look, a bench isn't graded if they're too small a share of it.
   claim if result.average is not none {
@@ -77,8 +77,8 @@ fn totals_of(bench: Str, all: [Stone], min_sampled: MinSampled) -> Totals {
   sampled = all.sum(part => part.sampled)
   average = if sampled * 100 >= tonnes * min_sampled { stone.blend(all) } else { none }
   second_blend = if average is none { none } else { stone.blend(all, :measured) }
-  by_grade = grade_totals.of_stone(all)
-  Totals { bench, tonnes, saleable, waste, ungraded, sampled, average, second_blend, by_grade }
+  by_grade = grade_rows.of_stone(all)
+  BenchTotals { bench, tonnes, saleable, waste, ungraded, sampled, average, second_blend, by_grade }
 }
 
 // Whatever the step, every tonne that's shown is counted exactly once, in the report and each way
@@ -91,9 +91,9 @@ pub proof fn rounded_figures_add_up(bench: Str, all: [Stone], min_sampled: MinSa
   }
 
   claim if totals_of(bench, all, min_sampled) returns found {
-    if grade_totals.rounded(found.by_grade, step) returns rows {
-      is_nearest(rows.sum(total => total.old_tonnes), found.tonnes, step)
-        and is_nearest(rows.sum(total => total.new_tonnes), found.tonnes, step)
+    if grade_rows.rounded(found.by_grade, step) returns rows {
+      is_nearest(rows.sum(row => row.old_tonnes), found.tonnes, step)
+        and is_nearest(rows.sum(row => row.new_tonnes), found.tonnes, step)
     }
   }
 }
@@ -107,14 +107,14 @@ pub proof fn listing_agrees_with_report(
   step: Step,
 ) {
   claim if totals_of(bench, all, min_sampled) returns found {
-    grade_totals.add_up_to(
-      grade_totals.rounded(found.by_grade, step),
+    grade_rows.add_up_to(
+      grade_rows.rounded(found.by_grade, step),
       rounding.parts([found.saleable, found.waste, found.ungraded], step),
     )
   }
 
   prove if totals_of(bench, all, min_sampled) returns found {
-    if grade_totals.report_figures(found.by_grade) returns figures {
+    if grade_rows.report_figures(found.by_grade) returns figures {
       figures == [found.saleable, found.waste, found.ungraded]
     }
   }
@@ -127,7 +127,7 @@ pub fn totals(
   all: [Block],
   min_sampled: MinSampled,
   density: Density,
-) -> List<Totals> {
+) -> List<BenchTotals> {
   claim result.size == benches.size and every i, bench in benches {
     own_blocks = all.filter(block => block.bench == bench.name)
     result[i]
@@ -145,10 +145,10 @@ pub fn totals(
 pub data Doubt { grade: Grade, with_ungraded: Grade }
 
 // A bench that's in doubt isn't graded.
-pub data WholeBench { totals: Totals, graded: Graded?, doubt: Doubt? }
+pub data WholeBench { totals: BenchTotals, graded: Graded?, doubt: Doubt? }
 
 // The second blend can only take the first one's grade away.
-fn judged(totals: Totals, first: Graded?, second: Graded?) -> WholeBench {
+fn judged(totals: BenchTotals, first: Graded?, second: Graded?) -> WholeBench {
   if first is some(own) and second is some(other) and own.grade != other.grade {
     WholeBench {
       totals,
@@ -161,7 +161,7 @@ fn judged(totals: Totals, first: Graded?, second: Graded?) -> WholeBench {
 }
 
 // Both blends of all the benches go to Python at once.
-pub fn with_grades(all: [Totals]) -> List<WholeBench> {
+pub fn with_grades(all: [BenchTotals]) -> List<WholeBench> {
   // What's graded is the bench's own average, so one that has none gets no grade. Nor does one
   // that's in doubt.
   claim if succeeds {

@@ -10,7 +10,7 @@ test "a bench's tonnes go by the new grades, and its average takes in the waste"
     Stone { ..sampled_stone(200, 150, shale), by_midpoint: graded(limestone) },
     Stone { tonnes: 100, by_midpoint: graded(limestone) },
   ]
-  expect totals_of("upper", all, 75) == Totals {
+  expect totals_of("upper", all, 75) == BenchTotals {
     bench: "upper",
     tonnes: 900,
     saleable: 600,
@@ -20,9 +20,9 @@ test "a bench's tonnes go by the new grades, and its average takes in the waste"
     average: Assay { cao: 45.5, mgo: 1.5, sio2: 12 },
     second_blend: Assay { cao: 45.5, mgo: 1.5, sio2: 12 },
     by_grade: [
-      GradeTotal { grade: grade_of(limestone), old_tonnes: 300, new_tonnes: 600, blend: limestone },
-      GradeTotal { grade: grade_of(shale), old_tonnes: 0, new_tonnes: 200, blend: shale },
-      GradeTotal { grade: none, old_tonnes: 600, new_tonnes: 100, blend: none },
+      GradeRow { grade: grade_of(limestone), old_tonnes: 300, new_tonnes: 600, blend: limestone },
+      GradeRow { grade: grade_of(shale), old_tonnes: 0, new_tonnes: 200, blend: shale },
+      GradeRow { grade: none, old_tonnes: 600, new_tonnes: 100, blend: none },
     ],
   }
 }

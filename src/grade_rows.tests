@@ -8,7 +8,7 @@ fn named(name: Str) -> Graded {
 test "the grades are in order of name, and ungraded is last" {
   all = [Stone { tonnes: 1 }]
     + ["waste", "lime", "Top", "waste"].map(name => Stone { tonnes: 1, by_length: named(name) })
-  expect of_stone(all).map(total => total.grade?.name) == ["Top", "lime", "waste", none]
+  expect of_stone(all).map(row => row.grade?.name) == ["Top", "lime", "waste", none]
 }
 
 test "a grade that's only old has no blend, and one with no tonnes has no row" {
@@ -18,7 +18,7 @@ test "a grade that's only old has no blend, and one with no tonnes has no row" {
     Stone { tonnes: 0 },
   ]
   expect of_stone(all) == [
-    GradeTotal { grade: grade_of(limestone), old_tonnes: 7, new_tonnes: 0, blend: none },
-    GradeTotal { grade: grade_of(shale), old_tonnes: 0, new_tonnes: 7, blend: shale },
+    GradeRow { grade: grade_of(limestone), old_tonnes: 7, new_tonnes: 0, blend: none },
+    GradeRow { grade: grade_of(shale), old_tonnes: 0, new_tonnes: 7, blend: shale },
   ]
 }
