@@ -61,9 +61,9 @@ fn regrading(was: Grade, now: Grade) -> Change {
   }
 }
 
-// Whether the stone has just this average and this grade, or is none as they are.
-spec fn is_answer(stone: Graded?, average: Assay?, grade: Grade?) -> Bool {
-  stone?.average == average and stone?.grade == grade
+// Whether the answer has just this average and this grade, or is none as they are.
+spec fn is_answer(answer: Graded?, average: Assay?, grade: Grade?) -> Bool {
+  answer?.average == average and answer?.grade == grade
 }
 
 pub fn graded(averages: [Assay?]) -> List<Graded?> {
@@ -71,7 +71,7 @@ pub fn graded(averages: [Assay?]) -> List<Graded?> {
     any Legacy.grades(asked) returned grades {
       asked == averages
         and result.size == averages.size
-        and every i, stone in result { is_answer(stone, averages[i], grades[i]) }
+        and every i, answer in result { is_answer(answer, averages[i], grades[i]) }
     }
   }
 
@@ -80,9 +80,9 @@ pub fn graded(averages: [Assay?]) -> List<Graded?> {
 }
 
 // Whether the old grading function gave this grade to this average.
-pub spec fn is_graded_by_legacy(stone: Graded?) -> Bool {
+pub spec fn is_graded_by_legacy(answer: Graded?) -> Bool {
   any Legacy.grades(averages) returned grades {
-    any i, average in averages { is_answer(stone, average, grades[i]) }
+    any i, average in averages { is_answer(answer, average, grades[i]) }
   }
 }
 

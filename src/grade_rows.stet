@@ -1,7 +1,7 @@
 // Adds up a bench's stone grade by grade, by the old average and by the new.
 import ./legacy { Grade }
 import ./rounding { Step }
-import ./stone { Stone }
+import ./parcels { Parcel }
 import ./survey { Assay }
 import ./weight { Tonnes }
 
@@ -13,12 +13,12 @@ pub data GradeRow {
   blend: Assay?,  // Of the stone with this new grade.
 }
 
-spec fn old_tonnes_of(all: [Stone], grade: Grade?) -> Int {
-  all.sum(part => if part.by_midpoint?.grade == grade { part.tonnes } else { 0 })
+spec fn old_tonnes_of(all: [Parcel], grade: Grade?) -> Int {
+  all.sum(parcel => if parcel.by_midpoint?.grade == grade { parcel.tonnes } else { 0 })
 }
 
-spec fn new_tonnes_of(all: [Stone], grade: Grade?) -> Int {
-  all.sum(part => if part.by_length?.grade == grade { part.tonnes } else { 0 })
+spec fn new_tonnes_of(all: [Parcel], grade: Grade?) -> Int {
+  all.sum(parcel => if parcel.by_length?.grade == grade { parcel.tonnes } else { 0 })
 }
 
 // The new tonnes of the saleable grades, of the others, or for none, of the ungraded stone.
@@ -34,25 +34,25 @@ pub spec fn add_up_to(rows: [GradeRow], figures: [Tonnes]) -> Bool {
     and new_total(rows, none) == figures[2]
 }
 
-spec fn GradeRow.adds_up(self, all: [Stone]) -> Bool {
+spec fn GradeRow.adds_up(self, all: [Parcel]) -> Bool {
   @old_tonnes == old_tonnes_of(all, @grade)
     and @new_tonnes == new_tonnes_of(all, @grade)
     and (@blend is none) == (@grade is none or @new_tonnes == 0)
     and if @blend is some(assay) {
-      stone.is_blend(assay, all.filter(part => part.by_length?.grade == @grade), :graded)
+      parcels.is_blend(assay, all.filter(parcel => parcel.by_length?.grade == @grade), :graded)
     }
 }
 
-fn row_of(all: [Stone], take grade: Grade?) -> GradeRow {
+fn row_of(all: [Parcel], take grade: Grade?) -> GradeRow {
   claim result.grade == old grade and result.adds_up(all)
 
-  was = all.filter(part => part.by_midpoint?.grade == grade)
-  now = all.filter(part => part.by_length?.grade == grade)
+  was = all.filter(parcel => parcel.by_midpoint?.grade == grade)
+  now = all.filter(parcel => parcel.by_length?.grade == grade)
   GradeRow {
     grade,
-    old_tonnes: stone.total_tonnes(was),
-    new_tonnes: stone.total_tonnes(now),
-    blend: stone.blend(now),
+    old_tonnes: parcels.total_tonnes(was),
+    new_tonnes: parcels.total_tonnes(now),
+    blend: parcels.blend(now),
   }
 }
 
@@ -61,9 +61,9 @@ spec fn is_before(a: Grade?, b: Grade?) -> Bool {
 }
 
 // Returns each grade that the stone has either way, in order of name, and then none.
-fn grades_in(all: [Stone]) -> List<Grade?> {
-  claim every part in all {
-    result.has(part.by_midpoint?.grade) and result.has(part.by_length?.grade)
+fn grades_in(all: [Parcel]) -> List<Grade?> {
+  claim every parcel in all {
+    result.has(parcel.by_midpoint?.grade) and result.has(parcel.by_length?.grade)
   }
 
   claim every i, grade in result {
@@ -71,14 +71,14 @@ fn grades_in(all: [Stone]) -> List<Grade?> {
   }
 
   var found = Set<Grade>()
-  for at, part in all {
+  for at, parcel in all {
     invariant every done in all[..at] {
       (if done.by_midpoint is some(was) { found.has(was.grade) })
         and if done.by_length is some(now) { found.has(now.grade) }
     }
 
-    if part.by_midpoint is some(was) { found.add(was.grade) }
-    if part.by_length is some(now) { found.add(now.grade) }
+    if parcel.by_midpoint is some(was) { found.add(was.grade) }
+    if parcel.by_length is some(now) { found.add(now.grade) }
   }
 
   var grades = List<Grade?>()
@@ -94,7 +94,7 @@ fn grades_in(all: [Stone]) -> List<Grade?> {
 }
 
 // A grade that has no tonnes either way is left out.
-pub fn of_stone(all: [Stone]) -> List<GradeRow> {
+pub fn of_parcels(all: [Parcel]) -> List<GradeRow> {
   claim every row in result { row.adds_up(all) and row.old_tonnes + row.new_tonnes > 0 }
 
   claim every i, row in result {
@@ -102,12 +102,12 @@ pub fn of_stone(all: [Stone]) -> List<GradeRow> {
   }
 
   // Every tonne is counted exactly once each way.
-  claim result.sum(row => row.old_tonnes) == all.sum(part => part.tonnes)
-  claim result.sum(row => row.new_tonnes) == all.sum(part => part.tonnes)
+  claim result.sum(row => row.old_tonnes) == all.sum(parcel => parcel.tonnes)
+  claim result.sum(row => row.new_tonnes) == all.sum(parcel => parcel.tonnes)
   claim every is_saleable: Bool? {
     new_total(result, is_saleable)
-      == all.sum(part => if part.by_length?.grade.is_saleable == is_saleable {
-        part.tonnes
+      == all.sum(parcel => if parcel.by_length?.grade.is_saleable == is_saleable {
+        parcel.tonnes
       } else {
         0
       })
@@ -119,12 +119,12 @@ pub fn of_stone(all: [Stone]) -> List<GradeRow> {
   // No stone is in two of the rows, all of it is in one, and those that are left out are 0.
   proof none_counts_twice(all, rows)
   prove every grade in grades { rows.any(row => row.grade == grade) }
-  prove every part in all { rows.any(row => row.grade == part.by_midpoint?.grade) }
+  prove every parcel in all { rows.any(row => row.grade == parcel.by_midpoint?.grade) }
 
-  prove every part in all { rows.any(row => row.grade == part.by_length?.grade) }
+  prove every parcel in all { rows.any(row => row.grade == parcel.by_length?.grade) }
 
-  prove rows.sum(row => row.old_tonnes) == all.sum(part => part.tonnes)
-  prove rows.sum(row => row.new_tonnes) == all.sum(part => part.tonnes)
+  prove rows.sum(row => row.old_tonnes) == all.sum(parcel => parcel.tonnes)
+  prove rows.sum(row => row.new_tonnes) == all.sum(parcel => parcel.tonnes)
   prove every row in rows { row.old_tonnes >= 0 and row.new_tonnes >= 0 }
   rows.filter(row => row.old_tonnes > 0 or row.new_tonnes > 0)
 }
@@ -280,22 +280,26 @@ proof fn figures_add_up(rows: [GradeRow]) {
 }
 
 // The rows of different grades add up to the stone that has one of those grades.
-proof fn none_counts_twice(all: [Stone], rows: [GradeRow]) {
+proof fn none_counts_twice(all: [Parcel], rows: [GradeRow]) {
   require rows.all_distinct(row => row.grade)
   require every row in rows { row.adds_up(all) }
 
-  claim rows.sum(row => row.old_tonnes) == all.sum(part => {
-    if rows.any(row => row.grade == part.by_midpoint?.grade) { part.tonnes } else { 0 }
+  claim rows.sum(row => row.old_tonnes) == all.sum(parcel => {
+    if rows.any(row => row.grade == parcel.by_midpoint?.grade) { parcel.tonnes } else { 0 }
   })
 
-  claim rows.sum(row => row.new_tonnes) == all.sum(part => {
-    if rows.any(row => row.grade == part.by_length?.grade) { part.tonnes } else { 0 }
+  claim rows.sum(row => row.new_tonnes) == all.sum(parcel => {
+    if rows.any(row => row.grade == parcel.by_length?.grade) { parcel.tonnes } else { 0 }
   })
 
   claim every is_saleable: Bool? {
-    new_total(rows, is_saleable) == all.sum(part => {
-      is_listed = rows.any(row => row.grade == part.by_length?.grade)
-      if is_listed and part.by_length?.grade.is_saleable == is_saleable { part.tonnes } else { 0 }
+    new_total(rows, is_saleable) == all.sum(parcel => {
+      is_listed = rows.any(row => row.grade == parcel.by_length?.grade)
+      if is_listed and parcel.by_length?.grade.is_saleable == is_saleable {
+        parcel.tonnes
+      } else {
+        0
+      }
     })
   }
 

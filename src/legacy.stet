@@ -10,7 +10,7 @@ Grade is Ordered
 pub data Graded { average: Assay, grade: Grade }
 
 // Ungraded stone is neither saleable nor waste.
-pub fn is_saleable(stone: Graded?) -> Bool { stone?.grade.is_saleable == true }
+pub fn is_saleable(graded: Graded?) -> Bool { graded?.grade.is_saleable == true }
 
 // A call takes far longer than the work for one hole, so each operation takes a list.
 pub port Legacy {

@@ -4,7 +4,7 @@ import ./survey { Elevation, Sample, Samples }
 
 fn averages_of(collar: Elevation, samples: Samples) -> List<Assay?> {
   Legacy.averages([Hole { ..hole_of(samples), collar }], two_benches)[0]
-    .map(stone => stone?.average)
+    .map(graded => graded?.average)
 }
 
 expect grade_of(limestone) == Grade { name: "lime", is_saleable: true }

@@ -10,9 +10,9 @@ import ./survey { Assay, Bench }
 test "a hole has the same blocks in any batch as it has alone" {
   count = each(0, 1, batch_size - 1, batch_size, batch_size + 1, 2 * batch_size + 1)
   holes = List.filled_by(count, i => {
-    stone = Assay { ..limestone, cao: survey.Percent(40 + i % 17) }
+    assay = Assay { ..limestone, cao: survey.Percent(40 + i % 17) }
     depth = survey.Metres(1 + i % 19)
-    Hole { ..hole_of([sample(0, depth, stone)], depth: depth), name: "H{i}" }
+    Hole { ..hole_of([sample(0, depth, assay)], depth: depth), name: "H{i}" }
   })
 
   expect blocks_of(holes, two_benches, 75)

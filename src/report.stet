@@ -34,7 +34,7 @@ pub spec fn shows_oxides(cells: [Text], assay: Assay?) -> Bool {
 pub spec fn shows_grade(cells: [Text], graded: Graded?) -> Bool {
   cells.size == 4
     and shows_oxides(cells[1..], graded?.average)
-    and if graded is some(stone) { cells[0] == stone.grade.name } else { cells[0] == "ungraded" }
+    and if graded is some(known) { cells[0] == known.grade.name } else { cells[0] == "ungraded" }
 }
 
 spec fn shows_block(cells: [Text], block: Block) -> Bool {
@@ -223,8 +223,8 @@ fn outside_section(lengths: Outside) -> Text {
 
 fn saleable_line(all: [Block]) -> Text {
   // A block counts by an average only if that gave it a grade, and the grade is saleable.
-  spec by_old = all.filter(block => block.by_midpoint is some(stone) and stone.grade.is_saleable)
-  spec by_new = all.filter(block => block.by_length is some(stone) and stone.grade.is_saleable)
+  spec by_old = all.filter(block => block.by_midpoint is some(was) and was.grade.is_saleable)
+  spec by_new = all.filter(block => block.by_length is some(now) and now.grade.is_saleable)
   claim result
     == "Saleable stone: {with_commas(blocks.total_tonnes(by_old))} t by the old average, "
       + "{with_commas(blocks.total_tonnes(by_new))} t by the new.\n"

@@ -4,7 +4,7 @@ import ./composite { MinSampled }
 import ./grade_rows { GradeRow }
 import ./legacy { Grade, Graded, Legacy }
 import ./rounding { Step, is_nearest }
-import ./stone { Stone }
+import ./parcels { Parcel }
 import ./survey { Assay, Benches, Density, Hole }
 import ./weight { Tonnes }
 
@@ -31,24 +31,30 @@ pub fn BenchTotals.percent_sampled(self) -> i128 {
   if @tonnes == 0 { 0 } else { @sampled * 100 / @tonnes }
 }
 
-pub spec fn BenchTotals.adds_up(self, all: [Stone]) -> Bool {
-  @tonnes == all.sum(part => part.tonnes)
-    and @saleable
-      == all.sum(part => if part.by_length?.grade.is_saleable == true { part.tonnes } else { 0 })
-    and @waste
-      == all.sum(part => if part.by_length?.grade.is_saleable == false { part.tonnes } else { 0 })
-    and @ungraded == all.sum(part => if part.by_length is none { part.tonnes } else { 0 })
-    and @sampled == all.sum(part => part.sampled)
+pub spec fn BenchTotals.adds_up(self, all: [Parcel]) -> Bool {
+  @tonnes == all.sum(parcel => parcel.tonnes)
+    and @saleable == all.sum(parcel => if parcel.by_length?.grade.is_saleable == true {
+      parcel.tonnes
+    } else {
+      0
+    })
+    and @waste == all.sum(parcel => if parcel.by_length?.grade.is_saleable == false {
+      parcel.tonnes
+    } else {
+      0
+    })
+    and @ungraded == all.sum(parcel => if parcel.by_length is none { parcel.tonnes } else { 0 })
+    and @sampled == all.sum(parcel => parcel.sampled)
 }
 
-fn totals_of(bench: Str, all: [Stone], min_sampled: MinSampled) -> BenchTotals {
+fn totals_of(bench: Str, all: [Parcel], min_sampled: MinSampled) -> BenchTotals {
   claim result.bench == bench and result.adds_up(all)
-  claim result.by_grade == grade_rows.of_stone(all)
+  claim result.by_grade == grade_rows.of_parcels(all)
   claim (result.average is not none)
     == (result.tonnes > 0 and 100 * result.sampled >= min_sampled * result.tonnes)
-  claim if result.average is some(average) { stone.is_blend(average, all, :graded) }
+  claim if result.average is some(average) { parcels.is_blend(average, all, :graded) }
   claim (result.second_blend is none) == (result.average is none)
-  claim if result.second_blend is some(blend) { stone.is_blend(blend, all, :measured) }
+  claim if result.second_blend is some(blend) { parcels.is_blend(blend, all, :measured) }
 
   // Every tonne is counted exactly once.
   claim result.saleable + result.waste + result.ungraded == result.tonnes
@@ -65,25 +71,30 @@ fn totals_of(bench: Str, all: [Stone], min_sampled: MinSampled) -> BenchTotals {
   claim (result.average is not none) == (result.percent_sampled() >= min_sampled)
 
   var saleable = Tonnes(0), waste = Tonnes(0), ungraded = Tonnes(0)
-  for part in all {
-    match part.by_length?.grade.is_saleable {
-      some(true) => saleable += part.tonnes
-      some(false) => waste += part.tonnes
-      none => ungraded += part.tonnes
+  for parcel in all {
+    match parcel.by_length?.grade.is_saleable {
+      some(true) => saleable += parcel.tonnes
+      some(false) => waste += parcel.tonnes
+      none => ungraded += parcel.tonnes
     }
   }
 
-  tonnes = stone.total_tonnes(all)
-  sampled = all.sum(part => part.sampled)
-  average = if sampled * 100 >= tonnes * min_sampled { stone.blend(all) } else { none }
-  second_blend = if average is none { none } else { stone.blend(all, :measured) }
-  by_grade = grade_rows.of_stone(all)
+  tonnes = parcels.total_tonnes(all)
+  sampled = all.sum(parcel => parcel.sampled)
+  average = if sampled * 100 >= tonnes * min_sampled { parcels.blend(all) } else { none }
+  second_blend = if average is none { none } else { parcels.blend(all, :measured) }
+  by_grade = grade_rows.of_parcels(all)
   BenchTotals { bench, tonnes, saleable, waste, ungraded, sampled, average, second_blend, by_grade }
 }
 
 // Whatever the step, every tonne that's shown is counted exactly once, in the report and each way
 // in the listing.
-pub proof fn rounded_figures_add_up(bench: Str, all: [Stone], min_sampled: MinSampled, step: Step) {
+pub proof fn rounded_figures_add_up(
+  bench: Str,
+  all: [Parcel],
+  min_sampled: MinSampled,
+  step: Step,
+) {
   claim if totals_of(bench, all, min_sampled) returns found {
     if rounding.parts([found.saleable, found.waste, found.ungraded], step) returns parts {
       is_nearest(parts.sum(), found.tonnes, step)
@@ -102,7 +113,7 @@ pub proof fn rounded_figures_add_up(bench: Str, all: [Stone], min_sampled: MinSa
 // A step of 1 leaves them unrounded.
 pub proof fn listing_agrees_with_report(
   bench: Str,
-  all: [Stone],
+  all: [Parcel],
   min_sampled: MinSampled,
   step: Step,
 ) {
@@ -131,13 +142,13 @@ pub fn totals(
   claim result.size == benches.size and every i, bench in benches {
     own_blocks = all.filter(block => block.bench == bench.name)
     result[i]
-      == totals_of(bench.name, stone.in_bench(holes, bench, own_blocks, density), min_sampled)
+      == totals_of(bench.name, parcels.in_bench(holes, bench, own_blocks, density), min_sampled)
   }
 
   by_bench = all.group_by(block => block.bench)
   benches.map(bench => {
     own_blocks = by_bench.get(bench.name) else []
-    totals_of(bench.name, stone.in_bench(holes, bench, own_blocks, density), min_sampled)
+    totals_of(bench.name, parcels.in_bench(holes, bench, own_blocks, density), min_sampled)
   })
 }
 

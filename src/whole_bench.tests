@@ -1,14 +1,14 @@
 import ./fixtures { grade_of, graded, limestone, shale }
 
-fn sampled_stone(tonnes: Tonnes, sampled: Tonnes, average: Assay) -> Stone {
-  Stone { tonnes, sampled, by_length: graded(average) }
+fn sampled_parcel(tonnes: Tonnes, sampled: Tonnes, average: Assay) -> Parcel {
+  Parcel { tonnes, sampled, by_length: graded(average) }
 }
 
 test "a bench's tonnes go by the new grades, and its average takes in the waste" {
   all = [
-    sampled_stone(600, 600, limestone),
-    Stone { ..sampled_stone(200, 150, shale), by_midpoint: graded(limestone) },
-    Stone { tonnes: 100, by_midpoint: graded(limestone) },
+    sampled_parcel(600, 600, limestone),
+    Parcel { ..sampled_parcel(200, 150, shale), by_midpoint: graded(limestone) },
+    Parcel { tonnes: 100, by_midpoint: graded(limestone) },
   ]
   expect totals_of("upper", all, 75) == BenchTotals {
     bench: "upper",
@@ -28,14 +28,14 @@ test "a bench's tonnes go by the new grades, and its average takes in the waste"
 }
 
 test "a bench that's a tonne short of its share is ungraded, however good its blocks are" {
-  enough = totals_of("upper", [sampled_stone(800, 750, limestone), Stone { tonnes: 200 }], 75)
+  enough = totals_of("upper", [sampled_parcel(800, 750, limestone), Parcel { tonnes: 200 }], 75)
   expect enough.average == limestone and enough.percent_sampled() == 75
 
-  short = totals_of("upper", [sampled_stone(800, 749, limestone), Stone { tonnes: 200 }], 75)
+  short = totals_of("upper", [sampled_parcel(800, 749, limestone), Parcel { tonnes: 200 }], 75)
   expect short.average is none and short.percent_sampled() == 74
 }
 
 test "a bench with no tonnes is ungraded and 0% sampled, even if it has a graded block" {
-  empty = totals_of("upper", List.filled(each(0, 1), sampled_stone(0, 0, limestone)), 1)
+  empty = totals_of("upper", List.filled(each(0, 1), sampled_parcel(0, 0, limestone)), 1)
   expect empty.average is none and empty.percent_sampled() == 0
 }

@@ -1,11 +1,12 @@
-// Finds the stone that each hole stands for in a bench, and adds it up and blends it.
+// Finds the parcel of stone that each hole stands for in a bench, and adds parcels up and blends
+// them.
 import ./blocks { Block }
 import ./legacy { Graded }
 import ./survey { Assay, Bench, Content, Density, Hole, Percent }
 import ./weight { Tonnes }
 
 // One hole's column within one bench. If the hole has no block there, it's ungraded both ways.
-pub data Stone {
+pub data Parcel {
   tonnes: Tonnes,
   sampled: Tonnes = 0,
   by_midpoint: Graded? = none,
@@ -15,7 +16,7 @@ pub data Stone {
 
 // It has the block's grades. If that has a new one, its sampled tonnes are its tonnes × sampled
 // length ÷ length, rounded up.
-spec fn Stone.has_grades_of(self, block: Block) -> Bool {
+spec fn Parcel.has_grades_of(self, block: Block) -> Bool {
   core = block.composite
   @by_midpoint == block.by_midpoint
     and @by_length == block.by_length
@@ -25,41 +26,46 @@ spec fn Stone.has_grades_of(self, block: Block) -> Bool {
     }
 }
 
-fn of_block(block: Block, tonnes: Tonnes) -> Stone {
+fn of_block(block: Block, tonnes: Tonnes) -> Parcel {
   require block.composite.length > 0
 
   claim result.tonnes == tonnes and result.has_grades_of(block)
 
   core = block.composite
-  ungraded = Stone { tonnes, by_midpoint: block.by_midpoint, measured: core.measured }
+  ungraded = Parcel { tonnes, by_midpoint: block.by_midpoint, measured: core.measured }
   if block.by_length is none { return ungraded }
 
   sampled = tonnes.mul_div(core.sampled.units, core.length.units, :ceiling)
     else panic("no more of a block is sampled than its length")
-  Stone { ..ungraded, sampled, by_length: block.by_length }
+  Parcel { ..ungraded, sampled, by_length: block.by_length }
 }
 
-// Returns each hole's stone, given the bench's own blocks.
-pub fn in_bench(holes: [Hole], bench: Bench, own_blocks: [Block], density: Density) -> List<Stone> {
+// Returns each hole's parcel, given the bench's own blocks.
+pub fn in_bench(
+  holes: [Hole],
+  bench: Bench,
+  own_blocks: [Block],
+  density: Density,
+) -> List<Parcel> {
   // Every hole counts exactly once, whether or not it has a block.
   claim result.size == holes.size
-  claim every i, stone in result { weight.is_weight(stone.tonnes, holes[i], bench, density) }
-  claim every i, stone in result {
+  claim every i, parcel in result { weight.is_weight(parcel.tonnes, holes[i], bench, density) }
+  claim every i, parcel in result {
     if own_blocks.any(block => block.hole == holes[i].name) {
-      any block in own_blocks { block.hole == holes[i].name and stone.has_grades_of(block) }
+      any block in own_blocks { block.hole == holes[i].name and parcel.has_grades_of(block) }
     } else {
-      stone.by_midpoint is none and stone.by_length is none and stone.measured is none
+      parcel.by_midpoint is none and parcel.by_length is none and parcel.measured is none
     }
   }
 
   by_hole = Map.of(own_blocks, block => (block.hole, block))
   holes.map(hole => {
     tonnes = weight.in_bench(hole, bench, density)
-    if by_hole.get(hole.name) is some(block) { of_block(block, tonnes) } else { Stone { tonnes } }
+    if by_hole.get(hole.name) is some(block) { of_block(block, tonnes) } else { Parcel { tonnes } }
   })
 }
 
-pub fn total_tonnes(all: [Stone]) -> Tonnes { all.sum(stone => stone.tonnes) }
+pub fn total_tonnes(all: [Parcel]) -> Tonnes { all.sum(parcel => parcel.tonnes) }
 
 pub type Oxide = cao | mgo | sio2
 
@@ -74,8 +80,8 @@ spec fn content(assay: Assay, oxide: Oxide) -> Content {
 // Which stone a blend takes in. Only a blend of graded stone is ever shown.
 pub type Scope = graded | measured
 
-// Returns what the stone brings to a blend, or none if it has no part in it.
-fn Stone.average_in(self, scope: Scope) -> Assay? {
+// Returns what the parcel brings to a blend, or none if it has no part in it.
+fn Parcel.average_in(self, scope: Scope) -> Assay? {
   claim if @by_length is some(now) { result == now.average }
   claim if @by_length is none {
     result == if scope == :graded { none } else { @measured }
@@ -87,20 +93,20 @@ fn Stone.average_in(self, scope: Scope) -> Assay? {
   }
 }
 
-spec fn blended_tonnes(all: [Stone], scope: Scope) -> Int {
-  all.sum(stone => if stone.average_in(scope) is none { 0 } else { stone.tonnes })
+spec fn blended_tonnes(all: [Parcel], scope: Scope) -> Int {
+  all.sum(parcel => if parcel.average_in(scope) is none { 0 } else { parcel.tonnes })
 }
 
-spec fn amount_of(all: [Stone], scope: Scope, oxide: Oxide) -> Int {
-  all.sum(stone => if stone.average_in(scope) is some(average) {
-    stone.tonnes * content(average, oxide).units
+spec fn amount_of(all: [Parcel], scope: Scope, oxide: Oxide) -> Int {
+  all.sum(parcel => if parcel.average_in(scope) is some(average) {
+    parcel.tonnes * content(average, oxide).units
   } else {
     0
   })
 }
 
 // Whether each oxide is the mean of the new averages by tonnes, to 0.01%, with halves up.
-pub spec fn is_blend(assay: Assay, all: [Stone], scope: Scope) -> Bool {
+pub spec fn is_blend(assay: Assay, all: [Parcel], scope: Scope) -> Bool {
   tonnes = blended_tonnes(all, scope)
   -tonnes < 2 * (assay.cao.units * tonnes - amount_of(all, scope, :cao)) <= tonnes
     and -tonnes < 2 * (assay.mgo.units * tonnes - amount_of(all, scope, :mgo)) <= tonnes
@@ -112,17 +118,17 @@ fn mean(amount: i128, tonnes: Tonnes) -> Content {
 }
 
 // Returns the blend of the stone that's in scope, or none if that has no tonnes.
-pub fn blend(all: [Stone], scope: Scope = :graded) -> Assay? {
+pub fn blend(all: [Parcel], scope: Scope = :graded) -> Assay? {
   claim (result is none) == (blended_tonnes(all, scope) == 0)
   claim if result is some(assay) { is_blend(assay, all, scope) }
 
   var tonnes = Tonnes(0), cao = i128(0), mgo = i128(0), sio2 = i128(0)
-  for stone in all {
-    average = stone.average_in(scope) else continue
-    tonnes += stone.tonnes
-    cao += stone.tonnes * average.cao.units
-    mgo += stone.tonnes * average.mgo.units
-    sio2 += stone.tonnes * average.sio2.units
+  for parcel in all {
+    average = parcel.average_in(scope) else continue
+    tonnes += parcel.tonnes
+    cao += parcel.tonnes * average.cao.units
+    mgo += parcel.tonnes * average.mgo.units
+    sio2 += parcel.tonnes * average.sio2.units
   }
 
   if tonnes == 0 { return none }
@@ -132,14 +138,14 @@ pub fn blend(all: [Stone], scope: Scope = :graded) -> Assay? {
 // However much stone is ungraded, no oxide of a blend is outside the range of its own blocks.
 pub proof fn blend_is_within_its_blocks(
   assay: Assay,
-  all: [Stone],
+  all: [Parcel],
   oxide: Oxide,
   low: Content,
   high: Content,
 ) {
   require is_blend(assay, all, :graded)
-  require every stone in all {
-    if stone.by_length is some(now) { low <= content(now.average, oxide) <= high }
+  require every parcel in all {
+    if parcel.by_length is some(now) { low <= content(now.average, oxide) <= high }
   }
 
   claim low <= content(assay, oxide) <= high
@@ -147,9 +153,9 @@ pub proof fn blend_is_within_its_blocks(
   amount_is_between(all, oxide, low, high)
 }
 
-proof fn amount_is_between(all: [Stone], oxide: Oxide, low: Content, high: Content) {
-  require every stone in all {
-    if stone.by_length is some(now) { low <= content(now.average, oxide) <= high }
+proof fn amount_is_between(all: [Parcel], oxide: Oxide, low: Content, high: Content) {
+  require every parcel in all {
+    if parcel.by_length is some(now) { low <= content(now.average, oxide) <= high }
   }
 
   spec tonnes = blended_tonnes(all, :graded)
