@@ -1,7 +1,8 @@
 // Grades each block by both averages, and says how its grade changed.
 import ./composite { Composite, MinSampled }
+import ./grading
 import ./legacy { Grade, Graded, Legacy }
-import ./survey { Assay, Bench, Benches, Density, Hole }
+import ./survey { Bench, Benches, Density, Hole }
 import ./weight { Tonnes }
 
 // The stone of one bench at one hole.
@@ -58,31 +59,6 @@ fn regrading(was: Grade, now: Grade) -> Change {
     (true, false) => :saleable_to_waste
     (false, true) => :waste_to_saleable
     else => if was.name == now.name { :unchanged } else { :regraded }
-  }
-}
-
-// Whether the answer has just this average and this grade, or is none as they are.
-spec fn is_answer(answer: Graded?, average: Assay?, grade: Grade?) -> Bool {
-  answer?.average == average and answer?.grade == grade
-}
-
-pub fn graded(averages: [Assay?]) -> List<Graded?> {
-  claim if succeeds {
-    any Legacy.grades(asked) returned grades {
-      asked == averages
-        and result.size == averages.size
-        and every i, answer in result { is_answer(answer, averages[i], grades[i]) }
-    }
-  }
-
-  grades = Legacy.grades(averages)
-  List.filled_by(averages.size, i => Graded { average: try averages[i], grade: try grades[i] })
-}
-
-// Whether the old grading function gave this grade to this average.
-pub spec fn is_graded_by_legacy(answer: Graded?) -> Bool {
-  any Legacy.grades(averages) returned grades {
-    any i, average in averages { is_answer(answer, average, grades[i]) }
   }
 }
 
@@ -170,10 +146,10 @@ fn with_grades(found: [Averaged]) -> List<Block> {
   }
 
   claim if succeeds {
-    every block in result { is_graded_by_legacy(block.by_length) }
+    every block in result { grading.is_graded_by_legacy(block.by_length) }
   }
 
-  by_length = graded(found.map(block => block.composite.average))
+  by_length = grading.graded(found.map(block => block.composite.average))
   List.filled_by(found.size, i => Block {
     hole: found[i].hole,
     bench: found[i].bench,

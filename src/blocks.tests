@@ -1,5 +1,5 @@
 import ./fixtures { grade_of, hole_of, limestone, sample, shale, two_benches }
-import ./survey { Metres, Percent, Sample }
+import ./survey { Assay, Metres, Percent, Sample }
 
 fn changes(hole: Hole) -> List<Change> {
   of_holes([hole], two_benches, 75).map(block => block.change())

@@ -1,7 +1,7 @@
 // Adds up a bench's stone grade by grade, by the old average and by the new.
 import ./legacy { Grade }
-import ./rounding { Step }
 import ./parcels { Parcel }
+import ./rounding { Step }
 import ./survey { Assay }
 import ./weight { Tonnes }
 

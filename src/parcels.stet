@@ -1,5 +1,4 @@
-// Finds the parcel of stone that each hole stands for in a bench, and adds parcels up and blends
-// them.
+// Finds the parcel of stone that each hole stands for in a bench, and adds up and blends parcels.
 import ./blocks { Block }
 import ./legacy { Graded }
 import ./survey { Assay, Bench, Content, Density, Hole, Percent }

@@ -2,9 +2,10 @@
 import ./blocks { Block }
 import ./composite { MinSampled }
 import ./grade_rows { GradeRow }
+import ./grading
 import ./legacy { Grade, Graded, Legacy }
-import ./rounding { Step, is_nearest }
 import ./parcels { Parcel }
+import ./rounding { Step, is_nearest }
 import ./survey { Assay, Benches, Density, Hole }
 import ./weight { Tonnes }
 
@@ -184,7 +185,7 @@ pub fn with_grades(all: [BenchTotals]) -> List<WholeBench> {
 
   claim if succeeds {
     every bench in result {
-      if bench.doubt is none { blocks.is_graded_by_legacy(bench.graded) }
+      if bench.doubt is none { grading.is_graded_by_legacy(bench.graded) }
     }
   }
 
@@ -192,7 +193,7 @@ pub fn with_grades(all: [BenchTotals]) -> List<WholeBench> {
   claim if succeeds {
     every bench in result {
       if bench.graded is some(own) and bench.totals.second_blend is some(average) {
-        blocks.is_graded_by_legacy(Graded { average, grade: own.grade })
+        grading.is_graded_by_legacy(Graded { average, grade: own.grade })
       }
     }
   }
@@ -204,8 +205,8 @@ pub fn with_grades(all: [BenchTotals]) -> List<WholeBench> {
         doubt.grade != doubt.with_ungraded
           and bench.totals.average is some(first)
           and bench.totals.second_blend is some(second)
-          and blocks.is_graded_by_legacy(Graded { average: first, grade: doubt.grade })
-          and blocks.is_graded_by_legacy(Graded { average: second, grade: doubt.with_ungraded })
+          and grading.is_graded_by_legacy(Graded { average: first, grade: doubt.grade })
+          and grading.is_graded_by_legacy(Graded { average: second, grade: doubt.with_ungraded })
       }
     }
   }
@@ -213,6 +214,6 @@ pub fn with_grades(all: [BenchTotals]) -> List<WholeBench> {
   claim fails == (Legacy.grades failed _)
   claim Legacy.averages.calls.size + Legacy.grades.calls.size <= 1
 
-  graded = blocks.graded(all.map(bench => bench.average) + all.map(bench => bench.second_blend))
+  graded = grading.graded(all.map(bench => bench.average) + all.map(bench => bench.second_blend))
   List.filled_by(all.size, i => judged(all[i], graded[i], graded[all.size + i]))
 }

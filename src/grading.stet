@@ -1,0 +1,28 @@
+// Has the older module grade the new averages, of blocks and of whole benches alike.
+import ./legacy { Grade, Graded, Legacy }
+import ./survey { Assay }
+
+// Whether the answer has just this average and this grade, or is none as they are.
+spec fn is_answer(answer: Graded?, average: Assay?, grade: Grade?) -> Bool {
+  answer?.average == average and answer?.grade == grade
+}
+
+pub fn graded(averages: [Assay?]) -> List<Graded?> {
+  claim if succeeds {
+    any Legacy.grades(asked) returned grades {
+      asked == averages
+        and result.size == averages.size
+        and every i, answer in result { is_answer(answer, averages[i], grades[i]) }
+    }
+  }
+
+  grades = Legacy.grades(averages)
+  List.filled_by(averages.size, i => Graded { average: try averages[i], grade: try grades[i] })
+}
+
+// Whether the old grading function gave this grade to this average.
+pub spec fn is_graded_by_legacy(answer: Graded?) -> Bool {
+  any Legacy.grades(averages) returned grades {
+    any i, average in averages { is_answer(answer, average, grades[i]) }
+  }
+}
