@@ -1,12 +1,12 @@
 // Writes the blocks, the pieces of the samples or the benches' tonnes as CSV for a spreadsheet.
 import csv
 import ./blocks { Block }
+import ./cell_text { grade_cells, oxide_cells, shows_grade, shows_oxides }
 import ./cutting
 import ./grade_rows { GradeRow }
-import ./report { shows_grade, shows_oxides }
 import ./rounding { Step }
 import ./slant
-import ./survey { Assay, Benches, Hole }
+import ./survey { Benches, Hole }
 import ./whole_bench { BenchTotals }
 
 // Each listing begins with two names, which a spreadsheet mustn't take for numbers.
@@ -28,8 +28,8 @@ fn block_row(block: Block) -> List<Text> {
   core = block.composite
   lengths = [core.length, core.sampled, core.lost, core.unlogged(), core.undrilled()]
   var cells = [block.hole, block.bench, block.change().name]
-    + report.grade_cells(block.by_midpoint)
-    + report.grade_cells(block.by_length)
+    + grade_cells(block.by_midpoint)
+    + grade_cells(block.by_length)
     + lengths.map(length => length.text())
   if block.tonnes is some(tonnes) { cells.push(tonnes.text()) }
   cells
@@ -61,7 +61,7 @@ fn tonnes_row(bench: Str, row: GradeRow) -> List<Text> {
     and shows_oxides(result[4..], row.blend)
 
   grade: Text = row.grade?.name else "ungraded"
-  [Text(bench), grade, row.old_tonnes.text(), row.new_tonnes.text()] + report.oxide_cells(row.blend)
+  [Text(bench), grade, row.old_tonnes.text(), row.new_tonnes.text()] + oxide_cells(row.blend)
 }
 
 fn bench_rows(totals: BenchTotals, step: Step) -> List<List<Text>> {
@@ -108,9 +108,7 @@ pub fn of_pieces(holes: [Hole], benches: Benches) -> Text {
         bench: Text = if piece.bench(benches.size) is some(at) { benches[at].name } else { "" }
         lengths = [sample.from, sample.to, piece.from, piece.to, piece.length()]
         sheet.write_row(
-          [hole.name, bench]
-            + lengths.map(length => length.text())
-            + report.oxide_cells(sample.assay)
+          [hole.name, bench] + lengths.map(length => length.text()) + oxide_cells(sample.assay)
         )
       }
     }

@@ -1,11 +1,11 @@
 // Writes the report of the blocks whose grade changed, and of the whole benches.
 import unicode { Align }
 import ./blocks { Block, Change }
+import ./cell_text { grade_cells, shows_grade }
 import ./composite { MinSampled }
-import ./legacy { Graded }
+import ./legacy
 import ./outside { Outside }
 import ./rounding { Step }
-import ./survey { Assay }
 import ./weight { Tonnes }
 import ./whole_bench { Doubt, WholeBench }
 
@@ -19,24 +19,6 @@ table heading(change: Change) -> Str {
   :unchanged         => "Unchanged"
 }
 
-// What wasn't measured is left empty, and never shown as 0.
-pub spec fn shows_oxides(cells: [Text], assay: Assay?) -> Bool {
-  cells.size == 3
-    and if assay is some(known) {
-      cells[0] == known.cao.text()
-        and cells[1] == known.mgo.text()
-        and cells[2] == known.sio2.text()
-    } else {
-      every cell in cells { cell.is_empty() }
-    }
-}
-
-pub spec fn shows_grade(cells: [Text], graded: Graded?) -> Bool {
-  cells.size == 4
-    and shows_oxides(cells[1..], graded?.average)
-    and if graded is some(known) { cells[0] == known.grade.name } else { cells[0] == "ungraded" }
-}
-
 spec fn shows_block(cells: [Text], block: Block) -> Bool {
   cells.size >= 11
     and cells[11..] == (if block.tonnes is some(tonnes) { [with_commas(tonnes)] } else { [] })
@@ -48,20 +30,6 @@ spec fn shows_block(cells: [Text], block: Block) -> Bool {
 }
 
 fn with_commas(tonnes: Tonnes) -> Text { tonnes.text().with_commas() }
-
-pub fn oxide_cells(assay: Assay?) -> List<Text> {
-  claim shows_oxides(result, assay)
-
-  Assay { cao, mgo, sio2 } = assay else return ["", "", ""]
-  [cao.text(), mgo.text(), sio2.text()]
-}
-
-pub fn grade_cells(graded: Graded?) -> List<Text> {
-  claim shows_grade(result, graded)
-
-  name: Text = graded?.grade.name else "ungraded"
-  [name] + oxide_cells(graded?.average)
-}
 
 fn row(block: Block) -> List<Text> {
   claim shows_block(result, block)
