@@ -5,6 +5,7 @@ import ./cell_text { grade_cells, oxide_cells, shows_grade, shows_oxides }
 import ./cutting
 import ./grade_rows { GradeRow }
 import ./rounding { Step }
+import ./shown_tonnes
 import ./slant
 import ./survey { Benches, Hole }
 import ./whole_bench { BenchTotals }
@@ -66,11 +67,11 @@ fn tonnes_row(bench: Str, row: GradeRow) -> List<Text> {
 
 fn bench_rows(totals: BenchTotals, step: Step) -> List<List<Text>> {
   claim result.size == totals.by_grade.size
-  claim every row in grade_rows.rounded(totals.by_grade, step) {
+  claim every row in shown_tonnes.rounded(totals.by_grade, step) {
     result.has(tonnes_row(totals.bench, row))
   }
 
-  grade_rows.rounded(totals.by_grade, step).map(row => tonnes_row(totals.bench, row))
+  shown_tonnes.rounded(totals.by_grade, step).map(row => tonnes_row(totals.bench, row))
 }
 
 // Returns a row for each grade of each bench in turn.

@@ -6,6 +6,7 @@ import ./grading
 import ./legacy { Grade, Graded, Legacy }
 import ./parcels { Parcel }
 import ./rounding { Step, is_nearest }
+import ./shown_tonnes
 import ./survey { Assay, Benches, Density, Hole }
 import ./weight { Tonnes }
 
@@ -103,7 +104,7 @@ pub proof fn rounded_figures_add_up(
   }
 
   claim if totals_of(bench, all, min_sampled) returns found {
-    if grade_rows.rounded(found.by_grade, step) returns rows {
+    if shown_tonnes.rounded(found.by_grade, step) returns rows {
       is_nearest(rows.sum(row => row.old_tonnes), found.tonnes, step)
         and is_nearest(rows.sum(row => row.new_tonnes), found.tonnes, step)
     }
@@ -120,13 +121,13 @@ pub proof fn listing_agrees_with_report(
 ) {
   claim if totals_of(bench, all, min_sampled) returns found {
     grade_rows.add_up_to(
-      grade_rows.rounded(found.by_grade, step),
+      shown_tonnes.rounded(found.by_grade, step),
       rounding.parts([found.saleable, found.waste, found.ungraded], step),
     )
   }
 
   prove if totals_of(bench, all, min_sampled) returns found {
-    if grade_rows.report_figures(found.by_grade) returns figures {
+    if shown_tonnes.report_figures(found.by_grade) returns figures {
       figures == [found.saleable, found.waste, found.ungraded]
     }
   }
