@@ -1,6 +1,6 @@
 // Grades each block by both averages, and says how its grade changed.
 import ./composite { Composite, MinSampled }
-import ./grading
+import ./grading { category_of }
 import ./legacy { Grade, Graded, Legacy }
 import ./survey { Bench, Benches, Density, Hole }
 import ./weight { Tonnes }
@@ -25,10 +25,9 @@ pub type Change =
   | unchanged
 
 pub fn Block.change(self) -> Change {
-  claim (result == :saleable_to_waste)
-    == (@by_midpoint?.grade.is_saleable == true and @by_length?.grade.is_saleable == false)
-  claim (result == :waste_to_saleable)
-    == (@by_midpoint?.grade.is_saleable == false and @by_length?.grade.is_saleable == true)
+  spec moved = (category_of(@by_midpoint?.grade), category_of(@by_length?.grade))
+  claim (result == :saleable_to_waste) == (moved is (:saleable, :waste))
+  claim (result == :waste_to_saleable) == (moved is (:waste, :saleable))
   claim (result == :unchanged)
     == (@by_length is not none and @by_length?.grade == @by_midpoint?.grade)
 
@@ -55,9 +54,9 @@ pub fn total_tonnes(all: [Block]) -> Tonnes {
 }
 
 fn regrading(was: Grade, now: Grade) -> Change {
-  match (was.is_saleable, now.is_saleable) {
-    (true, false) => :saleable_to_waste
-    (false, true) => :waste_to_saleable
+  match (category_of(was), category_of(now)) {
+    (:saleable, :waste) => :saleable_to_waste
+    (:waste, :saleable) => :waste_to_saleable
     else => if was.name == now.name { :unchanged } else { :regraded }
   }
 }

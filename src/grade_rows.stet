@@ -1,4 +1,5 @@
 // Adds up a bench's stone grade by grade, by the old average and by the new.
+import ./grading { Category, category_of }
 import ./legacy { Grade }
 import ./parcels { Parcel }
 import ./survey { Assay }
@@ -20,17 +21,18 @@ spec fn new_tonnes_of(all: [Parcel], grade: Grade?) -> Int {
   all.sum(parcel => if parcel.by_length?.grade == grade { parcel.tonnes } else { 0 })
 }
 
-// The new tonnes of the saleable grades, of the others, or for none, of the ungraded stone.
-pub spec fn new_total(rows: [GradeRow], is_saleable: Bool?) -> Int {
-  rows.sum(row => if row.grade?.is_saleable == is_saleable { row.new_tonnes } else { 0 })
+// The tonnes of the parcels whose new grade is in this category.
+pub spec fn parcels_total(all: [Parcel], category: Category) -> Int {
+  all.sum(parcel => if category_of(parcel.by_length?.grade) == category {
+    parcel.tonnes
+  } else {
+    0
+  })
 }
 
-// Whether the rows' new tonnes add up to these saleable, waste and ungraded tonnes.
-pub spec fn add_up_to(rows: [GradeRow], figures: [Tonnes]) -> Bool {
-  figures.size == 3
-    and new_total(rows, true) == figures[0]
-    and new_total(rows, false) == figures[1]
-    and new_total(rows, none) == figures[2]
+// The new tonnes of the rows in this category.
+pub spec fn new_total(rows: [GradeRow], category: Category) -> Int {
+  rows.sum(row => if category_of(row.grade) == category { row.new_tonnes } else { 0 })
 }
 
 spec fn GradeRow.adds_up(self, all: [Parcel]) -> Bool {
@@ -103,14 +105,7 @@ pub fn of_parcels(all: [Parcel]) -> List<GradeRow> {
   // Every tonne is counted exactly once each way.
   claim result.sum(row => row.old_tonnes) == all.sum(parcel => parcel.tonnes)
   claim result.sum(row => row.new_tonnes) == all.sum(parcel => parcel.tonnes)
-  claim every is_saleable: Bool? {
-    new_total(result, is_saleable)
-      == all.sum(parcel => if parcel.by_length?.grade.is_saleable == is_saleable {
-        parcel.tonnes
-      } else {
-        0
-      })
-  }
+  claim every category: Category { new_total(result, category) == parcels_total(all, category) }
 
   grades = grades_in(all)
   rows = grades.map(grade => row_of(all, grade))
@@ -128,6 +123,22 @@ pub fn of_parcels(all: [Parcel]) -> List<GradeRow> {
   rows.filter(row => row.old_tonnes > 0 or row.new_tonnes > 0)
 }
 
+// Returns each row's part of a category's new tonnes, which is 0 for a row of another category.
+pub fn new_parts(rows: [GradeRow], category: Category) -> List<Tonnes> {
+  rows.map(row => if category_of(row.grade) == category { row.new_tonnes } else { 0 })
+}
+
+pub fn new_tonnes_in(rows: [GradeRow], category: Category) -> Tonnes {
+  claim result == new_total(rows, category)
+
+  new_parts(rows, category).sum()
+}
+
+pub proof fn categories_add_up(rows: [GradeRow]) {
+  claim new_total(rows, :saleable) + new_total(rows, :waste) + new_total(rows, :ungraded)
+    == rows.sum(row => row.new_tonnes)
+}
+
 // The rows of different grades add up to the stone that has one of those grades.
 proof fn none_counts_twice(all: [Parcel], rows: [GradeRow]) {
   require rows.all_distinct(row => row.grade)
@@ -141,14 +152,10 @@ proof fn none_counts_twice(all: [Parcel], rows: [GradeRow]) {
     if rows.any(row => row.grade == parcel.by_length?.grade) { parcel.tonnes } else { 0 }
   })
 
-  claim every is_saleable: Bool? {
-    new_total(rows, is_saleable) == all.sum(parcel => {
+  claim every category: Category {
+    new_total(rows, category) == all.sum(parcel => {
       is_listed = rows.any(row => row.grade == parcel.by_length?.grade)
-      if is_listed and parcel.by_length?.grade.is_saleable == is_saleable {
-        parcel.tonnes
-      } else {
-        0
-      }
+      if is_listed and category_of(parcel.by_length?.grade) == category { parcel.tonnes } else { 0 }
     })
   }
 

@@ -1,6 +1,19 @@
-// Has the older module grade the new averages, of blocks and of whole benches alike.
+// Has the older module grade the new averages, of blocks and of whole benches alike, and says what
+// each grade counts as.
 import ./legacy { Grade, Graded, Legacy }
 import ./survey { Assay }
+
+// What stone counts as, in the order of the report's columns. Ungraded stone is neither saleable
+// nor waste.
+pub type Category = saleable | waste | ungraded
+
+pub fn category_of(grade: Grade?) -> Category {
+  claim (result == :ungraded) == (grade is none)
+  claim (result == :saleable) == (grade is some(known) and known.is_saleable)
+
+  known = grade else return :ungraded
+  if known.is_saleable { :saleable } else { :waste }
+}
 
 // Whether the answer has just this average and this grade, or is none as they are.
 spec fn is_answer(answer: Graded?, average: Assay?, grade: Grade?) -> Bool {

@@ -9,9 +9,6 @@ Grade is Ordered
 
 pub data Graded { average: Assay, grade: Grade }
 
-// Ungraded stone is neither saleable nor waste.
-pub fn is_saleable(graded: Graded?) -> Bool { graded?.grade.is_saleable == true }
-
 // A call takes far longer than the work for one hole, so each operation takes a list.
 pub port Legacy {
   // Returns the grade of each average, or none where there's no average.

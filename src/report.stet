@@ -3,9 +3,10 @@ import unicode { Align }
 import ./blocks { Block, Change }
 import ./cell_text { grade_cells, shows_grade }
 import ./composite { MinSampled }
-import ./legacy
+import ./grading { Category, category_of }
 import ./outside { Outside }
 import ./rounding { Step }
+import ./shown_tonnes
 import ./weight { Tonnes }
 import ./whole_bench { Doubt, WholeBench }
 
@@ -95,13 +96,12 @@ fn section(all: [Block], change: Change, has_tonnes: Bool) -> Text {
 // Only the four figures in tonnes depend on the step.
 spec fn shows_bench(cells: [Text], bench: WholeBench, step: Step) -> Bool {
   totals = bench.totals
-  parts = rounding.parts([totals.saleable, totals.waste, totals.ungraded], step)
   cells.size == 10
     and cells[0] == totals.bench
     and cells[1] == with_commas(rounding.whole(totals.tonnes, step))
-    and cells[2] == with_commas(parts[0])
-    and cells[3] == with_commas(parts[1])
-    and cells[4] == with_commas(parts[2])
+    and cells[2] == with_commas(shown_tonnes.figure(totals.by_grade, :saleable, step))
+    and cells[3] == with_commas(shown_tonnes.figure(totals.by_grade, :waste, step))
+    and cells[4] == with_commas(shown_tonnes.figure(totals.by_grade, :ungraded, step))
     and shows_grade(cells[5..9], bench.graded)
     and cells[9] == "{totals.percent_sampled()}%"
 }
@@ -111,7 +111,9 @@ fn bench_row(bench: WholeBench, step: Step) -> List<Text> {
 
   totals = bench.totals
   [totals.bench, with_commas(rounding.whole(totals.tonnes, step))]
-    + rounding.parts([totals.saleable, totals.waste, totals.ungraded], step).map(with_commas)
+    + Category.all.map(
+      category => with_commas(shown_tonnes.figure(totals.by_grade, category, step))
+    )
     + grade_cells(bench.graded)
     + ["{totals.percent_sampled()}%"]
 }
@@ -197,8 +199,8 @@ fn saleable_line(all: [Block]) -> Text {
     == "Saleable stone: {with_commas(blocks.total_tonnes(by_old))} t by the old average, "
       + "{with_commas(blocks.total_tonnes(by_new))} t by the new.\n"
 
-  was = blocks.total_tonnes(all.filter(block => legacy.is_saleable(block.by_midpoint)))
-  now = blocks.total_tonnes(all.filter(block => legacy.is_saleable(block.by_length)))
+  was = blocks.total_tonnes(all.filter(block => category_of(block.by_midpoint?.grade) == :saleable))
+  now = blocks.total_tonnes(all.filter(block => category_of(block.by_length?.grade) == :saleable))
   "Saleable stone: {with_commas(was)} t by the old average, {with_commas(now)} t by the new.\n"
 }
 

@@ -1,34 +1,53 @@
 // Rounds a bench's tonnes for show, in such a way that the report and the listing agree.
-import ./grade_rows { GradeRow, add_up_to, new_total }
+import ./grade_rows { GradeRow, new_parts, new_total }
+import ./grading { Category, category_of }
 import ./rounding { Step }
 import ./weight { Tonnes }
 
-// Returns each row's part of the saleable stone, of the waste, or for none, of the ungraded stone.
-fn new_parts(rows: [GradeRow], is_saleable: Bool?) -> List<Tonnes> {
-  rows.map(row => if row.grade?.is_saleable == is_saleable { row.new_tonnes } else { 0 })
+// Returns the report's figure for a bench's saleable, waste or ungraded stone. The three share out
+// its rounded tonnes.
+pub fn figure(rows: [GradeRow], category: Category, step: Step) -> Tonnes {
+  spec exact = new_total(rows, category)
+  claim result % step == 0 and -step < result - exact < step
+
+  // It never shows stone where there's none, or less than none.
+  claim if exact == 0 { result == 0 }
+  claim if exact >= 0 { result >= 0 }
+
+  all = Category.all.map(part => grade_rows.new_tonnes_in(rows, part))
+  rounding.parts(all, step)[Int(category)]
 }
 
-// Returns each row's share of the report's figure for that stone.
-fn new_shares(rows: [GradeRow], is_saleable: Bool?, figure: Tonnes, step: Step) -> List<Tonnes> {
-  proved require figure % step == 0 and -step < figure - new_total(rows, is_saleable) < step
-
-  claim result.size == rows.size and result.sum() == figure
-  claim rounding.are_near(result, new_parts(rows, is_saleable), step)
-  claim every i, row in rows {
-    if row.grade?.is_saleable != is_saleable { result[i] == 0 }
+// The three figures add up to the bench's nearest multiple, and moving a step from one to another
+// wouldn't bring them nearer.
+pub proof fn figures_share_out_the_bench(rows: [GradeRow], step: Step) {
+  claim rounding.is_nearest(
+    figure(rows, :saleable, step) + figure(rows, :waste, step) + figure(rows, :ungraded, step),
+    rows.sum(row => row.new_tonnes),
+    step,
+  )
+  claim every a: Category {
+    every b: Category {
+      (figure(rows, a, step) - new_total(rows, a)) - (figure(rows, b, step) - new_total(rows, b))
+        <= step
+    }
   }
 
-  parts = new_parts(rows, is_saleable)
-  proof rounding.rounded_sum_is_within_reach(parts, figure, step)
-  rounding.share_out(parts, figure, step)
+  grade_rows.categories_add_up(rows)
 }
 
-// Returns the saleable, waste and ungraded tonnes that these rows add up to by their new grades.
-pub fn report_figures(rows: [GradeRow]) -> List<Tonnes> {
-  claim add_up_to(rows, result)
-  claim result.sum() == rows.sum(row => row.new_tonnes)
+// Returns each row's share of the report's figure for a category.
+fn new_shares(rows: [GradeRow], category: Category, step: Step) -> List<Tonnes> {
+  claim result.size == rows.size and result.sum() == figure(rows, category, step)
+  claim rounding.are_near(result, new_parts(rows, category), step)
+  claim every i, row in rows {
+    if category_of(row.grade) != category { result[i] == 0 }
+  }
 
-  [new_parts(rows, true).sum(), new_parts(rows, false).sum(), new_parts(rows, none).sum()]
+  parts = new_parts(rows, category)
+  total = figure(rows, category, step)
+  proof rounding.rounded_sum_is_within_reach(parts, total, step)
+  rounding.share_out(parts, total, step)
 }
 
 // Returns the true old tonnes, but with its new figure for each row that's the same both ways.
@@ -88,20 +107,21 @@ pub fn rounded(rows: [GradeRow], step: Step) -> List<GradeRow> {
     rows.sum(row => row.new_tonnes),
     step,
   )
-  claim add_up_to(result, rounding.parts(report_figures(rows), step))
+
+  // The listing agrees with the report at every step.
+  claim every category: Category { new_total(result, category) == figure(rows, category, step) }
 
   // Moving a step between two rows of one of those figures wouldn't bring them nearer.
-  claim every is_saleable: Bool? {
-    rounding.are_near(new_parts(result, is_saleable), new_parts(rows, is_saleable), step)
+  claim every category: Category {
+    rounding.are_near(new_parts(result, category), new_parts(rows, category), step)
   }
 
   // With no step, they're shown as they are.
   claim if step == 1 { result == rows }
 
-  figures = rounding.parts(report_figures(rows), step)
-  saleable = new_shares(rows, true, figures[0], step)
-  waste = new_shares(rows, false, figures[1], step)
-  ungraded = new_shares(rows, none, figures[2], step)
+  saleable = new_shares(rows, :saleable, step)
+  waste = new_shares(rows, :waste, step)
+  ungraded = new_shares(rows, :ungraded, step)
   now = List.filled_by(rows.size, i => saleable[i] + waste[i] + ungraded[i])
   was = rounded_old(rows, now, step)
   shown =
@@ -109,15 +129,14 @@ pub fn rounded(rows: [GradeRow], step: Step) -> List<GradeRow> {
 
   prove shown.map(row => row.new_tonnes) == now
   prove shown.map(row => row.old_tonnes) == was
-  prove new_parts(shown, true) == saleable
-  prove new_parts(shown, false) == waste
-  prove new_parts(shown, none) == ungraded
-  prove new_total(shown, true) == saleable.sum()
-  prove new_total(shown, false) == waste.sum()
-  prove new_total(shown, none) == ungraded.sum()
-  prove add_up_to(shown, figures)
-  prove figures.sum() == figures[0] + figures[1] + figures[2]
-  proof figures_add_up(shown)
+  prove new_parts(shown, :saleable) == saleable
+  prove new_parts(shown, :waste) == waste
+  prove new_parts(shown, :ungraded) == ungraded
+  prove new_total(shown, :saleable) == saleable.sum()
+  prove new_total(shown, :waste) == waste.sum()
+  prove new_total(shown, :ungraded) == ungraded.sum()
+  proof figures_share_out_the_bench(rows, step)
+  proof grade_rows.categories_add_up(shown)
   shown
 }
 
@@ -146,9 +165,4 @@ pub proof fn false_move_is_a_last_resort(rows: [GradeRow], step: Step, other: [T
       prove shows_no_false_move(was, shown, rows)
     }
   }
-}
-
-proof fn figures_add_up(rows: [GradeRow]) {
-  claim new_total(rows, true) + new_total(rows, false) + new_total(rows, none)
-    == rows.sum(row => row.new_tonnes)
 }

@@ -1,24 +1,18 @@
 // Adds up the stone of all the holes in each bench, and grades the bench as a whole.
 import ./blocks { Block }
 import ./composite { MinSampled }
-import ./grade_rows { GradeRow }
-import ./grading
+import ./grade_rows { GradeRow, new_total }
+import ./grading { Category }
 import ./legacy { Grade, Graded, Legacy }
 import ./parcels { Parcel }
 import ./rounding { Step, is_nearest }
-import ./shown_tonnes
+import ./shown_tonnes { figure }
 import ./survey { Assay, Benches, Density, Hole }
 import ./weight { Tonnes }
 
 pub data BenchTotals {
   bench: Text,
   tonnes: Tonnes,
-
-  // These three go by the blocks' new grades.
-  saleable: Tonnes,
-  waste: Tonnes,
-  ungraded: Tonnes,
-
   sampled: Tonnes,
   average: Assay?,       // This is none if too little was sampled.
   second_blend: Assay?,  // Of all the measured stone, graded or not, to check the average against.
@@ -35,17 +29,9 @@ pub fn BenchTotals.percent_sampled(self) -> i128 {
 
 pub spec fn BenchTotals.adds_up(self, all: [Parcel]) -> Bool {
   @tonnes == all.sum(parcel => parcel.tonnes)
-    and @saleable == all.sum(parcel => if parcel.by_length?.grade.is_saleable == true {
-      parcel.tonnes
-    } else {
-      0
+    and (every category: Category {
+      new_total(@by_grade, category) == grade_rows.parcels_total(all, category)
     })
-    and @waste == all.sum(parcel => if parcel.by_length?.grade.is_saleable == false {
-      parcel.tonnes
-    } else {
-      0
-    })
-    and @ungraded == all.sum(parcel => if parcel.by_length is none { parcel.tonnes } else { 0 })
     and @sampled == all.sum(parcel => parcel.sampled)
 }
 
@@ -59,34 +45,24 @@ fn totals_of(bench: Str, all: [Parcel], min_sampled: MinSampled) -> BenchTotals 
   claim if result.second_blend is some(blend) { parcels.is_blend(blend, all, :measured) }
 
   // Every tonne is counted exactly once.
-  claim result.saleable + result.waste + result.ungraded == result.tonnes
+  spec saleable = new_total(result.by_grade, :saleable)
+  spec waste = new_total(result.by_grade, :waste)
+  claim saleable + waste + new_total(result.by_grade, :ungraded) == result.tonnes
   claim result.by_grade.sum(row => row.old_tonnes) == result.tonnes
   claim result.by_grade.sum(row => row.new_tonnes) == result.tonnes
-  claim grade_rows.add_up_to(result.by_grade, [result.saleable, result.waste, result.ungraded])
 
   // However good its graded blocks look, a bench isn't graded if they're too small a share of it.
-  claim if result.average is not none {
-    100 * (result.saleable + result.waste) >= min_sampled * result.tonnes
-  }
+  claim if result.average is not none { 100 * (saleable + waste) >= min_sampled * result.tonnes }
 
   // The percentage that's shown never contradicts whether it was graded.
   claim (result.average is not none) == (result.percent_sampled() >= min_sampled)
-
-  var saleable = Tonnes(0), waste = Tonnes(0), ungraded = Tonnes(0)
-  for parcel in all {
-    match parcel.by_length?.grade.is_saleable {
-      some(true) => saleable += parcel.tonnes
-      some(false) => waste += parcel.tonnes
-      none => ungraded += parcel.tonnes
-    }
-  }
 
   tonnes = parcels.total_tonnes(all)
   sampled = all.sum(parcel => parcel.sampled)
   average = if sampled * 100 >= tonnes * min_sampled { parcels.blend(all) } else { none }
   second_blend = if average is none { none } else { parcels.blend(all, :measured) }
   by_grade = grade_rows.of_parcels(all)
-  BenchTotals { bench, tonnes, saleable, waste, ungraded, sampled, average, second_blend, by_grade }
+  BenchTotals { bench, tonnes, sampled, average, second_blend, by_grade }
 }
 
 // Whatever the step, every tonne that's shown is counted exactly once, in the report and each way
@@ -98,9 +74,13 @@ pub proof fn rounded_figures_add_up(
   step: Step,
 ) {
   claim if totals_of(bench, all, min_sampled) returns found {
-    if rounding.parts([found.saleable, found.waste, found.ungraded], step) returns parts {
-      is_nearest(parts.sum(), found.tonnes, step)
-    }
+    is_nearest(
+      figure(found.by_grade, :saleable, step)
+        + figure(found.by_grade, :waste, step)
+        + figure(found.by_grade, :ungraded, step),
+      found.tonnes,
+      step,
+    )
   }
 
   claim if totals_of(bench, all, min_sampled) returns found {
@@ -109,27 +89,9 @@ pub proof fn rounded_figures_add_up(
         and is_nearest(rows.sum(row => row.new_tonnes), found.tonnes, step)
     }
   }
-}
 
-// The report and the listing agree on a bench's saleable, waste and ungraded tonnes at every step.
-// A step of 1 leaves them unrounded.
-pub proof fn listing_agrees_with_report(
-  bench: Str,
-  all: [Parcel],
-  min_sampled: MinSampled,
-  step: Step,
-) {
-  claim if totals_of(bench, all, min_sampled) returns found {
-    grade_rows.add_up_to(
-      shown_tonnes.rounded(found.by_grade, step),
-      rounding.parts([found.saleable, found.waste, found.ungraded], step),
-    )
-  }
-
-  prove if totals_of(bench, all, min_sampled) returns found {
-    if shown_tonnes.report_figures(found.by_grade) returns figures {
-      figures == [found.saleable, found.waste, found.ungraded]
-    }
+  if totals_of(bench, all, min_sampled) returns found {
+    shown_tonnes.figures_share_out_the_bench(found.by_grade, step)
   }
 }
 

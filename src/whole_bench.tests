@@ -10,12 +10,12 @@ test "a bench's tonnes go by the new grades, and its average takes in the waste"
     Parcel { ..sampled_parcel(200, 150, shale), by_midpoint: graded(limestone) },
     Parcel { tonnes: 100, by_midpoint: graded(limestone) },
   ]
-  expect totals_of("upper", all, 75) == BenchTotals {
+  found = totals_of("upper", all, 75)
+  expect Category.all.map(category => grade_rows.new_tonnes_in(found.by_grade, category))
+    == [600, 200, 100]
+  expect found == BenchTotals {
     bench: "upper",
     tonnes: 900,
-    saleable: 600,
-    waste: 200,
-    ungraded: 100,
     sampled: 750,
     average: Assay { cao: 45.5, mgo: 1.5, sio2: 12 },
     second_blend: Assay { cao: 45.5, mgo: 1.5, sio2: 12 },
