@@ -129,13 +129,13 @@ fn averaged(
   blocks
 }
 
-// What's graded by length is the block's own average, so one that has none gets no grade.
+// What's graded by length is the block's own average, and only if enough of it was sampled.
 spec fn Averaged.describes(self, block: Block) -> Bool {
   block.hole == @hole
     and block.bench == @bench
     and block.composite == @composite
     and block.by_midpoint == @by_midpoint
-    and block.by_length?.average == @composite.average
+    and block.by_length?.average == @composite.average_to_grade()
     and block.tonnes == @tonnes
 }
 
@@ -148,7 +148,7 @@ fn with_grades(found: [Averaged]) -> List<Block> {
     every block in result { grading.is_graded_by_legacy(block.by_length) }
   }
 
-  by_length = grading.graded(found.map(block => block.composite.average))
+  by_length = grading.graded(found.map(block => block.composite.average_to_grade()))
   List.filled_by(found.size, i => Block {
     hole: found[i].hole,
     bench: found[i].bench,

@@ -15,8 +15,15 @@ pub data Composite {
   drilled: Metres,  // The part of that between the collar and the end of the hole.
   sampled: Metres,
   lost: Metres,
-  average: Assay?,   // This is none if too little was sampled.
-  measured: Assay?,  // The average however little was sampled, which is never shown.
+  average: Assay?,   // Of the measured core, however little there is.
+  has_enough: Bool,  // Whether enough was sampled for the block to be graded.
+} where average is not none or not has_enough
+
+pub fn Composite.average_to_grade(self) -> Assay? {
+  claim (result is not none) == @has_enough
+  claim result is none or result == @average
+
+  if @has_enough { @average } else { none }
 }
 
 // The length that was drilled, but has no row among the samples.
@@ -82,10 +89,9 @@ pub spec fn Composite.is_right(
     and @drilled.units == max(min(end.units, hole.depth.units) - max(start.units, 0), 0)
     and @sampled.units == sampled
     and @lost.units == true_total(hole.samples, start, end, :lost)
-    and (@average is not none) == (sampled > 0 and 100 * sampled >= min_sampled * @length.units)
-    and (@average is none or @average == @measured)
-    and (@measured is not none) == (sampled > 0)
-    and if @measured is some(average) {
+    and @has_enough == (sampled > 0 and 100 * sampled >= min_sampled * @length.units)
+    and (@average is not none) == (sampled > 0)
+    and if @average is some(average) {
       is_nearest(average.cao, true_total(hole.samples, start, end, :cao), sampled)
         and is_nearest(average.mgo, true_total(hole.samples, start, end, :mgo), sampled)
         and is_nearest(average.sio2, true_total(hole.samples, start, end, :sio2), sampled)
@@ -106,14 +112,13 @@ fn from_tally(
   claim result.is_right(hole, start, end, min_sampled)
 
   length = block_length(start, end)
-  measured = if tallied.sampled > 0 { average_of(tallied) } else { none }
   Composite {
     length,
     drilled: max(min(end, hole.depth) - max(start, 0), 0),
     sampled: tallied.sampled,
     lost: tallied.lost,
-    average: if is_enough(tallied.sampled, length, min_sampled) { measured } else { none },
-    measured,
+    average: if tallied.sampled > 0 { average_of(tallied) } else { none },
+    has_enough: is_enough(tallied.sampled, length, min_sampled),
   }
 }
 
@@ -159,7 +164,7 @@ pub proof fn no_grade_rests_on_too_little(
   end: Metres,
   min_sampled: MinSampled,
 ) {
-  require composite.is_right(hole, start, end, min_sampled) and composite.average is not none
+  require composite.is_right(hole, start, end, min_sampled) and composite.has_enough
 
   spec sampled = true_total(hole.samples, start, end, :sampled)
   claim 100 * sampled >= min_sampled * (end.units - max(start.units, 0))
@@ -176,7 +181,7 @@ pub proof fn shown_share_agrees_with_grading(
 ) {
   require start < end and composite.is_right(hole, start, end, min_sampled)
 
-  claim (composite.average is not none) == (composite.percent_sampled() >= min_sampled)
+  claim composite.has_enough == (composite.percent_sampled() >= min_sampled)
 }
 
 proof fn samples_fit(samples: [Sample], depth: Metres, start: Metres, end: Metres) {

@@ -6,12 +6,12 @@ fn upper(hole: Hole, min_sampled: MinSampled = 75) -> Composite {
 
 test "a sample weighs as much as its length within the block" {
   hole = hole_of([sample(0, 1, shale), sample(1, 15, limestone)])
-  expect upper(hole).average == Assay { cao: 50.6, mgo: 1.2, sio2: 5.4 }
+  expect upper(hole).average_to_grade() == Assay { cao: 50.6, mgo: 1.2, sio2: 5.4 }
 }
 
 test "a slanted hole has more of its length in each block" {
   hole = hole_of([sample(0, 15, limestone), sample(15, 40, shale)], dip: 30, depth: 40)
-  expect by_bench(hole, two_benches, 75).map(composite => composite.average)
+  expect by_bench(hole, two_benches, 75).map(composite => composite.average_to_grade())
     == [Assay { cao: 45.5, mgo: 1.5, sio2: 12 }, shale]
 }
 
@@ -24,7 +24,7 @@ test "lost core and gaps don't dilute the average" {
     sampled: 8,
     lost: 1.5,
     average: limestone,
-    measured: limestone,
+    has_enough: true,
   }
 
   expect composite.unlogged() == 0.5
@@ -32,24 +32,24 @@ test "lost core and gaps don't dilute the average" {
 
 test "a zero that was measured does count" {
   hole = hole_of([sample(0, 5, limestone), sample(5, 10, Assay { ..limestone, mgo: 0 })])
-  expect upper(hole).average == Assay { ..limestone, mgo: 0.5 }
+  expect upper(hole).average_to_grade() == Assay { ..limestone, mgo: 0.5 }
 }
 
 test "a millimetre too little leaves a block ungraded" {
-  expect upper(hole_of([sample(0, 7.5, limestone)])).average == limestone
+  expect upper(hole_of([sample(0, 7.5, limestone)])).average_to_grade() == limestone
 
   short = upper(hole_of([sample(0, 7.499, limestone)]))
-  expect short.average is none and short.percent_sampled() == 74
+  expect short.average_to_grade() is none and short.percent_sampled() == 74
 }
 
 test "a block with too little sampled still knows what was measured, if anything was" {
-  expect upper(hole_of([sample(0, 0.001, shale), sample(1, 10, none)])).measured == shale
-  expect upper(hole_of([sample(0, 10, none)])).measured is none
+  expect upper(hole_of([sample(0, 0.001, shale), sample(1, 10, none)])).average == shale
+  expect upper(hole_of([sample(0, 10, none)])).average is none
 }
 
 test "a hole that stops partway is judged against its block's whole length" {
   short = upper(hole_of([sample(0, 2, limestone)], depth: 2))
-  expect short.average is none and short.undrilled() == 8
+  expect short.average_to_grade() is none and short.undrilled() == 8
 }
 
 test "a block starts at a collar that's inside its bench, but is at least a quarter of it" {
@@ -69,7 +69,7 @@ test "a block starts at a collar that's inside its bench, but is at least a quar
 
 test "a sliver under a low collar isn't graded on one short sample" {
   low = upper(Hole { ..hole_of([sample(0, 20, limestone)]), collar: 91 })
-  expect low.average is none and low.undrilled() == 1.5
+  expect low.average_to_grade() is none and low.undrilled() == 1.5
 }
 
 test "a quarter of a bench is measured along the hole, and rounded up to a millimetre" {
@@ -80,19 +80,19 @@ test "a quarter of a bench is measured along the hole, and rounded up to a milli
 }
 
 test "a block with no samples has no average, however little is asked" {
-  expect upper(hole_of([]), min_sampled: 1).average is none
-  expect upper(hole_of([sample(0, 20, none)]), min_sampled: 1).average is none
+  expect upper(hole_of([]), min_sampled: 1).average_to_grade() is none
+  expect upper(hole_of([sample(0, 20, none)]), min_sampled: 1).average_to_grade() is none
 }
 
 test "half of a hundredth rounds up" {
   hole = hole_of([sample(0, 5, limestone), sample(5, 10, Assay { cao: 54.01, mgo: 1.01, sio2: 1 })])
-  expect upper(hole).average == Assay { cao: 54.01, mgo: 1.01, sio2: 1 }
+  expect upper(hole).average_to_grade() == Assay { cao: 54.01, mgo: 1.01, sio2: 1 }
 }
 
 test "the longest sample of the purest stone doesn't overflow" {
   pure = Assay { cao: 100, mgo: 100, sio2: 100 }
   deep: Benches = [survey.Bench { name: "deep", crest: 100, floor: -99_900 }]
   hole = hole_of([sample(0, 100_000, pure)], depth: 100_000)
-  expect by_bench(hole, deep, 100)[0].average == pure
-  expect by_bench(Hole { ..hole, dip: 0.01 }, deep, 100)[0].average is none
+  expect by_bench(hole, deep, 100)[0].average_to_grade() == pure
+  expect by_bench(Hole { ..hole, dip: 0.01 }, deep, 100)[0].average_to_grade() is none
 }

@@ -1,5 +1,5 @@
 // Stone and benches that several modules' tests share.
-import ./legacy { Grade, Graded, Legacy }
+import ./legacy { Grade, Legacy }
 import ./survey { Assay, Bench, Benches, Depth, Dip, Hole, Sample, Samples }
 
 pub const limestone = Assay { cao: 54, mgo: 1, sio2: 1 }
@@ -20,5 +20,3 @@ pub fn hole_of(take samples: Samples, dip: Dip = 90, depth: Depth = 20) -> Hole 
 pub fn grade_of(assay: Assay) -> Grade {
   Legacy.grades([assay])[0] else panic("an average has a grade")
 }
-
-pub fn graded(average: Assay) -> Graded { Graded { average, grade: grade_of(average) } }

@@ -14,20 +14,16 @@ pub data GradeRow {
 }
 
 spec fn old_tonnes_of(all: [Parcel], grade: Grade?) -> Int {
-  all.sum(parcel => if parcel.by_midpoint?.grade == grade { parcel.tonnes } else { 0 })
+  all.sum(parcel => if parcel.old_grade == grade { parcel.tonnes } else { 0 })
 }
 
 spec fn new_tonnes_of(all: [Parcel], grade: Grade?) -> Int {
-  all.sum(parcel => if parcel.by_length?.grade == grade { parcel.tonnes } else { 0 })
+  all.sum(parcel => if parcel.new_grade == grade { parcel.tonnes } else { 0 })
 }
 
 // The tonnes of the parcels whose new grade is in this category.
 pub spec fn parcels_total(all: [Parcel], category: Category) -> Int {
-  all.sum(parcel => if category_of(parcel.by_length?.grade) == category {
-    parcel.tonnes
-  } else {
-    0
-  })
+  all.sum(parcel => if category_of(parcel.new_grade) == category { parcel.tonnes } else { 0 })
 }
 
 // The new tonnes of the rows in this category.
@@ -40,15 +36,15 @@ spec fn GradeRow.adds_up(self, all: [Parcel]) -> Bool {
     and @new_tonnes == new_tonnes_of(all, @grade)
     and (@blend is none) == (@grade is none or @new_tonnes == 0)
     and if @blend is some(assay) {
-      parcels.is_blend(assay, all.filter(parcel => parcel.by_length?.grade == @grade), :graded)
+      parcels.is_blend(assay, all.filter(parcel => parcel.new_grade == @grade), :graded)
     }
 }
 
 fn row_of(all: [Parcel], take grade: Grade?) -> GradeRow {
   claim result.grade == old grade and result.adds_up(all)
 
-  was = all.filter(parcel => parcel.by_midpoint?.grade == grade)
-  now = all.filter(parcel => parcel.by_length?.grade == grade)
+  was = all.filter(parcel => parcel.old_grade == grade)
+  now = all.filter(parcel => parcel.new_grade == grade)
   GradeRow {
     grade,
     old_tonnes: parcels.total_tonnes(was),
@@ -64,7 +60,7 @@ spec fn is_before(a: Grade?, b: Grade?) -> Bool {
 // Returns each grade that the stone has either way, in order of name, and then none.
 fn grades_in(all: [Parcel]) -> List<Grade?> {
   claim every parcel in all {
-    result.has(parcel.by_midpoint?.grade) and result.has(parcel.by_length?.grade)
+    result.has(parcel.old_grade) and result.has(parcel.new_grade)
   }
 
   claim every i, grade in result {
@@ -74,12 +70,12 @@ fn grades_in(all: [Parcel]) -> List<Grade?> {
   var found = Set<Grade>()
   for at, parcel in all {
     invariant every done in all[..at] {
-      (if done.by_midpoint is some(was) { found.has(was.grade) })
-        and if done.by_length is some(now) { found.has(now.grade) }
+      (if done.old_grade is some(was) { found.has(was) })
+        and if done.new_grade is some(now) { found.has(now) }
     }
 
-    if parcel.by_midpoint is some(was) { found.add(was.grade) }
-    if parcel.by_length is some(now) { found.add(now.grade) }
+    if parcel.old_grade is some(was) { found.add(was) }
+    if parcel.new_grade is some(now) { found.add(now) }
   }
 
   var grades = List<Grade?>()
@@ -113,9 +109,9 @@ pub fn of_parcels(all: [Parcel]) -> List<GradeRow> {
   // No stone is in two of the rows, all of it is in one, and those that are left out are 0.
   proof none_counts_twice(all, rows)
   prove every grade in grades { rows.any(row => row.grade == grade) }
-  prove every parcel in all { rows.any(row => row.grade == parcel.by_midpoint?.grade) }
+  prove every parcel in all { rows.any(row => row.grade == parcel.old_grade) }
 
-  prove every parcel in all { rows.any(row => row.grade == parcel.by_length?.grade) }
+  prove every parcel in all { rows.any(row => row.grade == parcel.new_grade) }
 
   prove rows.sum(row => row.old_tonnes) == all.sum(parcel => parcel.tonnes)
   prove rows.sum(row => row.new_tonnes) == all.sum(parcel => parcel.tonnes)
@@ -145,17 +141,17 @@ proof fn none_counts_twice(all: [Parcel], rows: [GradeRow]) {
   require every row in rows { row.adds_up(all) }
 
   claim rows.sum(row => row.old_tonnes) == all.sum(parcel => {
-    if rows.any(row => row.grade == parcel.by_midpoint?.grade) { parcel.tonnes } else { 0 }
+    if rows.any(row => row.grade == parcel.old_grade) { parcel.tonnes } else { 0 }
   })
 
   claim rows.sum(row => row.new_tonnes) == all.sum(parcel => {
-    if rows.any(row => row.grade == parcel.by_length?.grade) { parcel.tonnes } else { 0 }
+    if rows.any(row => row.grade == parcel.new_grade) { parcel.tonnes } else { 0 }
   })
 
   claim every category: Category {
     new_total(rows, category) == all.sum(parcel => {
-      is_listed = rows.any(row => row.grade == parcel.by_length?.grade)
-      if is_listed and category_of(parcel.by_length?.grade) == category { parcel.tonnes } else { 0 }
+      is_listed = rows.any(row => row.grade == parcel.new_grade)
+      if is_listed and category_of(parcel.new_grade) == category { parcel.tonnes } else { 0 }
     })
   }
 

@@ -1,20 +1,31 @@
-import ./fixtures { grade_of, graded, limestone, shale }
-import ./legacy { Graded }
+import ./fixtures { grade_of, limestone, shale }
 
-fn named(name: Str) -> Graded {
-  Graded { average: limestone, grade: Grade { name, is_saleable: true } }
-}
+fn named(name: Str) -> Grade { Grade { name, is_saleable: true } }
 
 test "the grades are in order of name, and ungraded is last" {
-  all = [Parcel { tonnes: 1 }]
-    + ["waste", "lime", "Top", "waste"].map(name => Parcel { tonnes: 1, by_length: named(name) })
+  all = [Parcel { tonnes: 1 }] + ["waste", "lime", "Top", "waste"].map(name => Parcel {
+    tonnes: 1,
+    new_grade: named(name),
+    average: limestone,
+  })
+
   expect of_parcels(all).map(row => row.grade?.name) == ["Top", "lime", "waste", none]
 }
 
 test "a grade that's only old has no blend, and one with no tonnes has no row" {
   all = [
-    Parcel { tonnes: 7, by_midpoint: graded(limestone), by_length: graded(shale) },
-    Parcel { tonnes: 0, by_midpoint: named("cement"), by_length: graded(limestone) },
+    Parcel {
+      tonnes: 7,
+      old_grade: grade_of(limestone),
+      new_grade: grade_of(shale),
+      average: shale,
+    },
+    Parcel {
+      tonnes: 0,
+      old_grade: named("cement"),
+      new_grade: grade_of(limestone),
+      average: limestone,
+    },
     Parcel { tonnes: 0 },
   ]
   expect of_parcels(all) == [

@@ -1,6 +1,6 @@
 // Finds the parcel of stone that each hole stands for in a bench, and adds up and blends parcels.
 import ./blocks { Block }
-import ./legacy { Graded }
+import ./legacy { Grade }
 import ./survey { Assay, Bench, Content, Density, Hole, Percent }
 import ./weight { Tonnes }
 
@@ -8,18 +8,18 @@ import ./weight { Tonnes }
 pub data Parcel {
   tonnes: Tonnes,
   sampled: Tonnes = 0,
-  by_midpoint: Graded? = none,
-  by_length: Graded? = none,
-  measured: Assay? = none,  // Its block's average by length, even if that's too little to grade.
-} where 0 <= sampled <= tonnes, by_length is not none or sampled == 0
+  old_grade: Grade? = none,
+  new_grade: Grade? = none,
+  average: Assay? = none,  // Its block's average by length, even if that's too little to grade.
+} where 0 <= sampled <= tonnes, if new_grade is none { sampled == 0 } else { average is not none }
 
 // It has the block's grades. If that has a new one, its sampled tonnes are its tonnes × sampled
 // length ÷ length, rounded up.
 spec fn Parcel.has_grades_of(self, block: Block) -> Bool {
   core = block.composite
-  @by_midpoint == block.by_midpoint
-    and @by_length == block.by_length
-    and @measured == core.measured
+  @old_grade == block.by_midpoint?.grade
+    and @new_grade == block.by_length?.grade
+    and @average == core.average
     and if block.by_length is not none {
       0 <= @sampled * core.length.units - @tonnes * core.sampled.units < core.length.units
     }
@@ -31,12 +31,12 @@ fn of_block(block: Block, tonnes: Tonnes) -> Parcel {
   claim result.tonnes == tonnes and result.has_grades_of(block)
 
   core = block.composite
-  ungraded = Parcel { tonnes, by_midpoint: block.by_midpoint, measured: core.measured }
-  if block.by_length is none { return ungraded }
+  ungraded = Parcel { tonnes, old_grade: block.by_midpoint?.grade, average: core.average }
+  now = block.by_length else return ungraded
 
   sampled = tonnes.mul_div(core.sampled.units, core.length.units, :ceiling)
     else panic("no more of a block is sampled than its length")
-  Parcel { ..ungraded, sampled, by_length: block.by_length }
+  Parcel { ..ungraded, sampled, new_grade: now.grade }
 }
 
 // Returns each hole's parcel, given the bench's own blocks.
@@ -53,7 +53,7 @@ pub fn in_bench(
     if own_blocks.any(block => block.hole == holes[i].name) {
       any block in own_blocks { block.hole == holes[i].name and parcel.has_grades_of(block) }
     } else {
-      parcel.by_midpoint is none and parcel.by_length is none and parcel.measured is none
+      parcel.old_grade is none and parcel.new_grade is none and parcel.average is none
     }
   }
 
@@ -81,15 +81,12 @@ pub type Scope = graded | measured
 
 // Returns what the parcel brings to a blend, or none if it has no part in it.
 fn Parcel.average_in(self, scope: Scope) -> Assay? {
-  claim if @by_length is some(now) { result == now.average }
-  claim if @by_length is none {
-    result == if scope == :graded { none } else { @measured }
+  claim if @new_grade is not none { result == @average }
+  claim if @new_grade is none {
+    result == if scope == :graded { none } else { @average }
   }
 
-  match scope {
-    :graded => @by_length?.average
-    :measured => @by_length?.average else @measured
-  }
+  if scope == :graded and @new_grade is none { none } else { @average }
 }
 
 spec fn blended_tonnes(all: [Parcel], scope: Scope) -> Int {
@@ -144,7 +141,9 @@ pub proof fn blend_is_within_its_blocks(
 ) {
   require is_blend(assay, all, :graded)
   require every parcel in all {
-    if parcel.by_length is some(now) { low <= content(now.average, oxide) <= high }
+    if parcel.new_grade is not none and parcel.average is some(own) {
+      low <= content(own, oxide) <= high
+    }
   }
 
   claim low <= content(assay, oxide) <= high
@@ -154,7 +153,9 @@ pub proof fn blend_is_within_its_blocks(
 
 proof fn amount_is_between(all: [Parcel], oxide: Oxide, low: Content, high: Content) {
   require every parcel in all {
-    if parcel.by_length is some(now) { low <= content(now.average, oxide) <= high }
+    if parcel.new_grade is not none and parcel.average is some(own) {
+      low <= content(own, oxide) <= high
+    }
   }
 
   spec tonnes = blended_tonnes(all, :graded)

@@ -1,4 +1,4 @@
-import ./fixtures { graded, hole_of, limestone, sample, shale, two_benches }
+import ./fixtures { grade_of, hole_of, limestone, sample, shale, two_benches }
 import ./survey { Depth }
 
 // A hole that stands for 1,000 t in each bench, and is limestone as far as it goes.
@@ -12,10 +12,10 @@ fn parcels_in(bench: Bench, holes: [Hole]) -> List<Parcel> {
 }
 
 test "stone that a hole stops short of still counts, as ungraded both ways" {
-  lime = graded(limestone)
+  lime = grade_of(limestone)
   expect parcels_in(two_benches[1], [hole_to("A", 10), hole_to("B", 20)]) == [
     Parcel { tonnes: 1000 },
-    Parcel { tonnes: 1000, sampled: 1000, by_midpoint: lime, by_length: lime, measured: limestone },
+    Parcel { tonnes: 1000, sampled: 1000, old_grade: lime, new_grade: lime, average: limestone },
   ]
 }
 
@@ -25,7 +25,7 @@ test "sampled tonnes are rounded up, and a block that isn't graded has none" {
 }
 
 fn parcel_of(tonnes: Tonnes, average: Assay) -> Parcel {
-  Parcel { tonnes, by_length: graded(average) }
+  Parcel { tonnes, new_grade: grade_of(average), average }
 }
 
 test "a blend weighs each average by its tonnes, and halves round up" {
@@ -38,14 +38,14 @@ test "a blend weighs each average by its tonnes, and halves round up" {
 }
 
 test "ungraded stone has no part in a blend, even if it had an old grade" {
-  ungraded = Parcel { tonnes: 1000, by_midpoint: graded(shale) }
+  ungraded = Parcel { tonnes: 1000, old_grade: grade_of(shale) }
   expect blend([ungraded, parcel_of(1, limestone)]) == limestone
   expect blend([ungraded, parcel_of(0, limestone)]) is none
   expect blend([]) is none
 }
 
 test "a blend of measured stone takes in an ungraded block at its full tonnes" {
-  all = [parcel_of(3, limestone), Parcel { tonnes: 1, measured: shale }, Parcel { tonnes: 1000 }]
+  all = [parcel_of(3, limestone), Parcel { tonnes: 1, average: shale }, Parcel { tonnes: 1000 }]
   expect blend(all) == limestone
   expect blend(all, :measured) == Assay { cao: 45.5, mgo: 1.5, sio2: 12 }
 }

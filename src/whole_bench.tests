@@ -1,14 +1,14 @@
-import ./fixtures { grade_of, graded, limestone, shale }
+import ./fixtures { grade_of, limestone, shale }
 
 fn sampled_parcel(tonnes: Tonnes, sampled: Tonnes, average: Assay) -> Parcel {
-  Parcel { tonnes, sampled, by_length: graded(average) }
+  Parcel { tonnes, sampled, new_grade: grade_of(average), average }
 }
 
 test "a bench's tonnes go by the new grades, and its average takes in the waste" {
   all = [
     sampled_parcel(600, 600, limestone),
-    Parcel { ..sampled_parcel(200, 150, shale), by_midpoint: graded(limestone) },
-    Parcel { tonnes: 100, by_midpoint: graded(limestone) },
+    Parcel { ..sampled_parcel(200, 150, shale), old_grade: grade_of(limestone) },
+    Parcel { tonnes: 100, old_grade: grade_of(limestone) },
   ]
   found = totals_of("upper", all, 75)
   expect Category.all.map(category => grade_rows.new_tonnes_in(found.by_grade, category))
