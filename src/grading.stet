@@ -33,6 +33,23 @@ pub fn graded(averages: [Assay?]) -> List<Graded?> {
   List.filled_by(averages.size, i => Graded { average: try averages[i], grade: try grades[i] })
 }
 
+// Grades two lists in one call to Python, since a call is slow.
+pub fn graded_together(first: [Assay?], second: [Assay?]) -> (List<Graded?>, List<Graded?>) {
+  claim if succeeds {
+    are_answers(result.0, first) and are_answers(result.1, second)
+  }
+
+  var answers = graded(first + second)
+  of_second = answers.split_off(first.size)
+  (answers, of_second)
+}
+
+spec fn are_answers(answers: [Graded?], averages: [Assay?]) -> Bool {
+  answers.size == averages.size and every i, answer in answers {
+    answer?.average == averages[i] and is_graded_by_legacy(answer)
+  }
+}
+
 // Whether the old grading function gave this grade to this average.
 pub spec fn is_graded_by_legacy(answer: Graded?) -> Bool {
   any Legacy.grades(averages) returned grades {

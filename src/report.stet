@@ -102,7 +102,7 @@ spec fn shows_bench(cells: [Text], bench: WholeBench, step: Step) -> Bool {
     and cells[2] == with_commas(shown_tonnes.figure(totals.by_grade, :saleable, step))
     and cells[3] == with_commas(shown_tonnes.figure(totals.by_grade, :waste, step))
     and cells[4] == with_commas(shown_tonnes.figure(totals.by_grade, :ungraded, step))
-    and shows_grade(cells[5..9], bench.graded)
+    and shows_grade(cells[5..9], bench.graded())
     and cells[9] == "{totals.percent_sampled()}%"
 }
 
@@ -114,7 +114,7 @@ fn bench_row(bench: WholeBench, step: Step) -> List<Text> {
     + Category.all.map(
       category => with_commas(shown_tonnes.figure(totals.by_grade, category, step))
     )
-    + grade_cells(bench.graded)
+    + grade_cells(bench.graded())
     + ["{totals.percent_sampled()}%"]
 }
 
@@ -159,12 +159,14 @@ fn doubt_line(bench: Str, doubt: Doubt) -> Text {
 
 fn doubt_lines(benches: [WholeBench]) -> List<Text> {
   // There's one for each bench that's in doubt, and no more.
-  claim result.size == benches.count(bench => bench.doubt is not none)
+  claim result.size == benches.count(bench => bench.verdict is :in_doubt(_))
   claim every bench in benches {
-    if bench.doubt is some(doubt) { result.has(doubt_line(bench.totals.bench, doubt)) }
+    if bench.verdict is :in_doubt(doubt) { result.has(doubt_line(bench.totals.bench, doubt)) }
   }
 
-  benches.filter_map(bench => doubt_line(bench.totals.bench, try bench.doubt))
+  benches.filter_map(bench => {
+    if bench.verdict is :in_doubt(doubt) { doubt_line(bench.totals.bench, doubt) } else { none }
+  })
 }
 
 fn section_of_lines(name: Str, lines: [Text]) -> Text {

@@ -2,7 +2,7 @@
 import ./blocks { Block }
 import ./composite { MinSampled }
 import ./grade_rows { GradeRow, new_total }
-import ./grading { Category }
+import ./grading { Category, is_graded_by_legacy }
 import ./legacy { Grade, Graded, Legacy }
 import ./parcels { Parcel }
 import ./rounding { Step, is_nearest }
@@ -10,12 +10,15 @@ import ./shown_tonnes { figure }
 import ./survey { Assay, Benches, Density, Hole }
 import ./weight { Tonnes }
 
+// The first blend is of a bench's graded stone. The second takes in its other measured stone too,
+// and is only there to check the first one's grade.
+pub data Blends { first: Assay, second: Assay }
+
 pub data BenchTotals {
   bench: Text,
   tonnes: Tonnes,
   sampled: Tonnes,
-  average: Assay?,       // This is none if too little was sampled.
-  second_blend: Assay?,  // Of all the measured stone, graded or not, to check the average against.
+  blends: Blends?,  // This is none if too little was sampled.
   by_grade: List<GradeRow>,
 }
 
@@ -35,14 +38,19 @@ pub spec fn BenchTotals.adds_up(self, all: [Parcel]) -> Bool {
     and @sampled == all.sum(parcel => parcel.sampled)
 }
 
+// Returns none if no tonnes are graded.
+fn blends_of(all: [Parcel]) -> Blends? {
+  Blends { first: try parcels.blend(all, :graded), second: try parcels.blend(all, :measured) }
+}
+
 fn totals_of(bench: Str, all: [Parcel], min_sampled: MinSampled) -> BenchTotals {
   claim result.bench == bench and result.adds_up(all)
   claim result.by_grade == grade_rows.of_parcels(all)
-  claim (result.average is not none)
+  claim (result.blends is not none)
     == (result.tonnes > 0 and 100 * result.sampled >= min_sampled * result.tonnes)
-  claim if result.average is some(average) { parcels.is_blend(average, all, :graded) }
-  claim (result.second_blend is none) == (result.average is none)
-  claim if result.second_blend is some(blend) { parcels.is_blend(blend, all, :measured) }
+  claim if result.blends is some(blends) {
+    parcels.is_blend(blends.first, all, :graded) and parcels.is_blend(blends.second, all, :measured)
+  }
 
   // Every tonne is counted exactly once.
   spec saleable = new_total(result.by_grade, :saleable)
@@ -52,17 +60,19 @@ fn totals_of(bench: Str, all: [Parcel], min_sampled: MinSampled) -> BenchTotals 
   claim result.by_grade.sum(row => row.new_tonnes) == result.tonnes
 
   // However good its graded blocks look, a bench isn't graded if they're too small a share of it.
-  claim if result.average is not none { 100 * (saleable + waste) >= min_sampled * result.tonnes }
+  claim if result.blends is not none { 100 * (saleable + waste) >= min_sampled * result.tonnes }
 
   // The percentage that's shown never contradicts whether it was graded.
-  claim (result.average is not none) == (result.percent_sampled() >= min_sampled)
+  claim (result.blends is not none) == (result.percent_sampled() >= min_sampled)
+
+  // Only graded stone has any sampled tonnes.
+  prove all.sum(parcel => parcel.sampled)
+    <= grade_rows.parcels_total(all, :saleable) + grade_rows.parcels_total(all, :waste)
 
   tonnes = parcels.total_tonnes(all)
   sampled = all.sum(parcel => parcel.sampled)
-  average = if sampled * 100 >= tonnes * min_sampled { parcels.blend(all) } else { none }
-  second_blend = if average is none { none } else { parcels.blend(all, :measured) }
-  by_grade = grade_rows.of_parcels(all)
-  BenchTotals { bench, tonnes, sampled, average, second_blend, by_grade }
+  blends = if sampled * 100 >= tonnes * min_sampled { blends_of(all) } else { none }
+  BenchTotals { bench, tonnes, sampled, blends, by_grade: grade_rows.of_parcels(all) }
 }
 
 // Whatever the step, every tonne that's shown is counted exactly once, in the report and each way
@@ -119,57 +129,46 @@ pub fn totals(
 // The two grades of a bench whose ungraded blocks would change it.
 pub data Doubt { grade: Grade, with_ungraded: Grade }
 
-// A bench that's in doubt isn't graded.
-pub data WholeBench { totals: BenchTotals, graded: Graded?, doubt: Doubt? }
+pub type Verdict = graded(Graded) | in_doubt(Doubt) | too_little_sampled
 
-// The second blend can only take the first one's grade away.
-fn judged(totals: BenchTotals, first: Graded?, second: Graded?) -> WholeBench {
-  if first is some(own) and second is some(other) and own.grade != other.grade {
-    WholeBench {
-      totals,
-      graded: none,
-      doubt: Doubt { grade: own.grade, with_ungraded: other.grade },
-    }
-  } else {
-    WholeBench { totals, graded: first, doubt: none }
-  }
+pub data WholeBench { totals: BenchTotals, verdict: Verdict }
+
+pub fn WholeBench.graded(self) -> Graded? {
+  claim if @verdict is :graded(own) { result == own } else { result is none }
+
+  if @verdict is :graded(own) { own } else { none }
 }
 
-// Both blends of all the benches go to Python at once.
+// The second blend can only take the first one's grade away.
+fn verdict_on(first: Graded?, second: Graded?) -> Verdict {
+  (some(own), some(other)) = (first, second) else return :too_little_sampled
+  if own.grade == other.grade { return :graded(own) }
+  :in_doubt(Doubt { grade: own.grade, with_ungraded: other.grade })
+}
+
+// Whether Python gave these grades to the first blend and the second.
+spec fn Blends.were_graded(self, first: Grade, second: Grade) -> Bool {
+  is_graded_by_legacy(Graded { average: @first, grade: first })
+    and is_graded_by_legacy(Graded { average: @second, grade: second })
+}
+
 pub fn with_grades(all: [BenchTotals]) -> List<WholeBench> {
-  // What's graded is the bench's own average, so one that has none gets no grade. Nor does one
-  // that's in doubt.
   claim if succeeds {
-    result.size == all.size and every i, bench in result {
-      bench.totals == all[i]
-        and bench.graded?.average == if bench.doubt is none { all[i].average } else { none }
-    }
+    result.size == all.size and every i, bench in result { bench.totals == all[i] }
   }
 
+  // A bench has its first blend and that one's grade only if Python gave its second blend the same
+  // grade. It's in doubt only if Python gave them different grades, which are the ones named.
   claim if succeeds {
     every bench in result {
-      if bench.doubt is none { grading.is_graded_by_legacy(bench.graded) }
-    }
-  }
-
-  // A bench keeps its grade only if Python gave its second blend the same one.
-  claim if succeeds {
-    every bench in result {
-      if bench.graded is some(own) and bench.totals.second_blend is some(average) {
-        grading.is_graded_by_legacy(Graded { average, grade: own.grade })
-      }
-    }
-  }
-
-  // It's in doubt only if Python gave its two blends different grades, which are the ones named.
-  claim if succeeds {
-    every bench in result {
-      if bench.doubt is some(doubt) {
-        doubt.grade != doubt.with_ungraded
-          and bench.totals.average is some(first)
-          and bench.totals.second_blend is some(second)
-          and grading.is_graded_by_legacy(Graded { average: first, grade: doubt.grade })
-          and grading.is_graded_by_legacy(Graded { average: second, grade: doubt.with_ungraded })
+      match bench.verdict {
+        :graded(own) => bench.totals.blends is some(blends)
+          and own.average == blends.first
+          and blends.were_graded(own.grade, own.grade)
+        :in_doubt(doubt) => bench.totals.blends is some(blends)
+          and doubt.grade != doubt.with_ungraded
+          and blends.were_graded(doubt.grade, doubt.with_ungraded)
+        :too_little_sampled => bench.totals.blends is none
       }
     }
   }
@@ -177,6 +176,12 @@ pub fn with_grades(all: [BenchTotals]) -> List<WholeBench> {
   claim fails == (Legacy.grades failed _)
   claim Legacy.averages.calls.size + Legacy.grades.calls.size <= 1
 
-  graded = grading.graded(all.map(bench => bench.average) + all.map(bench => bench.second_blend))
-  List.filled_by(all.size, i => judged(all[i], graded[i], graded[all.size + i]))
+  (firsts, seconds) = grading.graded_together(
+    all.map(bench => bench.blends?.first),
+    all.map(bench => bench.blends?.second),
+  )
+  List.filled_by(all.size, i => WholeBench {
+    totals: all[i],
+    verdict: verdict_on(firsts[i], seconds[i]),
+  })
 }

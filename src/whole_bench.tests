@@ -17,8 +17,10 @@ test "a bench's tonnes go by the new grades, and its average takes in the waste"
     bench: "upper",
     tonnes: 900,
     sampled: 750,
-    average: Assay { cao: 45.5, mgo: 1.5, sio2: 12 },
-    second_blend: Assay { cao: 45.5, mgo: 1.5, sio2: 12 },
+    blends: Blends {
+      first: Assay { cao: 45.5, mgo: 1.5, sio2: 12 },
+      second: Assay { cao: 45.5, mgo: 1.5, sio2: 12 },
+    },
     by_grade: [
       GradeRow { grade: grade_of(limestone), old_tonnes: 300, new_tonnes: 600, blend: limestone },
       GradeRow { grade: grade_of(shale), old_tonnes: 0, new_tonnes: 200, blend: shale },
@@ -29,13 +31,13 @@ test "a bench's tonnes go by the new grades, and its average takes in the waste"
 
 test "a bench that's a tonne short of its share is ungraded, however good its blocks are" {
   enough = totals_of("upper", [sampled_parcel(800, 750, limestone), Parcel { tonnes: 200 }], 75)
-  expect enough.average == limestone and enough.percent_sampled() == 75
+  expect enough.blends?.first == limestone and enough.percent_sampled() == 75
 
   short = totals_of("upper", [sampled_parcel(800, 749, limestone), Parcel { tonnes: 200 }], 75)
-  expect short.average is none and short.percent_sampled() == 74
+  expect short.blends is none and short.percent_sampled() == 74
 }
 
 test "a bench with no tonnes is ungraded and 0% sampled, even if it has a graded block" {
   empty = totals_of("upper", List.filled(each(0, 1), sampled_parcel(0, 0, limestone)), 1)
-  expect empty.average is none and empty.percent_sampled() == 0
+  expect empty.blends is none and empty.percent_sampled() == 0
 }
