@@ -4,7 +4,7 @@ import ./blocks { Block }
 import ./cell_text { grade_cells, oxide_cells, shows_grade, shows_oxides }
 import ./cutting
 import ./grade_rows { GradeRow }
-import ./rounding { Step }
+import ./rounding { Precision, Step }
 import ./shown_tonnes
 import ./slant
 import ./survey { Benches, Hole }
@@ -84,10 +84,9 @@ fn tonnes_rows(all: [BenchTotals], step: Step) -> List<List<Text>> {
   all.flat_map(totals => bench_rows(totals, step))
 }
 
-// With no step, the tonnes are shown to the tonne.
-pub fn of_tonnes(all: [BenchTotals], step: Step?) -> Text {
+pub fn of_tonnes(all: [BenchTotals], precision: Precision) -> Text {
   // After the headings, each of those rows is written once, in order.
-  spec rows = tonnes_rows(all, step else 1)
+  spec rows = tonnes_rows(all, precision.step())
   claim csv.Writer.write_row.calls.size == 1 + rows.size
   claim before csv.Writer.write_row(_, cells) {
     written = csv.Writer.write_row.calls.size
@@ -95,7 +94,7 @@ pub fn of_tonnes(all: [BenchTotals], step: Step?) -> Text {
   }
 
   var sheet = sheet_with("bench,grade,old_tonnes,new_tonnes,cao,mgo,sio2")
-  for row in tonnes_rows(all, step else 1) { sheet.write_row(row) }
+  for row in tonnes_rows(all, precision.step()) { sheet.write_row(row) }
   sheet.take_text()
 }
 

@@ -10,8 +10,8 @@ import ./composite { MinSampled }
 import ./legacy { Legacy }
 import ./listings
 import ./outside { Outside }
-import ./report
-import ./rounding { Step }
+import ./report { Report, Weighed }
+import ./rounding { Precision, Step }
 import ./sheets
 import ./survey { Benches, Density, Hole }
 import ./whole_bench { BenchTotals, WholeBench }
@@ -41,6 +41,10 @@ Options is cli.Cli {
   list as "--list"
 }
 
+fn Options.precision(self) -> Precision {
+  if @round is some(step) { :rounded_to(step) } else { :exact }
+}
+
 // Python is given this many holes at a time. Fewer would need more calls, and more would need more
 // memory.
 const batch_size = 100
@@ -55,7 +59,7 @@ spec fn was_asked_for(share: MinSampled) -> Bool {
 
 claim before composite.by_bench(_, _, share) { was_asked_for(share) }
 claim before whole_bench.totals(_, _, _, share, _) { was_asked_for(share) }
-claim before report.changes(_, _, share, _, _, _) { was_asked_for(share) }
+claim before report.text_of(shown) { was_asked_for(shown.min_sampled) }
 
 // All stone is weighed at the density on the command line, if there is one.
 spec fn is_given_density(density: Density?) -> Bool {
@@ -66,12 +70,17 @@ claim before blocks_of(_, _, _, density) { is_given_density(density) }
 claim before whole_bench.totals(_, _, _, _, density) { is_given_density(density) }
 
 // The benches' tonnes are shown to the step on the command line, if there is one.
-spec fn is_given_step(step: Step?) -> Bool {
-  any cli.read<Options>(_, _, _, _, _) returned options { step == options.round }
+spec fn is_given_step(precision: Precision) -> Bool {
+  any cli.read<Options>(_, _, _, _, _) returned options {
+    if precision is :rounded_to(step) { options.round == step } else { options.round is none }
+  }
 }
 
-claim before report.changes(_, _, _, _, step, _) { is_given_step(step) }
-claim before listings.of_tonnes(_, step) { is_given_step(step) }
+claim before report.text_of(shown) {
+  if shown.weighed is some(weighed) { is_given_step(weighed.precision) }
+}
+
+claim before listings.of_tonnes(_, precision) { is_given_step(precision) }
 
 // Without a density, no area is read, so none can be refused.
 claim before sheets.read_holes_with_areas(_) {
@@ -191,13 +200,13 @@ fn run(options: Options) {
   // What's printed is the whole report or listing that was asked for, of all that was read.
   claim before io.write_stdout(output) {
     match options.list {
-      none => any report.changes(all, names, _, whole_benches, _, lengths) returned text {
+      none => any report.text_of(shown) returned text {
         output == text
-          and are_all_blocks(all)
-          and are_in_no_bench(names)
-          and is_all_outside(lengths)
-          and (whole_benches is none) == (options.density is none)
-          and if whole_benches is some(graded) { are_all_benches(graded) }
+          and are_all_blocks(shown.blocks)
+          and are_in_no_bench(shown.holes_in_no_bench)
+          and is_all_outside(shown.samples_in_no_bench)
+          and (shown.weighed is none) == (options.density is none)
+          and if shown.weighed is some(weighed) { are_all_benches(weighed.benches) }
       }
       some(:blocks) => any listings.of_blocks(all, has_tonnes) returned text {
         output == text
@@ -241,13 +250,20 @@ fn run(options: Options) {
   output = match options.list {
     none => {
       all = blocks_of(holes, benches, options.min_sampled, options.density)
-      whole_benches = options.density.map(density => {
-        graded_benches(whole_bench.totals(holes, benches, all, options.min_sampled, density))
+      weighed = options.density.map(density => Weighed {
+        benches: graded_benches(
+          whole_bench.totals(holes, benches, all, options.min_sampled, density)
+        ),
+        precision: options.precision(),
       })
 
-      in_no_bench = blocks.holes_in_no_bench(holes, all)
-      lengths = outside.of_holes(holes, benches)
-      report.changes(all, in_no_bench, options.min_sampled, whole_benches, options.round, lengths)
+      report.text_of(Report {
+        holes_in_no_bench: blocks.holes_in_no_bench(holes, all),
+        samples_in_no_bench: outside.of_holes(holes, benches),
+        blocks: all,
+        min_sampled: options.min_sampled,
+        weighed,
+      })
     }
     some(:blocks) => {
       all = blocks_of(holes, benches, options.min_sampled, options.density)
@@ -260,7 +276,7 @@ fn run(options: Options) {
       all = blocks_of(holes, benches, options.min_sampled, density)
       warn_of_no_bench(blocks.holes_in_no_bench(holes, all))
       totals = whole_bench.totals(holes, benches, all, options.min_sampled, density)
-      listings.of_tonnes(totals, options.round)
+      listings.of_tonnes(totals, options.precision())
     }
   }
 

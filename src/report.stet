@@ -5,10 +5,21 @@ import ./cell_text { grade_cells, shows_grade }
 import ./composite { MinSampled }
 import ./grading { Category, category_of }
 import ./outside { Outside }
-import ./rounding { Step }
+import ./rounding { Precision, Step }
 import ./shown_tonnes
 import ./weight { Tonnes }
 import ./whole_bench { Doubt, WholeBench }
+
+pub data Report {
+  blocks: List<Block>,
+  min_sampled: MinSampled,
+  weighed: Weighed?,
+  samples_in_no_bench: Outside,
+  holes_in_no_bench: List<Text>,
+}
+
+// What a report has only if the stone was weighed. The precision applies to the benches alone.
+pub data Weighed { benches: List<WholeBench>, precision: Precision }
 
 table heading(change: Change) -> Str {
   :saleable_to_waste => "Saleable to waste"
@@ -118,28 +129,31 @@ fn bench_row(bench: WholeBench, step: Step) -> List<Text> {
     + ["{totals.percent_sampled()}%"]
 }
 
-fn benches_title(count: Size, step: Step?) -> Text {
-  rounded = if step is some(tonnes) { ", rounded to {tonnes.with_commas()} t" } else { "" }
+fn benches_title(count: Size, precision: Precision) -> Text {
+  rounded = if precision is :rounded_to(step) { ", rounded to {step.with_commas()} t" } else { "" }
   "\nWhole benches: {count.with_commas()}{rounded}\n"
 }
 
-fn benches_section(benches: [WholeBench], step: Step?) -> Text {
-  // It counts the benches, and has a row for each below the headings. With no step, they're shown
-  // to the tonne.
+fn benches_section(benches: [WholeBench], precision: Precision) -> Text {
+  // It counts the benches, and has a row for each below the headings.
   claim any unicode.format_table(rows, _) returned text {
     result
         == "\nWhole benches: {benches.size.with_commas()}"
-          + (if step is some(tonnes) { ", rounded to {tonnes.with_commas()} t\n" } else { "\n" })
+          + (if precision is :rounded_to(step) {
+            ", rounded to {step.with_commas()} t\n"
+          } else {
+            "\n"
+          })
           + text
       and rows.size == benches.size + 1
-      and every i, bench in benches { shows_bench(rows[i + 1], bench, step else 1) }
+      and every i, bench in benches { shows_bench(rows[i + 1], bench, precision.step()) }
   }
 
   headings: List<Text> = [
     "Bench", "Tonnes", "Saleable", "Waste", "Ungraded", "Grade", "CaO", "MgO", "SiO2", "Sampled",
   ]
-  benches_title(benches.size, step)
-    + unicode.format_table([headings] + benches.map(bench => bench_row(bench, step else 1)), [
+  benches_title(benches.size, precision)
+    + unicode.format_table([headings] + benches.map(bench => bench_row(bench, precision.step())), [
       :left,
       :right,
       :right,
@@ -206,47 +220,40 @@ fn saleable_line(all: [Block]) -> Text {
   "Saleable stone: {with_commas(was)} t by the old average, {with_commas(now)} t by the new.\n"
 }
 
-// There are whole benches just when the stone was weighed. The step applies to those alone.
-pub fn changes(
-  all: [Block],
-  holes_in_no_bench: [Text],
-  min_sampled: MinSampled,
-  whole_benches: List<WholeBench>?,
-  step: Step?,
-  samples_in_no_bench: Outside,
-) -> Text {
+pub fn text_of(report: Report) -> Text {
   // It names the share that it was given, and has every section once, with the moves first.
-  spec is_weighed = whole_benches is not none
+  spec is_weighed = report.weighed is not none
   claim result
-    == "Compared {all.size.with_noun("block", "blocks")}. "
-      + "A block needs {min_sampled}% of its length sampled to be graded.\n"
-      + (if is_weighed { saleable_line(all) } else { "" })
-      + section(all, :saleable_to_waste, is_weighed)
-      + section(all, :waste_to_saleable, is_weighed)
-      + section(all, :regraded, is_weighed)
-      + section(all, :now_ungraded, is_weighed)
-      + section(all, :newly_graded, is_weighed)
-      + section(all, :never_graded, is_weighed)
-      + section(all, :unchanged, is_weighed)
-      + (if whole_benches is some(benches) {
-        benches_section(benches, step) + section_of_lines("Benches in doubt", doubt_lines(benches))
+    == "Compared {report.blocks.size.with_noun("block", "blocks")}. "
+      + "A block needs {report.min_sampled}% of its length sampled to be graded.\n"
+      + (if is_weighed { saleable_line(report.blocks) } else { "" })
+      + section(report.blocks, :saleable_to_waste, is_weighed)
+      + section(report.blocks, :waste_to_saleable, is_weighed)
+      + section(report.blocks, :regraded, is_weighed)
+      + section(report.blocks, :now_ungraded, is_weighed)
+      + section(report.blocks, :newly_graded, is_weighed)
+      + section(report.blocks, :never_graded, is_weighed)
+      + section(report.blocks, :unchanged, is_weighed)
+      + (if report.weighed is some(weighed) {
+        benches_section(weighed.benches, weighed.precision)
+          + section_of_lines("Benches in doubt", doubt_lines(weighed.benches))
       } else {
         ""
       })
-      + outside_section(samples_in_no_bench)
-      + section_of_lines("Holes in no bench", holes_in_no_bench)
+      + outside_section(report.samples_in_no_bench)
+      + section_of_lines("Holes in no bench", report.holes_in_no_bench)
 
-  has_tonnes = whole_benches is not none
-  var text = "Compared {all.size.with_noun("block", "blocks")}. "
-  text += "A block needs {min_sampled}% of its length sampled to be graded.\n"
-  if has_tonnes { text += saleable_line(all) }
-  for change in Change.all { text += section(all, change, has_tonnes) }
-  if whole_benches is some(benches) {
-    text += benches_section(benches, step)
-    text += section_of_lines("Benches in doubt", doubt_lines(benches))
+  has_tonnes = report.weighed is not none
+  var text = "Compared {report.blocks.size.with_noun("block", "blocks")}. "
+  text += "A block needs {report.min_sampled}% of its length sampled to be graded.\n"
+  if has_tonnes { text += saleable_line(report.blocks) }
+  for change in Change.all { text += section(report.blocks, change, has_tonnes) }
+  if report.weighed is some(weighed) {
+    text += benches_section(weighed.benches, weighed.precision)
+    text += section_of_lines("Benches in doubt", doubt_lines(weighed.benches))
   }
 
   text
-    + outside_section(samples_in_no_bench)
-    + section_of_lines("Holes in no bench", holes_in_no_bench)
+    + outside_section(report.samples_in_no_bench)
+    + section_of_lines("Holes in no bench", report.holes_in_no_bench)
 }

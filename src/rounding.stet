@@ -3,6 +3,18 @@ import ./weight { Tonnes }
 
 pub type Step = Int where 1 <= it <= 1_000_000, "must be a whole number from 1 to 1000000"
 
+// How the benches' tonnes are shown. The report names a step that was asked for, even one of 1.
+pub type Precision = exact | rounded_to(Step)
+
+pub fn Precision.step(self) -> Step {
+  claim if self is :rounded_to(step) { result == step } else { result == 1 }
+
+  match self {
+    :exact => 1
+    :rounded_to(step) => step
+  }
+}
+
 // Whether this is the multiple of the step that's nearest to the true tonnes, with halves up.
 pub spec fn is_nearest(shown: Int, tonnes: Int, step: Step) -> Bool {
   shown % step == 0 and -step < 2 * (shown - tonnes) <= step
