@@ -2,8 +2,8 @@
 import ./composite { Composite, MinSampled }
 import ./grading { category_of }
 import ./legacy { Grade, Graded, Legacy }
-import ./survey { Bench, Benches, Density, Hole }
-import ./weight { Tonnes }
+import ./survey { Benches, Hole, Metres }
+import ./weight { Tonnes, Weighing }
 
 // The stone of one bench at one hole.
 pub data Block {
@@ -12,7 +12,7 @@ pub data Block {
   composite: Composite,
   by_midpoint: Graded?,
   by_length: Graded?,
-  tonnes: Tonnes?,  // This is none if there's no density.
+  height: Metres,  // This is upright, whatever the hole's dip.
 }
 
 pub type Change =
@@ -44,13 +44,16 @@ pub fn Block.change(self) -> Change {
   }
 }
 
-// What blocks that have been weighed add up to.
-pub fn total_tonnes(all: [Block]) -> Tonnes {
-  require every block in all { block.tonnes is not none }
+pub fn Block.tonnes(self, weighing: Weighing) -> Tonnes {
+  claim weighing.is_weight(result, @hole, @height.units)
 
-  claim result == all.sum(block => block.tonnes else 0)
+  weighing.tonnes(@hole, @height)
+}
 
-  all.filter_map(block => block.tonnes).sum()
+pub fn total_tonnes(all: [Block], weighing: Weighing) -> Tonnes {
+  claim result == all.sum(block => block.tonnes(weighing))
+
+  all.sum(block => block.tonnes(weighing))
 }
 
 fn regrading(was: Grade, now: Grade) -> Change {
@@ -67,7 +70,7 @@ data Averaged {
   bench: Text,
   composite: Composite,
   by_midpoint: Graded?,
-  tonnes: Tonnes?,
+  height: Metres,
 }
 
 // The positions of the benches that should have a block, among the first `count`.
@@ -77,22 +80,16 @@ spec fn shown(composites: [Composite], old_averages: [Graded?], count: Int) -> [
   range_list(0, count).filter(i => composites[i].drilled > 0 or old_averages[i] is not none)
 }
 
-spec fn is_weighed(tonnes: Tonnes?, hole: Hole, bench: Bench, density: Density?) -> Bool {
-  known = density else return tonnes is none
-  tonnes is some(found) and weight.is_weight(found, hole, bench, known)
-}
-
 // Returns a block for each bench that the hole enters, or that the old average thought it did.
 fn averaged(
   hole: Hole,
   benches: Benches,
   min_sampled: MinSampled,
   old_averages: [Graded?],
-  density: Density?,
 ) -> List<Averaged> {
   require old_averages.size == benches.size
 
-  // No block is left out or given twice, and each has its own bench's averages and tonnes.
+  // No block is left out or given twice, and each has its own bench's averages and height.
   spec all = composite.by_bench(hole, benches, min_sampled)
   spec positions = shown(all, old_averages, benches.size)
   claim result.size == positions.size and every at, i in positions {
@@ -100,7 +97,7 @@ fn averaged(
       and result[at].bench == benches[i].name
       and result[at].composite == all[i]
       and result[at].by_midpoint == old_averages[i]
-      and is_weighed(result[at].tonnes, hole, benches[i], density)
+      and result[at].height.units == weight.true_height(hole, benches[i])
   }
 
   var blocks = List<Averaged>()
@@ -113,7 +110,7 @@ fn averaged(
         and blocks[at].bench == benches[bench].name
         and blocks[at].composite == all[bench]
         and blocks[at].by_midpoint == old_averages[bench]
-        and is_weighed(blocks[at].tonnes, hole, benches[bench], density)
+        and blocks[at].height.units == weight.true_height(hole, benches[bench])
     }
 
     if weighted.drilled == 0 and old_averages[i] is none { continue }
@@ -122,7 +119,7 @@ fn averaged(
       bench: benches[i].name,
       composite: weighted,
       by_midpoint: old_averages[i],
-      tonnes: density.map(known => weight.in_bench(hole, benches[i], known)),
+      height: weight.height_in(hole, benches[i]),
     })
   }
 
@@ -136,7 +133,7 @@ spec fn Averaged.describes(self, block: Block) -> Bool {
     and block.composite == @composite
     and block.by_midpoint == @by_midpoint
     and block.by_length?.average == @composite.average_to_grade()
-    and block.tonnes == @tonnes
+    and block.height == @height
 }
 
 fn with_grades(found: [Averaged]) -> List<Block> {
@@ -155,24 +152,18 @@ fn with_grades(found: [Averaged]) -> List<Block> {
     composite: found[i].composite,
     by_midpoint: found[i].by_midpoint,
     by_length: by_length[i],
-    tonnes: found[i].tonnes,
+    height: found[i].height,
   })
 }
 
 // Returns the blocks of each hole in turn. All the holes go to Python at once.
-pub fn of_holes(
-  holes: [Hole],
-  benches: Benches,
-  min_sampled: MinSampled,
-  density: Density? = none,
-) -> List<Block> {
+pub fn of_holes(holes: [Hole], benches: Benches, min_sampled: MinSampled) -> List<Block> {
   // Each hole is averaged once, in order, beside the old averages that Python gave for it.
-  claim before averaged(hole, levels, share, old_averages, used_density) {
+  claim before averaged(hole, levels, share, old_averages) {
     at = averaged.calls.size
     holes.get(at) == hole
       and levels == benches
       and share == min_sampled
-      and used_density == density
       and any Legacy.averages(asked, asked_levels) returned answers {
         asked == holes and asked_levels == benches and answers.get(at) == old_averages
       }
@@ -197,7 +188,7 @@ pub fn of_holes(
   for i, hole in holes {
     invariant found == averaged.calls.map(call => call.result else []).flat_map(part => part)
 
-    found += averaged(hole, benches, min_sampled, old_averages[i], density)
+    found += averaged(hole, benches, min_sampled, old_averages[i])
   }
 
   with_grades(found)

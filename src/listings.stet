@@ -8,6 +8,7 @@ import ./rounding { Precision, Step }
 import ./shown_tonnes
 import ./slant
 import ./survey { Benches, Hole }
+import ./weight { Weighing }
 import ./whole_bench { BenchTotals }
 
 // Each listing begins with two names, which a spreadsheet mustn't take for numbers.
@@ -17,9 +18,9 @@ fn sheet_with(headings: Str) -> csv.Writer {
   sheet
 }
 
-fn block_row(block: Block) -> List<Text> {
+fn block_row(block: Block, weighing: Weighing?) -> List<Text> {
   claim result.size >= 16
-    and result[16..] == (if block.tonnes is some(tonnes) { [tonnes.text()] } else { [] })
+    and result[16..] == (if weighing is some(known) { [block.tonnes(known).text()] } else { [] })
     and result[0] == block.hole
     and result[1] == block.bench
     and result[2] == block.change().name
@@ -32,24 +33,24 @@ fn block_row(block: Block) -> List<Text> {
     + grade_cells(block.by_midpoint)
     + grade_cells(block.by_length)
     + lengths.map(length => length.text())
-  if block.tonnes is some(tonnes) { cells.push(tonnes.text()) }
+  if weighing is some(known) { cells.push(block.tonnes(known).text()) }
   cells
 }
 
-pub fn of_blocks(all: [Block], has_tonnes: Bool) -> Text {
+pub fn of_blocks(all: [Block], weighing: Weighing?) -> Text {
   // After the headings, there's one row for each block, in order.
   claim csv.Writer.write_row.calls.size == 1 + all.size
   claim before csv.Writer.write_row(_, cells) {
     written = csv.Writer.write_row.calls.size
-    written == 0 or (written <= all.size and cells == block_row(all[written - 1]))
+    written == 0 or (written <= all.size and cells == block_row(all[written - 1], weighing))
   }
 
   var sheet = sheet_with(
     "hole,bench,change,old_grade,old_cao,old_mgo,old_sio2,new_grade,new_cao,new_mgo,new_sio2,"
       + "length,sampled,lost,unlogged,undrilled"
-      + if has_tonnes { ",tonnes" } else { "" }
+      + if weighing is not none { ",tonnes" } else { "" }
   )
-  for block in all { sheet.write_row(block_row(block)) }
+  for block in all { sheet.write_row(block_row(block, weighing)) }
   sheet.take_text()
 }
 

@@ -14,6 +14,7 @@ import ./report { Report, Weighed }
 import ./rounding { Precision, Step }
 import ./sheets
 import ./survey { Benches, Density, Hole }
+import ./weight { Weighing }
 import ./whole_bench { BenchTotals, WholeBench }
 
 // Averages drill samples by their length within each bench, and lists the blocks that change grade.
@@ -61,13 +62,20 @@ claim before composite.by_bench(_, _, share) { was_asked_for(share) }
 claim before whole_bench.totals(_, _, _, share, _) { was_asked_for(share) }
 claim before report.text_of(shown) { was_asked_for(shown.min_sampled) }
 
-// All stone is weighed at the density on the command line, if there is one.
-spec fn is_given_density(density: Density?) -> Bool {
-  any cli.read<Options>(_, _, _, _, _) returned options { density == options.density }
+// All stone is weighed at the density on the command line, if there is one, by the areas that were
+// read.
+spec fn is_given_weighing(weighing: Weighing?) -> Bool {
+  any cli.read<Options>(_, _, _, _, _) returned options {
+    weighing?.density == options.density
+      and if weighing is some(known) {
+        any sheets.read_holes_and_areas(_) returned found { found.1 == known.areas }
+      }
+  }
 }
 
-claim before blocks_of(_, _, _, density) { is_given_density(density) }
-claim before whole_bench.totals(_, _, _, _, density) { is_given_density(density) }
+claim before whole_bench.totals(_, _, _, _, weighing) { is_given_weighing(weighing) }
+claim before report.text_of(shown) { is_given_weighing(shown.weighed?.weighing) }
+claim before listings.of_blocks(_, weighing) { is_given_weighing(weighing) }
 
 // The benches' tonnes are shown to the step on the command line, if there is one.
 spec fn is_given_step(precision: Precision) -> Bool {
@@ -83,7 +91,7 @@ claim before report.text_of(shown) {
 claim before listings.of_tonnes(_, precision) { is_given_step(precision) }
 
 // Without a density, no area is read, so none can be refused.
-claim before sheets.read_holes_with_areas(_) {
+claim before sheets.read_holes_and_areas(_) {
   any cli.read<Options>(_, _, _, _, _) returned options { options.density is not none }
 }
 
@@ -99,20 +107,14 @@ fn python_failure(error: glue.LibraryError) -> Failure {
   Failure { message: "the Python module failed: {error}" }
 }
 
-fn blocks_of(
-  holes: [Hole],
-  benches: Benches,
-  min_sampled: MinSampled,
-  density: Density? = none,
-) -> List<Block> {
+fn blocks_of(holes: [Hole], benches: Benches, min_sampled: MinSampled) -> List<Block> {
   // Each hole is graded once, in order, and all of its blocks are kept.
-  claim before blocks.of_holes(batch, levels, share, used_density) {
+  claim before blocks.of_holes(batch, levels, share) {
     start = batch_size * blocks.of_holes.calls.size
     start < holes.size
       and batch == holes[start..min(start + batch_size, holes.size)]
       and levels == benches
       and share == min_sampled
-      and used_density == density
   }
 
   claim if succeeds {
@@ -132,7 +134,7 @@ fn blocks_of(
     invariant Legacy.averages.calls.size + Legacy.grades.calls.size <= 2 * done
 
     batch = holes[done * batch_size..].first_items(batch_size)
-    all += blocks.of_holes(batch, benches, min_sampled, density) catch e { fail python_failure(e) }
+    all += blocks.of_holes(batch, benches, min_sampled) catch e { fail python_failure(e) }
   }
 
   all
@@ -154,17 +156,18 @@ spec fn were_read(holes: [Hole], benches: Benches) -> Bool {
   (any sheets.read_benches(_) returned found { found == benches })
     and any sheets.read_samples(_, empty) returned found {
       found == holes
-        and (sheets.read_holes returned empty or sheets.read_holes_with_areas returned empty)
+        and (sheets.read_holes returned empty
+          or any sheets.read_holes_and_areas(_) returned both { both.0 == empty })
     }
 }
 
 spec fn are_all_blocks(all: [Block]) -> Bool {
-  any blocks_of(holes, benches, _, _) returned found { found == all and were_read(holes, benches) }
+  any blocks_of(holes, benches, _) returned found { found == all and were_read(holes, benches) }
 }
 
 // Whether these are the names of just the holes that were read and have no block.
 spec fn are_in_no_bench(names: [Text]) -> Bool {
-  any blocks_of(holes, benches, _, _) returned all {
+  any blocks_of(holes, benches, _) returned all {
     were_read(holes, benches) and names == blocks.holes_in_no_bench(holes, all)
   }
 }
@@ -196,6 +199,12 @@ fn warn_of_no_bench(holes: [Text]) {
   }
 }
 
+fn read_holes(options: Options) -> (List<Hole>, Weighing?) {
+  density = options.density else return (read_sheet(options.holes, sheets.read_holes), none)
+  (holes, areas) = read_sheet(options.holes, sheets.read_holes_and_areas)
+  (holes, Weighing { density, areas })
+}
+
 fn run(options: Options) {
   // What's printed is the whole report or listing that was asked for, of all that was read.
   claim before io.write_stdout(output) {
@@ -205,12 +214,10 @@ fn run(options: Options) {
           and are_all_blocks(shown.blocks)
           and are_in_no_bench(shown.holes_in_no_bench)
           and is_all_outside(shown.samples_in_no_bench)
-          and (shown.weighed is none) == (options.density is none)
           and if shown.weighed is some(weighed) { are_all_benches(weighed.benches) }
       }
-      some(:blocks) => any listings.of_blocks(all, has_tonnes) returned text {
+      some(:blocks) => any listings.of_blocks(all, _) returned text {
         output == text
-          and has_tonnes == (options.density is not none)
           and are_all_blocks(all)
           and any warn_of_no_bench(names) returned _ { are_in_no_bench(names) }
       }
@@ -239,23 +246,18 @@ fn run(options: Options) {
       or io.write_stdout failed _)
 
   benches = read_sheet(options.benches, sheets.read_benches)
-  empty_holes = if options.density is none {
-    read_sheet(options.holes, sheets.read_holes)
-  } else {
-    read_sheet(options.holes, sheets.read_holes_with_areas)
-  }
-
+  (empty_holes, weighing) = read_holes(options)
   holes = read_sheet(options.samples, text => sheets.read_samples(text, empty_holes))
 
   output = match options.list {
     none => {
-      all = blocks_of(holes, benches, options.min_sampled, options.density)
-      weighed = options.density.map(density => Weighed {
-        benches: graded_benches(
-          whole_bench.totals(holes, benches, all, options.min_sampled, density)
-        ),
-        precision: options.precision(),
-      })
+      all = blocks_of(holes, benches, options.min_sampled)
+      weighed = if weighing is some(known) {
+        totals = whole_bench.totals(holes, benches, all, options.min_sampled, known)
+        Weighed { weighing: known, benches: graded_benches(totals), precision: options.precision() }
+      } else {
+        none
+      }
 
       report.text_of(Report {
         holes_in_no_bench: blocks.holes_in_no_bench(holes, all),
@@ -266,16 +268,16 @@ fn run(options: Options) {
       })
     }
     some(:blocks) => {
-      all = blocks_of(holes, benches, options.min_sampled, options.density)
+      all = blocks_of(holes, benches, options.min_sampled)
       warn_of_no_bench(blocks.holes_in_no_bench(holes, all))
-      listings.of_blocks(all, options.density is not none)
+      listings.of_blocks(all, weighing)
     }
     some(:pieces) => listings.of_pieces(holes, benches)
     some(:tonnes) => {
-      density = options.density else panic("Options has a density with --list tonnes")
-      all = blocks_of(holes, benches, options.min_sampled, density)
+      known = weighing else panic("Options has a density with --list tonnes")
+      all = blocks_of(holes, benches, options.min_sampled)
       warn_of_no_bench(blocks.holes_in_no_bench(holes, all))
-      totals = whole_bench.totals(holes, benches, all, options.min_sampled, density)
+      totals = whole_bench.totals(holes, benches, all, options.min_sampled, known)
       listings.of_tonnes(totals, options.precision())
     }
   }

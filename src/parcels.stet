@@ -1,8 +1,8 @@
 // Finds the parcel of stone that each hole stands for in a bench, and adds up and blends parcels.
 import ./blocks { Block }
 import ./legacy { Grade }
-import ./survey { Assay, Bench, Content, Density, Hole, Percent }
-import ./weight { Tonnes }
+import ./survey { Assay, Bench, Content, Hole, Percent }
+import ./weight { Tonnes, Weighing }
 
 // One hole's column within one bench. If the hole has no block there, it's ungraded both ways.
 pub data Parcel {
@@ -44,11 +44,14 @@ pub fn in_bench(
   holes: [Hole],
   bench: Bench,
   own_blocks: [Block],
-  density: Density,
+  weighing: Weighing,
 ) -> List<Parcel> {
   // Every hole counts exactly once, whether or not it has a block.
   claim result.size == holes.size
-  claim every i, parcel in result { weight.is_weight(parcel.tonnes, holes[i], bench, density) }
+  claim every i, parcel in result {
+    weighing.is_weight(parcel.tonnes, holes[i].name, weight.true_height(holes[i], bench))
+  }
+
   claim every i, parcel in result {
     if own_blocks.any(block => block.hole == holes[i].name) {
       any block in own_blocks { block.hole == holes[i].name and parcel.has_grades_of(block) }
@@ -59,7 +62,7 @@ pub fn in_bench(
 
   by_hole = Map.of(own_blocks, block => (block.hole, block))
   holes.map(hole => {
-    tonnes = weight.in_bench(hole, bench, density)
+    tonnes = weighing.tonnes(hole.name, weight.height_in(hole, bench))
     if by_hole.get(hole.name) is some(block) { of_block(block, tonnes) } else { Parcel { tonnes } }
   })
 }

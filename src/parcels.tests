@@ -1,14 +1,16 @@
 import ./fixtures { grade_of, hole_of, limestone, sample, shale, two_benches }
-import ./survey { Depth }
+import ./survey { Area, Depth }
 
-// A hole that stands for 1,000 t in each bench, and is limestone as far as it goes.
+// A hole that's limestone as far as it goes.
 fn hole_to(name: Str, depth: Depth) -> Hole {
-  Hole { ..hole_of([sample(0, depth, limestone)], depth: depth), name, area: 50 }
+  Hole { ..hole_of([sample(0, depth, limestone)], depth: depth), name }
 }
 
+// Each hole stands for 1,000 t in each bench.
 fn parcels_in(bench: Bench, holes: [Hole]) -> List<Parcel> {
-  all = blocks.of_holes(holes, two_benches, 75, 2)
-  in_bench(holes, bench, all.filter(block => block.bench == bench.name), 2)
+  weighing = Weighing { density: 2, areas: Map.of(holes, hole => (hole.name, Area(50))) }
+  all = blocks.of_holes(holes, two_benches, 75)
+  in_bench(holes, bench, all.filter(block => block.bench == bench.name), weighing)
 }
 
 test "stone that a hole stops short of still counts, as ungraded both ways" {

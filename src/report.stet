@@ -7,7 +7,7 @@ import ./grading { Category, category_of }
 import ./outside { Outside }
 import ./rounding { Precision, Step }
 import ./shown_tonnes
-import ./weight { Tonnes }
+import ./weight { Tonnes, Weighing }
 import ./whole_bench { Doubt, WholeBench }
 
 pub data Report {
@@ -19,7 +19,7 @@ pub data Report {
 }
 
 // What a report has only if the stone was weighed. The precision applies to the benches alone.
-pub data Weighed { benches: List<WholeBench>, precision: Precision }
+pub data Weighed { weighing: read Weighing, benches: List<WholeBench>, precision: Precision }
 
 table heading(change: Change) -> Str {
   :saleable_to_waste => "Saleable to waste"
@@ -31,9 +31,10 @@ table heading(change: Change) -> Str {
   :unchanged         => "Unchanged"
 }
 
-spec fn shows_block(cells: [Text], block: Block) -> Bool {
+spec fn shows_block(cells: [Text], block: Block, weighed: Weighed?) -> Bool {
   cells.size >= 11
-    and cells[11..] == (if block.tonnes is some(tonnes) { [with_commas(tonnes)] } else { [] })
+    and cells[11..]
+      == (if weighed is some(known) { [with_commas(block.tonnes(known.weighing))] } else { [] })
     and cells[0] == block.hole
     and cells[1] == block.bench
     and shows_grade(cells[2..6], block.by_midpoint)
@@ -43,64 +44,68 @@ spec fn shows_block(cells: [Text], block: Block) -> Bool {
 
 fn with_commas(tonnes: Tonnes) -> Text { tonnes.text().with_commas() }
 
-fn row(block: Block) -> List<Text> {
-  claim shows_block(result, block)
+fn row(block: Block, weighed: Weighed?) -> List<Text> {
+  claim shows_block(result, block, weighed)
 
   var cells = [block.hole, block.bench]
     + grade_cells(block.by_midpoint)
     + grade_cells(block.by_length)
     + ["{block.composite.percent_sampled()}%"]
-  if block.tonnes is some(tonnes) { cells.push(with_commas(tonnes)) }
+  if weighed is some(known) { cells.push(with_commas(block.tonnes(known.weighing))) }
   cells
 }
 
-fn table_of(listed: [Block], has_tonnes: Bool) -> Text {
+fn table_of(listed: [Block], weighed: Weighed?) -> Text {
   // Below the headings, there's one row for each block.
   claim any unicode.format_table(rows, _) returned text {
     result == text
       and rows.size == listed.size + 1
-      and every i, block in listed { shows_block(rows[i + 1], block) }
+      and every i, block in listed { shows_block(rows[i + 1], block, weighed) }
   }
 
   var headings: List<Text> = [
     "Hole", "Bench", "Old grade", "CaO", "MgO", "SiO2", "New grade", "CaO", "MgO", "SiO2",
     "Sampled",
   ]
-  if has_tonnes { headings.push("Tonnes") }
+  if weighed is not none { headings.push("Tonnes") }
 
   graded: List<Align> = [:left, :right, :right, :right]
   unicode.format_table(
-    [headings] + listed.map(row),
+    [headings] + listed.map(block => row(block, weighed)),
     [Align.left, :left] + graded + graded + [:right, :right],
   )
 }
 
-fn title(change: Change, found: [Block], has_tonnes: Bool) -> Text {
+fn title(change: Change, found: [Block], weighed: Weighed?) -> Text {
   claim result
     == "\n{heading(change)}: {found.size.with_commas()}"
-      + (if has_tonnes { " ({with_commas(blocks.total_tonnes(found))} t)\n" } else { "\n" })
+      + (if weighed is some(known) {
+        " ({with_commas(blocks.total_tonnes(found, known.weighing))} t)\n"
+      } else {
+        "\n"
+      })
 
   counted = "\n{heading(change)}: {found.size.with_commas()}"
-  if has_tonnes {
-    "{counted} ({with_commas(blocks.total_tonnes(found))} t)\n"
+  if weighed is some(known) {
+    "{counted} ({with_commas(blocks.total_tonnes(found, known.weighing))} t)\n"
   } else {
     "{counted}\n"
   }
 }
 
-fn section(all: [Block], change: Change, has_tonnes: Bool) -> Text {
+fn section(all: [Block], change: Change, weighed: Weighed?) -> Text {
   // It counts and weighs just the blocks with this change, and lists them all unless they're
   // unchanged.
   spec found = all.filter(block => block.change() == change)
   claim if change == :unchanged or found.is_empty() {
-    result == title(change, found, has_tonnes)
+    result == title(change, found, weighed)
   } else {
-    result == title(change, found, has_tonnes) + table_of(found, has_tonnes)
+    result == title(change, found, weighed) + table_of(found, weighed)
   }
 
   listed = all.filter(block => block.change() == change)
-  var text = title(change, listed, has_tonnes)
-  if change != :unchanged and not listed.is_empty() { text += table_of(listed, has_tonnes) }
+  var text = title(change, listed, weighed)
+  if change != :unchanged and not listed.is_empty() { text += table_of(listed, weighed) }
   text
 }
 
@@ -207,50 +212,58 @@ fn outside_section(lengths: Outside) -> Text {
     + "{lengths.below.text().with_commas()} m below\n"
 }
 
-fn saleable_line(all: [Block]) -> Text {
+fn saleable_line(all: [Block], weighing: Weighing) -> Text {
   // A block counts by an average only if that gave it a grade, and the grade is saleable.
   spec by_old = all.filter(block => block.by_midpoint is some(was) and was.grade.is_saleable)
   spec by_new = all.filter(block => block.by_length is some(now) and now.grade.is_saleable)
   claim result
-    == "Saleable stone: {with_commas(blocks.total_tonnes(by_old))} t by the old average, "
-      + "{with_commas(blocks.total_tonnes(by_new))} t by the new.\n"
+    == "Saleable stone: {with_commas(blocks.total_tonnes(by_old, weighing))} t by the old average, "
+      + "{with_commas(blocks.total_tonnes(by_new, weighing))} t by the new.\n"
 
-  was = blocks.total_tonnes(all.filter(block => category_of(block.by_midpoint?.grade) == :saleable))
-  now = blocks.total_tonnes(all.filter(block => category_of(block.by_length?.grade) == :saleable))
+  was = blocks.total_tonnes(
+    all.filter(block => category_of(block.by_midpoint?.grade) == :saleable),
+    weighing,
+  )
+  now = blocks.total_tonnes(
+    all.filter(block => category_of(block.by_length?.grade) == :saleable),
+    weighing,
+  )
   "Saleable stone: {with_commas(was)} t by the old average, {with_commas(now)} t by the new.\n"
 }
 
 pub fn text_of(report: Report) -> Text {
   // It names the share that it was given, and has every section once, with the moves first.
-  spec is_weighed = report.weighed is not none
   claim result
     == "Compared {report.blocks.size.with_noun("block", "blocks")}. "
       + "A block needs {report.min_sampled}% of its length sampled to be graded.\n"
-      + (if is_weighed { saleable_line(report.blocks) } else { "" })
-      + section(report.blocks, :saleable_to_waste, is_weighed)
-      + section(report.blocks, :waste_to_saleable, is_weighed)
-      + section(report.blocks, :regraded, is_weighed)
-      + section(report.blocks, :now_ungraded, is_weighed)
-      + section(report.blocks, :newly_graded, is_weighed)
-      + section(report.blocks, :never_graded, is_weighed)
-      + section(report.blocks, :unchanged, is_weighed)
-      + (if report.weighed is some(weighed) {
-        benches_section(weighed.benches, weighed.precision)
-          + section_of_lines("Benches in doubt", doubt_lines(weighed.benches))
+      + (if report.weighed is some(known) {
+        saleable_line(report.blocks, known.weighing)
+      } else {
+        ""
+      })
+      + section(report.blocks, :saleable_to_waste, report.weighed)
+      + section(report.blocks, :waste_to_saleable, report.weighed)
+      + section(report.blocks, :regraded, report.weighed)
+      + section(report.blocks, :now_ungraded, report.weighed)
+      + section(report.blocks, :newly_graded, report.weighed)
+      + section(report.blocks, :never_graded, report.weighed)
+      + section(report.blocks, :unchanged, report.weighed)
+      + (if report.weighed is some(known) {
+        benches_section(known.benches, known.precision)
+          + section_of_lines("Benches in doubt", doubt_lines(known.benches))
       } else {
         ""
       })
       + outside_section(report.samples_in_no_bench)
       + section_of_lines("Holes in no bench", report.holes_in_no_bench)
 
-  has_tonnes = report.weighed is not none
   var text = "Compared {report.blocks.size.with_noun("block", "blocks")}. "
   text += "A block needs {report.min_sampled}% of its length sampled to be graded.\n"
-  if has_tonnes { text += saleable_line(report.blocks) }
-  for change in Change.all { text += section(report.blocks, change, has_tonnes) }
-  if report.weighed is some(weighed) {
-    text += benches_section(weighed.benches, weighed.precision)
-    text += section_of_lines("Benches in doubt", doubt_lines(weighed.benches))
+  if report.weighed is some(known) { text += saleable_line(report.blocks, known.weighing) }
+  for change in Change.all { text += section(report.blocks, change, report.weighed) }
+  if report.weighed is some(known) {
+    text += benches_section(known.benches, known.precision)
+    text += section_of_lines("Benches in doubt", doubt_lines(known.benches))
   }
 
   text

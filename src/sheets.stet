@@ -1,6 +1,7 @@
 // Reads the benches, holes and samples from CSV. A mistake refuses the whole file, since a row that
 // was skipped could change a grade.
 import csv
+import format
 import ./survey {
   Area, Assay, Bench, Benches, Content, Depth, Dip, Elevation, Hole, Percent, Sample,
 }
@@ -13,14 +14,18 @@ const max_oxides: Percent = 101
 type Name = Text where not it.is_empty(), "can't be empty"
 
 data BenchRow { bench: Name, crest: Elevation, floor: Elevation }
-data HoleRow { hole: Name, collar: Elevation, dip: Dip, depth: Depth }
-data HoleRowWithArea { hole: Name, collar: Elevation, dip: Dip, depth: Depth, area: Area }
+data HoleRow<A> { hole: Name, collar: Elevation, dip: Dip, depth: Depth, area: A }
 data SampleRow { hole: Name, from: Depth, to: Depth, cao: Content?, mgo: Content?, sio2: Content? }
 
 BenchRow is csv.Csv
-HoleRow is csv.Csv
-HoleRowWithArea is csv.Csv
+HoleRow<A: csv.Csv> is csv.Csv
 SampleRow is csv.Csv
+
+// A hole's area where none is wanted. It takes up no column, so one named area is ignored.
+type NoArea = format.Flat<NoColumns>
+data NoColumns {}
+
+NoColumns is csv.Csv
 
 data Numbered<T> { line: Int, value: T }
 
@@ -187,21 +192,21 @@ fn benches_of(rows: [Numbered<BenchRow>]) -> Benches {
 // Returns the holes in the file's order, with no samples yet.
 pub fn read_holes(text: Str) -> List<Hole> {
   claim if succeeds {
-    any rows_of<HoleRow>(source) returned rows {
-      source == text and last holes_of(rows) returned found and found == result
+    any rows_of<HoleRow<NoArea>>(source) returned rows {
+      source == text and last holes_of<NoArea>(rows) returned found and found == result
     }
   }
 
   claim fails == (rows_of failed _ or holes_of failed _)
 
-  holes_of(rows_of<HoleRow>(text))
+  holes_of(rows_of<HoleRow<NoArea>>(text))
 }
 
 spec fn HoleRow.describes(self, hole: Hole) -> Bool {
   hole.name == @hole and hole.collar == @collar and hole.dip == @dip and hole.depth == @depth
 }
 
-fn holes_of(rows: [Numbered<HoleRow>]) -> List<Hole> {
+fn holes_of<A>(rows: [Numbered<HoleRow<A>>]) -> List<Hole> {
   claim succeeds == rows.all_distinct(row => row.value.hole)
   claim if succeeds {
     result.size == rows.size and every i, hole in result { rows[i].value.describes(hole) }
@@ -227,38 +232,24 @@ fn holes_of(rows: [Numbered<HoleRow>]) -> List<Hole> {
   holes
 }
 
-// Like read_holes, but every hole has to have an area.
-pub fn read_holes_with_areas(text: Str) -> List<Hole> {
+// Like read_holes, but every hole has to have an area, and those are returned by name.
+pub fn read_holes_and_areas(text: Str) -> (List<Hole>, Map<Text, Area>) {
   claim if succeeds {
-    any rows_of<HoleRowWithArea>(source) returned rows {
-      source == text and last holes_with_areas(rows) returned found and found == result
+    any rows_of<HoleRow<Area>>(source) returned rows {
+      source == text
+        and (last holes_of<Area>(rows) returned found and found == result.0)
+        and every row in rows { result.1.get(row.value.hole) == row.value.area }
     }
   }
 
-  claim fails == (rows_of failed _ or holes_with_areas failed _)
-
-  holes_with_areas(rows_of<HoleRowWithArea>(text))
-}
-
-fn HoleRowWithArea.without_area(self) -> HoleRow {
-  claim result.hole == @hole
-    and result.collar == @collar
-    and result.dip == @dip
-    and result.depth == @depth
-
-  HoleRow { hole: @hole, collar: @collar, dip: @dip, depth: @depth }
-}
-
-fn holes_with_areas(rows: [Numbered<HoleRowWithArea>]) -> List<Hole> {
-  claim succeeds == rows.all_distinct(row => row.value.hole)
   claim if succeeds {
-    result.size == rows.size and every i, hole in result {
-      rows[i].value.without_area().describes(hole) and hole.area == rows[i].value.area
-    }
+    every hole in result.0 { result.1.has(hole.name) }
   }
 
-  holes = holes_of(rows.map(row => Numbered { line: row.line, value: row.value.without_area() }))
-  List.filled_by(holes.size, i => Hole { ..holes[i], area: rows[i].value.area })
+  claim fails == (rows_of failed _ or holes_of failed _)
+
+  rows = rows_of<HoleRow<Area>>(text)
+  (holes_of(rows), Map.of(rows, row => (row.value.hole, row.value.area)))
 }
 
 // Returns the holes with their samples. The rows may come in any order.
@@ -311,11 +302,7 @@ spec fn has_no_mistake(rows: [Numbered<SampleRow>], holes: [Hole]) -> Bool {
 }
 
 spec fn is_same_drilling(a: Hole, b: Hole) -> Bool {
-  a.name == b.name
-    and a.collar == b.collar
-    and a.dip == b.dip
-    and a.depth == b.depth
-    and a.area == b.area
+  a.name == b.name and a.collar == b.collar and a.dip == b.dip and a.depth == b.depth
 }
 
 fn with_samples(holes: [Hole], rows: [Numbered<SampleRow>]) -> List<Hole> {

@@ -201,16 +201,15 @@ test "mistakes in the holes are refused" {
   expect refusal(() => read_holes("")) == "there's no column named hole"
 }
 
-fn holes_with_areas_from(rows: Str) -> List<Hole> {
-  read_holes_with_areas("hole,collar,dip,depth,area\n{rows}")
+fn holes_and_areas_from(rows: Str) -> (List<Hole>, Map<Text, Area>) {
+  read_holes_and_areas("hole,collar,dip,depth,area\n{rows}")
 }
 
 test "any area reads back the same, and stays with its hole" (first: Area, second: Area) {
-  holes = holes_with_areas_from("H1,100,90,20,{first}\nH2,100,90,20,{second}")
-  expect read_samples("hole,from,to,cao,mgo,sio2\nH1,0,1,,,", holes) == [
-    Hole { ..hole_of([sample(0, 1, none)]), area: first },
-    Hole { ..hole_of([]), name: "H2", area: second },
-  ]
+  (holes, areas) = holes_and_areas_from("H1,100,90,20,{first}\nH2,100,90,20,{second}")
+  expect read_samples("hole,from,to,cao,mgo,sio2\nH1,0,1,,,", holes)
+    == [hole_of([sample(0, 1, none)]), Hole { ..hole_of([]), name: "H2" }]
+  expect areas.size == 2 and areas.get("H1") == first and areas.get("H2") == second
 }
 
 test "a missing or wrong area is refused" {
@@ -222,16 +221,16 @@ test "a missing or wrong area is refused" {
     ("-1", "must be above 0 and at most 1000000"),
     ("1000000.01", "must be above 0 and at most 1000000"),
   )
-  expect refusal(() => holes_with_areas_from("A,100,90,20,1000000\nB,100,90,20,{area}"))
+  expect refusal(() => holes_and_areas_from("A,100,90,20,1000000\nB,100,90,20,{area}"))
     == "line 3: area: {problem}"
 }
 
 test "holes with areas need one such column, and their own names" {
-  expect refusal(() => read_holes_with_areas("hole,collar,dip,depth\nH1,100,90,20"))
+  expect refusal(() => read_holes_and_areas("hole,collar,dip,depth\nH1,100,90,20"))
     == "there's no column named area"
-  expect refusal(() => read_holes_with_areas("hole,collar,dip,depth,area,Area\nH1,100,90,20,1,2"))
+  expect refusal(() => read_holes_and_areas("hole,collar,dip,depth,area,Area\nH1,100,90,20,1,2"))
     == "there's more than one column named area"
-  expect refusal(() => holes_with_areas_from("H1,100,90,20,1\nH1,99,90,20,1"))
+  expect refusal(() => holes_and_areas_from("H1,100,90,20,1\nH1,99,90,20,1"))
     == "line 3: hole H1 is listed twice"
 }
 

@@ -38,11 +38,5 @@ pub type Benches = List<Bench>
 // A hole's samples from the top down. They may leave gaps, but don't overlap.
 pub type Samples = List<Sample> where every i in 1..it.size { it[i - 1].to <= it[i].from }
 
-pub data Hole {
-  name: Text,
-  collar: Elevation,
-  dip: Dip,
-  depth: Depth,
-  samples: Samples,
-  area: Area? = none,  // This is only read if the stone is to be weighed.
-} where every sample in samples { sample.to <= depth }
+pub data Hole { name: Text, collar: Elevation, dip: Dip, depth: Depth, samples: Samples }
+  where every sample in samples { sample.to <= depth }

@@ -1,10 +1,15 @@
 import ./fixtures { hole_of }
-import ./survey { Area, Depth, Dip, Elevation }
+import ./survey { Depth, Dip, Elevation }
 
 const upper = Bench { name: "upper", crest: 100, floor: 90 }
 
+fn weighed(hole: Hole, area: Area, density: Density, bench: Bench) -> Tonnes {
+  weighing = Weighing { density, areas: Map.of_pairs([(hole.name, area)]) }
+  weighing.tonnes(hole.name, height_in(hole, bench))
+}
+
 fn tonnes_under(collar: Elevation, area: Area, density: Density, bench: Bench = upper) -> Tonnes {
-  in_bench(Hole { ..hole_of([]), collar, area }, bench, density)
+  weighed(Hole { ..hole_of([]), collar }, area, density, bench)
 }
 
 test "the height runs from the floor to the crest or the collar, and is never below 0" {
@@ -19,7 +24,7 @@ test "half a tonne rounds up" {
 }
 
 test "a hole's dip and depth don't change its tonnes" (dip: Dip, depth: Depth) {
-  expect in_bench(Hole { ..hole_of([], dip, depth), area: 12.25 }, upper, 2.5) == 306
+  expect weighed(hole_of([], dip, depth), 12.25, 2.5, upper) == 306
 }
 
 test "the largest column that the files allow can be weighed" {

@@ -7,8 +7,8 @@ import ./legacy { Grade, Graded, Legacy }
 import ./parcels { Parcel }
 import ./rounding { Step, is_nearest }
 import ./shown_tonnes { figure }
-import ./survey { Assay, Benches, Density, Hole }
-import ./weight { Tonnes }
+import ./survey { Assay, Benches, Hole }
+import ./weight { Tonnes, Weighing }
 
 // The first blend is of a bench's graded stone. The second takes in its other measured stone too,
 // and is only there to check the first one's grade.
@@ -111,18 +111,18 @@ pub fn totals(
   benches: Benches,
   all: [Block],
   min_sampled: MinSampled,
-  density: Density,
+  weighing: Weighing,
 ) -> List<BenchTotals> {
   claim result.size == benches.size and every i, bench in benches {
     own_blocks = all.filter(block => block.bench == bench.name)
     result[i]
-      == totals_of(bench.name, parcels.in_bench(holes, bench, own_blocks, density), min_sampled)
+      == totals_of(bench.name, parcels.in_bench(holes, bench, own_blocks, weighing), min_sampled)
   }
 
   by_bench = all.group_by(block => block.bench)
   benches.map(bench => {
     own_blocks = by_bench.get(bench.name) else []
-    totals_of(bench.name, parcels.in_bench(holes, bench, own_blocks, density), min_sampled)
+    totals_of(bench.name, parcels.in_bench(holes, bench, own_blocks, weighing), min_sampled)
   })
 }
 
