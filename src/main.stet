@@ -27,8 +27,6 @@ data Options {
   round: Step?,                  // show each bench's tonnes in multiples of this; needs --density
   list: Listing?,                // print them all as CSV, in place of the report
 }
-  where list != :tonnes or density is not none, "--list tonnes needs --density",
-    round is none or density is not none, "--round needs --density"
 
 type Listing = blocks | pieces | tonnes
 
@@ -40,6 +38,35 @@ Options is cli.Cli {
   density as "--density DENSITY"
   round as "--round STEP"
   list as "--list"
+}
+
+// What's to be printed. The listing of tonnes is the only one that can't do without a density.
+type Output = report | blocks | pieces | tonnes(Density)
+
+fn Options.output(self) -> Output {
+  claim fails == (@density is none and (@list == :tonnes or @round is not none))
+  claim if succeeds {
+    match result {
+      :report => @list is none
+      :blocks => @list == :blocks
+      :pieces => @list == :pieces
+      :tonnes(density) => @list == :tonnes and @density == density
+    }
+  }
+
+  output: Output = match @list {
+    none => :report
+    some(:blocks) => :blocks
+    some(:pieces) => :pieces
+    some(:tonnes) =>
+      :tonnes(@density else fail cli.invalid("benches", "--list tonnes needs --density"))
+  }
+
+  if @round is not none and @density is none {
+    fail cli.invalid("benches", "--round needs --density")
+  }
+
+  output
 }
 
 fn Options.precision(self) -> Precision {
@@ -199,36 +226,106 @@ fn warn_of_no_bench(holes: [Text]) {
   }
 }
 
-fn read_holes(options: Options) -> (List<Hole>, Weighing?) {
-  density = options.density else return (read_sheet(options.holes, sheets.read_holes), none)
+// The holes have their samples.
+data Quarry { benches: Benches, holes: List<Hole> }
+
+fn with_samples(file: cli.File, take benches: Benches, holes: [Hole]) -> Quarry {
+  Quarry { benches, holes: read_sheet(file, text => sheets.read_samples(text, holes)) }
+}
+
+fn read_weighed_quarry(options: Options, density: Density) -> (Quarry, Weighing) {
+  benches = read_sheet(options.benches, sheets.read_benches)
   (holes, areas) = read_sheet(options.holes, sheets.read_holes_and_areas)
-  (holes, Weighing { density, areas })
+  (with_samples(options.samples, benches, holes), Weighing { density, areas })
+}
+
+fn read_quarry(options: Options) -> (Quarry, Weighing?) {
+  if options.density is some(density) { return read_weighed_quarry(options, density) }
+
+  benches = read_sheet(options.benches, sheets.read_benches)
+  holes = read_sheet(options.holes, sheets.read_holes)
+  (with_samples(options.samples, benches, holes), none)
+}
+
+fn report_on(options: Options) -> Text {
+  claim if succeeds {
+    any report.text_of(shown) returned text {
+      result == text
+        and are_all_blocks(shown.blocks)
+        and are_in_no_bench(shown.holes_in_no_bench)
+        and is_all_outside(shown.samples_in_no_bench)
+        and if shown.weighed is some(weighed) { are_all_benches(weighed.benches) }
+    }
+  }
+
+  (Quarry { benches, holes }, weighing) = read_quarry(options)
+  all = blocks_of(holes, benches, options.min_sampled)
+  weighed = if weighing is some(known) {
+    totals = whole_bench.totals(holes, benches, all, options.min_sampled, known)
+    Weighed { weighing: known, benches: graded_benches(totals), precision: options.precision() }
+  } else {
+    none
+  }
+
+  report.text_of(Report {
+    holes_in_no_bench: blocks.holes_in_no_bench(holes, all),
+    samples_in_no_bench: outside.of_holes(holes, benches),
+    blocks: all,
+    min_sampled: options.min_sampled,
+    weighed,
+  })
+}
+
+fn list_blocks(options: Options) -> Text {
+  claim if succeeds {
+    any listings.of_blocks(all, _) returned text {
+      result == text
+        and are_all_blocks(all)
+        and any warn_of_no_bench(names) returned _ { are_in_no_bench(names) }
+    }
+  }
+
+  (Quarry { benches, holes }, weighing) = read_quarry(options)
+  all = blocks_of(holes, benches, options.min_sampled)
+  warn_of_no_bench(blocks.holes_in_no_bench(holes, all))
+  listings.of_blocks(all, weighing)
+}
+
+fn list_pieces(options: Options) -> Text {
+  claim if succeeds {
+    any listings.of_pieces(holes, benches) returned text {
+      result == text and were_read(holes, benches)
+    }
+  }
+
+  (Quarry { benches, holes }, _) = read_quarry(options)
+  listings.of_pieces(holes, benches)
+}
+
+fn list_tonnes(options: Options, density: Density) -> Text {
+  claim if succeeds {
+    any listings.of_tonnes(totals, _) returned text {
+      result == text
+        and are_all_totals(totals)
+        and any warn_of_no_bench(names) returned _ { are_in_no_bench(names) }
+    }
+  }
+
+  (Quarry { benches, holes }, weighing) = read_weighed_quarry(options, density)
+  all = blocks_of(holes, benches, options.min_sampled)
+  warn_of_no_bench(blocks.holes_in_no_bench(holes, all))
+  totals = whole_bench.totals(holes, benches, all, options.min_sampled, weighing)
+  listings.of_tonnes(totals, options.precision())
 }
 
 fn run(options: Options) {
   // What's printed is the whole report or listing that was asked for, of all that was read.
   claim before io.write_stdout(output) {
     match options.list {
-      none => any report.text_of(shown) returned text {
-        output == text
-          and are_all_blocks(shown.blocks)
-          and are_in_no_bench(shown.holes_in_no_bench)
-          and is_all_outside(shown.samples_in_no_bench)
-          and if shown.weighed is some(weighed) { are_all_benches(weighed.benches) }
-      }
-      some(:blocks) => any listings.of_blocks(all, _) returned text {
-        output == text
-          and are_all_blocks(all)
-          and any warn_of_no_bench(names) returned _ { are_in_no_bench(names) }
-      }
-      some(:pieces) => any listings.of_pieces(holes, benches) returned text {
-        output == text and were_read(holes, benches)
-      }
-      some(:tonnes) => any listings.of_tonnes(totals, _) returned text {
-        output == text
-          and are_all_totals(totals)
-          and any warn_of_no_bench(names) returned _ { are_in_no_bench(names) }
-      }
+      none => report_on returned output
+      some(:blocks) => list_blocks returned output
+      some(:pieces) => list_pieces returned output
+      some(:tonnes) => list_tonnes returned output
     }
   }
 
@@ -240,46 +337,17 @@ fn run(options: Options) {
   claim io.write_stdout.calls.size <= 1
   claim if succeeds { io.write_stdout returned _ }
   claim fails
-    == (read_sheet failed _
+    == (Options.output failed _
+      or read_sheet failed _
       or blocks_of failed _
       or graded_benches failed _
       or io.write_stdout failed _)
 
-  benches = read_sheet(options.benches, sheets.read_benches)
-  (empty_holes, weighing) = read_holes(options)
-  holes = read_sheet(options.samples, text => sheets.read_samples(text, empty_holes))
-
-  output = match options.list {
-    none => {
-      all = blocks_of(holes, benches, options.min_sampled)
-      weighed = if weighing is some(known) {
-        totals = whole_bench.totals(holes, benches, all, options.min_sampled, known)
-        Weighed { weighing: known, benches: graded_benches(totals), precision: options.precision() }
-      } else {
-        none
-      }
-
-      report.text_of(Report {
-        holes_in_no_bench: blocks.holes_in_no_bench(holes, all),
-        samples_in_no_bench: outside.of_holes(holes, benches),
-        blocks: all,
-        min_sampled: options.min_sampled,
-        weighed,
-      })
-    }
-    some(:blocks) => {
-      all = blocks_of(holes, benches, options.min_sampled)
-      warn_of_no_bench(blocks.holes_in_no_bench(holes, all))
-      listings.of_blocks(all, weighing)
-    }
-    some(:pieces) => listings.of_pieces(holes, benches)
-    some(:tonnes) => {
-      known = weighing else panic("Options has a density with --list tonnes")
-      all = blocks_of(holes, benches, options.min_sampled)
-      warn_of_no_bench(blocks.holes_in_no_bench(holes, all))
-      totals = whole_bench.totals(holes, benches, all, options.min_sampled, known)
-      listings.of_tonnes(totals, options.precision())
-    }
+  output = match options.output() {
+    :report => report_on(options)
+    :blocks => list_blocks(options)
+    :pieces => list_pieces(options)
+    :tonnes(density) => list_tonnes(options, density)
   }
 
   io.write_stdout(output) catch e { fail Failure { message: "the output is incomplete: {e}" } }
@@ -288,7 +356,10 @@ fn run(options: Options) {
 fn main() -> u8 {
   options = cli.read<Options>("benches") catch e { return cli.report(e) }
   run(options) catch e {
-    return io.report(1, "benches: {system.unquoted_line(e.message)}")
+    return match e {
+      cli.Error(usage) => cli.report(usage)
+      Failure(failure) => io.report(1, "benches: {system.unquoted_line(failure.message)}")
+    }
   }
 
   0
