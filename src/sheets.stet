@@ -1,7 +1,6 @@
 // Reads the benches, holes and samples from CSV. A mistake refuses the whole file, since a row that
 // was skipped could change a grade.
 import csv
-import format
 import ./survey {
   Area, Assay, Bench, Benches, Content, Depth, Dip, Elevation, Hole, Percent, Sample,
 }
@@ -14,18 +13,18 @@ const max_oxides: Percent = 101
 type Name = Text where not it.is_empty(), "can't be empty"
 
 data BenchRow { bench: Name, crest: Elevation, floor: Elevation }
-data HoleRow<A> { hole: Name, collar: Elevation, dip: Dip, depth: Depth, area: A }
+data HoleRow { hole: Name, collar: Elevation, dip: Dip, depth: Depth }
 data SampleRow { hole: Name, from: Depth, to: Depth, cao: Content?, mgo: Content?, sio2: Content? }
 
 BenchRow is csv.Csv
-HoleRow<A: csv.Csv> is csv.Csv
+HoleRow is csv.Csv
 SampleRow is csv.Csv
 
-// A hole's area where none is wanted. It takes up no column, so one named area is ignored.
-type NoArea = format.Flat<NoColumns>
-data NoColumns {}
+// This repeats a HoleRow's fields. Sharing them by format.Flat would make wide files slower to
+// read, and could change which of a row's mistakes is named.
+data AreaRow { hole: Name, collar: Elevation, dip: Dip, depth: Depth, area: Area }
 
-NoColumns is csv.Csv
+AreaRow is csv.Csv
 
 data Numbered<T> { line: Int, value: T }
 
@@ -192,21 +191,21 @@ fn benches_of(rows: [Numbered<BenchRow>]) -> Benches {
 // Returns the holes in the file's order, with no samples yet.
 pub fn read_holes(text: Str) -> List<Hole> {
   claim if succeeds {
-    any rows_of<HoleRow<NoArea>>(source) returned rows {
-      source == text and last holes_of<NoArea>(rows) returned found and found == result
+    any rows_of<HoleRow>(source) returned rows {
+      source == text and last holes_of(rows) returned found and found == result
     }
   }
 
   claim fails == (rows_of failed _ or holes_of failed _)
 
-  holes_of(rows_of<HoleRow<NoArea>>(text))
+  holes_of(rows_of<HoleRow>(text))
 }
 
 spec fn HoleRow.describes(self, hole: Hole) -> Bool {
   hole.name == @hole and hole.collar == @collar and hole.dip == @dip and hole.depth == @depth
 }
 
-fn holes_of<A>(rows: [Numbered<HoleRow<A>>]) -> List<Hole> {
+fn holes_of(rows: [Numbered<HoleRow>]) -> List<Hole> {
   claim succeeds == rows.all_distinct(row => row.value.hole)
   claim if succeeds {
     result.size == rows.size and every i, hole in result { rows[i].value.describes(hole) }
@@ -232,12 +231,24 @@ fn holes_of<A>(rows: [Numbered<HoleRow<A>>]) -> List<Hole> {
   holes
 }
 
+fn without_area(row: Numbered<AreaRow>) -> Numbered<HoleRow> {
+  claim result.value.hole == row.value.hole
+    and result.value.collar == row.value.collar
+    and result.value.dip == row.value.dip
+    and result.value.depth == row.value.depth
+
+  AreaRow { hole, collar, dip, depth, .. } = row.value
+  Numbered { line: row.line, value: HoleRow { hole, collar, dip, depth } }
+}
+
 // Like read_holes, but every hole has to have an area, and those are returned by name.
 pub fn read_holes_and_areas(text: Str) -> (List<Hole>, Map<Text, Area>) {
   claim if succeeds {
-    any rows_of<HoleRow<Area>>(source) returned rows {
+    any rows_of<AreaRow>(source) returned rows {
       source == text
-        and (last holes_of<Area>(rows) returned found and found == result.0)
+        and (any holes_of(plain) returned found {
+          plain == rows.map(without_area) and found == result.0
+        })
         and every row in rows { result.1.get(row.value.hole) == row.value.area }
     }
   }
@@ -248,8 +259,8 @@ pub fn read_holes_and_areas(text: Str) -> (List<Hole>, Map<Text, Area>) {
 
   claim fails == (rows_of failed _ or holes_of failed _)
 
-  rows = rows_of<HoleRow<Area>>(text)
-  (holes_of(rows), Map.of(rows, row => (row.value.hole, row.value.area)))
+  rows = rows_of<AreaRow>(text)
+  (holes_of(rows.map(without_area)), Map.of(rows, row => (row.value.hole, row.value.area)))
 }
 
 // Returns the holes with their samples. The rows may come in any order.

@@ -234,6 +234,12 @@ test "holes with areas need one such column, and their own names" {
     == "line 3: hole H1 is listed twice"
 }
 
+test "of a wrong area and a wrong dip, the one in the earlier column is named" {
+  expect refusal(() => holes_and_areas_from("H1,100,0,20,0")).starts_with("line 2: dip: ")
+  expect refusal(() => read_holes_and_areas("area,hole,collar,dip,depth\n0,H1,100,0,20"))
+    .starts_with("line 2: area: ")
+}
+
 test "areas that aren't needed are ignored, however wrong" {
   expect read_holes("hole,collar,dip,depth,area,area\nH1,100,90,20,n/a,0") == [hole_of([])]
 }
