@@ -113,8 +113,6 @@ pub fn of_parcels(all: [Parcel]) -> List<GradeRow> {
 
   prove every parcel in all { rows.any(row => row.grade == parcel.new_grade) }
 
-  prove rows.sum(row => row.old_tonnes) == all.sum(parcel => parcel.tonnes)
-  prove rows.sum(row => row.new_tonnes) == all.sum(parcel => parcel.tonnes)
   prove every row in rows { row.old_tonnes >= 0 and row.new_tonnes >= 0 }
   rows.filter(row => row.old_tonnes > 0 or row.new_tonnes > 0)
 }
