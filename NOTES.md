@@ -28,39 +28,68 @@ None.
     one of those, a row of `--list tonnes` whose true tonnes are the same both ways reads the same.
 
 ## Other rules
+### Reading
 - A hole is straight. A dip of 0 or less is refused, even where a survey means -60 as downward.
-- Benches must meet, with no gap or overlap.
-- `Samples in no bench` takes in the samples of holes that are in no bench, but not a length that was
-  drilled and has no row. It's left out when both figures are 0, and no listing warns of it.
-- A block is shown if its hole enters the bench, or if the old average put a midpoint there. The old
-  average takes every hole as vertical, so a slanted one may lose a grade for a bench it never reached.
-- A hole of no depth is in no bench. `--list pieces` doesn't name the holes that are in no bench,
-  though it lists their samples.
-- A block that's ungraded either way isn't counted as moving between saleable and waste. It's listed
-  under its own heading.
-- The new average is rounded to 0.01%, halves up, before it's graded, so what's shown is what's
-  graded. The sampled percentage is shown rounded down.
-- A sample has all three oxides or none. One whose oxides are all 0 is refused, as it's likely to be
-  lost core. A 0 in just one or two is a measurement.
-- Core that was partly recovered needs two rows, one for the part that was lost.
-- Overlapping samples, a sample past the end of its hole, an unknown hole, a repeated name and a
-  number with too many decimal places are refused. One mistake refuses the whole run.
+- There must be a bench, and benches must meet, with no gap or overlap.
+- A sample has all three oxides or none, so core that was partly recovered needs two rows. One whose
+  oxides are all 0 is refused, as it's likely to be lost core. A 0 in just one or two is a measurement.
+- A sample whose oxides add up to more than 101.00% is refused. The extra 1% allows for the
+  laboratory's error.
+- Overlapping samples, a sample past the end of its hole, a bench or a sample whose ends aren't in
+  order, an unknown hole, a repeated name and a number with too many decimal places are refused. The
+  message names the line if the mistake is in one row.
 - Depths and elevations must be within 100 km.
+- An area is above 0 and at most 1,000,000, with up to two decimal places. With `--density`, a missing
+  or wrong one is refused whatever is printed, even by `--list pieces`. Without it, none is read.
 - Rows may come in any order, and headings in any order and case. Other columns and blank rows are
   ignored. A row is blank if all its cells are, however many it has. Two columns may share a heading
   only if it isn't one that's read.
-- A CR by itself in a cell counts as a line break.
+- A cell that holds a line break, or a CR by itself, is refused in any column or heading, since two
+  ditto marks (") would otherwise swallow the rows between them. A cell may be quoted within its line.
 - The names of holes are matched exactly, apart from spaces around them.
+
+### Blocks
+- A block is shown if its hole enters the bench, or if the old average put a midpoint there. The old
+  average takes every hole as vertical, so a slanted one may lose a grade for a bench it never reached.
+- A bench's boundaries along a hole are rounded to the nearest millimetre. The part of a block's length
+  that rule 4 counts beyond what was drilled is undrilled.
+- A block that's ungraded either way isn't counted as moving between saleable and waste. It's listed
+  under its own heading.
+- A new average or a blend is rounded to 0.01%, halves up, before it's graded, so what's shown is
+  what's graded. A sampled percentage is shown rounded down.
+- The old grade is for the module's average exactly as it returned it, though that's shown to two
+  places. So if the module doesn't round, an old CaO of 41.9967 reads `waste` and 42.00.
+- `Samples in no bench` is measured along the holes. It takes in lost core and the samples of holes that
+  are in no bench, but not a length that was drilled and has no row. It's left out when both figures
+  are 0.
+- A hole that has no block, such as one of no depth, is named at the end of the report, in its file's
+  order. `--list blocks` and `--list tonnes` name it on standard error, and the exit code is still 0.
+- `--list pieces` doesn't call the module, and lists the samples of a hole in no bench without a warning.
 - In a listing, a name that a spreadsheet would run or change as a number, such as =A or 007, gets a '
   before it. A plain number such as 110 doesn't.
-- With `--density`, a missing or wrong area is refused whatever is printed, even by `--list pieces`.
-- A hole that's in no bench still stands for its column of stone. So a collar that's typed too high
-  adds ungraded tonnes to every bench below it.
-- A block that weighs under half a tonne is counted and listed with 0 tonnes.
-- Sampled tonnes are rounded up block by block, so a bench whose stone is all in graded blocks is
-  graded too, if it has any tonnes. Blocks of only a few tonnes can make it look better sampled.
-- A bench is in doubt whenever its two blends' grades differ, even if the second is the better one or
-  both are saleable. A millimetre of core is enough to bring a block into the second.
-- `--list tonnes` orders the grades by their characters' codes, so capitals come first.
-- With `--round`, of two figures that lost the same, the one that's printed later goes up first. So
-  in the report, ungraded goes up before waste, and waste before saleable.
+
+### Tonnes and whole benches
+- A hole's height in a bench is vertical, whatever the dip, from the floor up to the crest or the collar,
+  whichever is lower. Half a tonne rounds up, and a lighter block is counted and listed with 0 tonnes.
+- Where a hole has no block, as when it stops short or is in no bench at all, its stone is ungraded both
+  ways. It's under none of the report's seven headings, so those may add up to less than the benches.
+- A graded block's sampled tonnes are its tonnes × sampled length ÷ length, rounded up, and other stone
+  has none. A bench is graded only if it has tonnes, and its sampled tonnes reach the required share of
+  them. Blocks of only a few tonnes can make it look better sampled.
+- The second blend is never shown. A millimetre of core brings a block into it, at its full tonnes. A
+  bench is in doubt even if the second grade is the better one, or both are saleable.
+- A bench in doubt shows no oxides, but keeps its tonnes and its sampled share. Such benches are named
+  from the top, with both grades, just after the whole benches.
+- `--list tonnes` blends each grade's blocks even where the whole bench is ungraded. It leaves out a
+  grade that has no tonnes either way, and orders the rest by their characters' codes, so capitals come
+  first. Ungraded is last.
+
+### Rounding
+- A bench's own tonnes go to the nearest multiple, with halves up, and its saleable, waste and ungraded
+  tonnes share that out. The blocks' tonnes, and the report's sums of them, aren't rounded.
+- To share out, each figure is rounded down, and then those that lost the most go up a step until they
+  add up. Of two that lost the same, the one that's printed later goes up first.
+- In the new tonnes of `--list tonnes`, the saleable grades share out the report's `Saleable`, and the
+  other grades share out its `Waste`. A row that now reads 0 both ways is still listed.
+- A row whose true tonnes are the same both ways shows its new figure as its old one too, and the other
+  rows' old tonnes share out the rest of the bench. If they can't, all the old tonnes share out the whole.

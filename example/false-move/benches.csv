@@ -1,0 +1,2 @@
+bench,crest,floor
+Top,100,90
